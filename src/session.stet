@@ -1,0 +1,26 @@
+// A portrait session, as it's saved. A form shows the message that follows each `where`.
+
+pub type Title = Text
+  where not it.is_blank() and it.char_count() <= 80, "Enter a title of up to 80 characters."
+
+pub type Place = Text
+  where not it.is_blank() and it.char_count() <= 80, "Say where, in up to 80 characters."
+
+pub type Note = Text where it.char_count() <= 300, "Keep the note to 300 characters."
+pub type SlotMinutes = Int where 2 <= it <= 30, "Choose from 2 to 30 minutes."
+pub type SlotCount = Int where 1 <= it <= 48, "Choose from 1 to 48 slots."
+
+// What the photographer fills in.
+pub data Details {
+  title: Title,
+  place: Place,
+  starts: Moment,
+  slot_minutes: SlotMinutes = 10,
+  slot_count: SlotCount = 12,
+  note: Note = "",
+}
+
+pub fn Details.slot_length(self) -> Duration { 1m * @slot_minutes }
+pub fn Details.ends(self) -> Moment { @starts + @slot_length() * @slot_count }
+
+pub data Session { photographer_id: Text, details: Details }
