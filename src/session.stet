@@ -23,4 +23,14 @@ pub data Details {
 pub fn Details.slot_length(self) -> Duration { 1m * @slot_minutes }
 pub fn Details.ends(self) -> Moment { @starts + @slot_length() * @slot_count }
 
+pub type DogName = Text
+  where not it.is_blank() and it.char_count() <= 40, "Enter a name of up to 40 characters."
+
+pub type Kennel = Text where it.char_count() <= 20, "Keep the kennel to 20 characters."
+
+// What a handler fills in.
+pub data Profile { name: DogName, kennel: Kennel = "", note: Note = "" }
+
+pub data Dog { key id: Text, handler_id: Text, profile: Profile }
+
 pub data Session { photographer_id: Text, details: Details }

@@ -1,0 +1,138 @@
+// Puts a session's dogs in order, so that no handler has two slots in a row.
+import ./session { Dog }
+
+// A slot is none if it's left empty, to give a handler time to fetch their next dog.
+pub type Slot = Dog?
+
+fn count_for(dogs: [Dog], handler_id: Str) -> Size {
+  dogs.count(dog => dog.handler_id == handler_id)
+}
+
+// Every dog takes a slot, and a handler's dogs also need a slot between each and the next. The
+// proofs below show that this is exactly when the dogs can be put in order.
+pub fn fits(dogs: [Dog], slot_count: Int) -> Bool {
+  dogs.size <= slot_count and dogs.all(dog => 2 * count_for(dogs, dog.handler_id) - 1 <= slot_count)
+}
+
+pub fn slots_needed(dogs: [Dog]) -> Int {
+  claim fits(dogs, result)
+  claim result == dogs.size or any dog in dogs { result == 2 * count_for(dogs, dog.handler_id) - 1 }
+
+  var needed: Int = dogs.size
+  for dog in dogs {
+    needed = max(needed, 2 * count_for(dogs, dog.handler_id) - 1)
+  }
+
+  needed
+}
+
+// The dogs are given in the order they were booked, and keep it as far as the handlers allow.
+pub fn running_order(dogs: [Dog]) -> List<Slot> {
+  claim is_order_of(result, dogs)
+  claim result.size <= slots_needed(dogs)
+
+  var waiting: List<Dog> = dogs, order = List<Slot>(), slots_left = slots_needed(dogs)
+  var resting: Text? = none
+  while not waiting.is_empty() {
+    invariant order.size + slots_left == slots_needed(dogs)
+    invariant can_finish(waiting, resting, slots_left)
+    invariant alternates(order)
+    invariant if order.last() is some(some(last)) { resting == last.handler_id }
+    invariant is_permutation(dogs_in(order) + waiting, dogs)
+
+    if choose_next(waiting, resting, slots_left) is some(at) {
+      dog = waiting.remove(at)
+      resting = dog.handler_id
+      order.push(dog)
+    } else {
+      resting = none
+      order.push(none)
+    }
+
+    slots_left -= 1
+  }
+
+  order
+}
+
+// A handler who needs every other slot from here to the end has to go now. Otherwise it's the first
+// dog whose handler didn't have the last slot.
+fn choose_next(waiting: [Dog], resting: Text?, slots_left: Int) -> Size? {
+  proved require can_finish(waiting, resting, slots_left) and not waiting.is_empty()
+  claim match result {
+    some(at) => at < waiting.size
+      and resting != waiting[at].handler_id
+      and can_finish(waiting[..at] + waiting[at + 1..], waiting[at].handler_id, slots_left - 1)
+    none => can_finish(waiting, none, slots_left - 1)
+  }
+
+  urgent = waiting.find_where(dog => 2 * count_for(waiting, dog.handler_id) > slots_left)
+  if urgent is not none { return urgent }
+  waiting.find_where(dog => resting != dog.handler_id)
+}
+
+// ## What's proved
+
+// The handler who is resting can't use the next slot, so they need one more than the others.
+spec fn can_finish(waiting: [Dog], resting: Text?, slots_left: Int) -> Bool {
+  waiting.size <= slots_left and every handler_id: Text {
+    2 * waiting.count(dog => dog.handler_id == handler_id) - Int(resting != handler_id)
+      <= slots_left
+  }
+}
+
+spec fn alternates(order: [Slot]) -> Bool {
+  every at in 1..order.size {
+    if order[at - 1] is some(first) and order[at] is some(second) {
+      first.handler_id != second.handler_id
+    }
+  }
+}
+
+spec fn dogs_in(order: [Slot]) -> [Dog] { order.filter_map(slot => slot) }
+
+// No handler has two slots in a row, each dog has one slot, and no other dog has any.
+spec fn is_order_of(order: [Slot], dogs: [Dog]) -> Bool {
+  alternates(order) and is_permutation(dogs_in(order), dogs)
+}
+
+// However else the dogs are put in order, it takes as many slots and leaves as many empty.
+pub proof fn no_order_is_better(dogs: [Dog], other: [Slot]) {
+  require is_order_of(other, dogs) and other.size <= Size.max_items()
+  claim running_order(dogs).size <= other.size
+  claim running_order(dogs).count(slot => slot is none) <= other.count(slot => slot is none)
+
+  any_order_fits(dogs, other)
+  slots_add_up(other)
+  slots_add_up(running_order(dogs))
+}
+
+// Dogs that fit are all given a slot within the session.
+pub proof fn order_stays_within(dogs: [Dog], slot_count: Int) {
+  require fits(dogs, slot_count)
+  claim running_order(dogs).size <= slot_count
+}
+
+// Dogs are never said not to fit when there's some way to put them in order.
+pub proof fn any_order_fits(dogs: [Dog], order: [Slot]) {
+  require is_order_of(order, dogs)
+  claim fits(dogs, order.size)
+
+  prove every dog in dogs { 2 * count_for(dogs, dog.handler_id) - 1 <= order.size } by {
+    every_other_slot_at_most(order, dog.handler_id)
+  }
+}
+
+proof fn every_other_slot_at_most(order: [Slot], handler_id: Text) {
+  require alternates(order)
+  claim 2 * dogs_in(order).count(dog => dog.handler_id == handler_id)
+    <= order.size + Int(order.last() is some(some(last)) and last.handler_id == handler_id)
+
+  if order.size > 0 {
+    every_other_slot_at_most(order[..order.size - 1], handler_id)
+  }
+}
+
+proof fn slots_add_up(order: [Slot]) {
+  claim dogs_in(order).size + order.count(slot => slot is none) == order.size
+}

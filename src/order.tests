@@ -1,0 +1,55 @@
+import ./session { Profile }
+
+// Each word is a dog, and its first letter is its handler. They're in the order of booking.
+pub fn dogs(names: Str) -> List<Dog> {
+  names.words()
+    .list()
+    .map(name => Dog { id: name, handler_id: name[..1], profile: Profile { name } })
+}
+
+fn ordered(names: Str) -> Text {
+  running_order(dogs(names)).map(slot => slot?.id else "-").join(" ")
+}
+
+test "dogs keep the order they were booked in, as far as the handlers allow" {
+  expect ordered("") == ""
+  expect ordered("a1 b1 c1") == "a1 b1 c1"
+  expect ordered("a1 a2 b1 b2") == "a1 b1 a2 b2"
+  expect ordered("a1 a2 b1 c1 d1") == "a1 b1 a2 c1 d1"
+}
+
+test "a handler with many dogs goes ahead of earlier bookings, if that saves an empty slot" {
+  expect ordered("b1 c1 a1 a2 a3") == "a1 b1 a2 c1 a3"
+  expect ordered("b1 c1 d1 a1 a2") == "b1 c1 a1 d1 a2"
+}
+
+test "a slot is left empty only when no other handler has a dog for it" {
+  expect ordered("a1 a2 a3") == "a1 - a2 - a3"
+  expect ordered("b1 a1 a2 a3") == "a1 b1 a2 - a3"
+}
+
+// Tries every order, and knows nothing of how `fits` counts.
+fn can_be_placed(handlers: [Text], previous: Str, slots: Int) -> Bool {
+  if handlers.is_empty() { return true }
+  if handlers.size > slots { return false }
+  for at, handler in handlers {
+    if handler != previous
+        and can_be_placed(handlers[..at] + handlers[at + 1..], handler, slots - 1) {
+      return true
+    }
+  }
+
+  can_be_placed(handlers, "", slots - 1)
+}
+
+type Handler = a | b | c | d
+
+test "a search of every order finds none that's shorter" (booked: List<Handler>) {
+  names = booked[..min(booked.size, 7)].map(handler => "{handler.name}").join(" ")
+  handlers = dogs(names).map(dog => dog.handler_id)
+  length = running_order(dogs(names)).size
+  expect can_be_placed(handlers, "", length) and fits(dogs(names), length)
+  if length > 0 {
+    expect not can_be_placed(handlers, "", length - 1) and not fits(dogs(names), length - 1)
+  }
+}
