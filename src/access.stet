@@ -1,10 +1,46 @@
 // Who may do what. Queries and mutations get their rows from these functions, and don't test the
 // user themselves.
+import calls
 import server/backend { User }
-import ./session { Session }
+import ./roles { Role }
+import ./session { Dog, Session }
 import ./state { State }
 
 // Everyone who is signed in may see every session. These are in order of their start.
 pub fn sessions_from(db: State, _user: User, earliest: Moment) -> List<(Text, Session)> {
   db.sessions.all_by(it => it.starts).from(earliest).map(row => (row.key(), row.value()))
+}
+
+pub fn session(db: State, _user: User, id: Str) -> Session {
+  db.sessions.get(id) else fail calls.not_found("There's no such session.")
+}
+
+// Someone who is no longer a photographer stops being in charge of their old sessions.
+pub fn is_in_charge(user: User, saved: Session) -> Bool {
+  user.role >= Role.coordinator.rank()
+    or (user.role >= Role.photographer.rank() and saved.photographer_id == user.id)
+}
+
+// ## Dogs
+// Each `refusal` says why something isn't allowed, or is none if it is. The queries ask these too,
+// so the page offers only what the server would accept.
+
+pub fn booking_refusal(saved: Session, now: Moment) -> Str? {
+  if now >= saved.details.starts { return "Bookings closed at this session's start time." }
+  none
+}
+
+pub fn change_refusal(user: User, saved: Session, dog: Dog, now: Moment) -> Str? {
+  if dog.handler_id != user.id { return "Only this dog's handler can do that." }
+  booking_refusal(saved, now)
+}
+
+// The photographer can take out any dog, even after the start time, as when a handler hasn't come.
+pub fn removal_refusal(user: User, saved: Session, dog: Dog, now: Moment) -> Str? {
+  if is_in_charge(user, saved) { return none }
+  change_refusal(user, saved, dog, now)
+}
+
+pub fn enforce(refusal: Str?) {
+  if refusal is some(reason) { fail calls.forbidden(reason) }
 }

@@ -2,6 +2,7 @@ import server/access_test { Customer }
 import server/scenarios { anonymous }
 import server/two_worlds
 import ./account { joined, signed_in }
+import ./dogs { book, remove_dog, rename_dog }
 import ./main { play }
 import ./people { invited }
 import ./sessions { march, portraits }
@@ -14,6 +15,8 @@ test "each route keeps users apart" with scenarios {
     :shared("/_calls/account/join"),
     :shared("/_calls/reset/*"),
     :shared("/_calls/sessions/upcoming"),
+    :shared("/_calls/sessions/get"),
+    :shared("/_calls/dogs/reserve"),
   ])
 }
 
@@ -46,7 +49,11 @@ fn set_up_users(name: Str) -> Customer {
   ((clerk, _), (leaver, leaver_id)) =
     (invited("clerk-{name}", :photographer), invited("left-{name}", :photographer))
   day = if name == access_test.names[0] { 6 } else { 7 }
-  _ = clerk.send(Server.sessions.post(portraits(starts: march(day, "10:00"))))
+  session_id = clerk.send(Server.sessions.post(portraits(starts: march(day, "10:00"))))
+  book(user, session_id, "Rex Pip")
+  rename_dog(user, session_id, "Rex", "Rexy")
+  remove_dog(user, session_id, "Pip")
+  book(leaver, session_id, "Moss")
   Customer {
     people: [user],
     staff: [copy admin, copy clerk],  // They may see every user's data.

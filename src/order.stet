@@ -26,6 +26,11 @@ pub fn slots_needed(dogs: [Dog]) -> Int {
   needed
 }
 
+// How many more dogs this handler could bring, if nobody else booked any.
+pub fn room_for(dogs: [Dog], handler_id: Str, slot_count: Int) -> Int {
+  min(slot_count - dogs.size, (slot_count + 1) / 2 - count_for(dogs, handler_id))
+}
+
 // The dogs are given in the order they were booked, and keep it as far as the handlers allow.
 pub fn running_order(dogs: [Dog]) -> List<Slot> {
   claim is_order_of(result, dogs)
@@ -121,6 +126,12 @@ pub proof fn any_order_fits(dogs: [Dog], order: [Slot]) {
   prove every dog in dogs { 2 * count_for(dogs, dog.handler_id) - 1 <= order.size } by {
     every_other_slot_at_most(order, dog.handler_id)
   }
+}
+
+// A handler is told that there's room exactly when their next dog would be accepted.
+pub proof fn room_is_real(dogs: [Dog], dog: Dog, slot_count: Int) {
+  require fits(dogs, slot_count) and dogs.size < Size.max_items()
+  claim (room_for(dogs, dog.handler_id, slot_count) > 0) == fits(dogs + [dog], slot_count)
 }
 
 proof fn every_other_slot_at_most(order: [Slot], handler_id: Text) {

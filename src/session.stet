@@ -1,4 +1,5 @@
 // A portrait session, as it's saved. A form shows the message that follows each `where`.
+import ./order
 
 pub type Title = Text
   where not it.is_blank() and it.char_count() <= 80, "Enter a title of up to 80 characters."
@@ -33,4 +34,16 @@ pub data Profile { name: DogName, kennel: Kennel = "", note: Note = "" }
 
 pub data Dog { key id: Text, handler_id: Text, profile: Profile }
 
-pub data Session { photographer_id: Text, details: Details }
+// The dogs are kept in the order they were booked, and the running order is worked out from that.
+pub data Session { photographer_id: Text, details: Details, dogs: List<Dog> = [] }
+  where order.fits(dogs, details.slot_count)
+
+// Each handler once, in the order of their first booking.
+pub fn Session.handler_ids(self) -> List<Text> {
+  var ids = List<Text>()
+  for dog in @dogs {
+    if not ids.has(dog.handler_id) { ids.push(dog.handler_id) }
+  }
+
+  ids
+}

@@ -2,18 +2,17 @@
 import calls
 import server/backend { Now, Staff, Tx, User }
 import ./access
-import ./account
 import ./session { Details, Session }
+import ./sheet
+import ./sheet { Sheet }
 import ./state { State }
 
-pub data Listed { key id: Text, details: Details, photographer: Text }
+export query upcoming(user: User, db: State, now: Now) -> List<Sheet> {
+  access.sessions_from(db, user, now).map(((id, saved)) => sheet.of(db, user, now, id, saved))
+}
 
-export query upcoming(user: User, db: State, now: Now) -> List<Listed> {
-  access.sessions_from(db, user, now).map(((id, saved)) => Listed {
-    id,
-    details: saved.details,
-    photographer: account.name_of(db, saved.photographer_id),
-  })
+export query get(user: User, db: State, now: Now, id: Text) -> Sheet {
+  sheet.of(db, user, now, id, access.session(db, user, id))
 }
 
 // Returns the new session's id.

@@ -1,6 +1,6 @@
 import test_tabs { css }
 import time
-import server/scenarios { anonymous, wait }
+import server/scenarios { TestClient, anonymous, wait }
 import ./account { joined }
 import ./main { play }
 import ./people { invited }
@@ -13,6 +13,20 @@ pub fn march(day: Int, clock: Str) -> Moment {
 // Ten-minute slots, from ten o'clock on Saturday unless a test says otherwise.
 pub fn portraits(slots: Int = 6, starts: Moment = march(6, "10:00")) -> Details {
   Details { title: "Portraits", place: "The yard", starts, slot_minutes: 10, slot_count: slots }
+}
+
+// Returns Pat the photographer, and the id of a session that they've posted.
+pub fn posted(details: Details = portraits()) -> (TestClient, Text) {
+  (pat, _) = invited("pat", :photographer)
+  id = pat.send(Server.sessions.post(details))
+  (pat, id)
+}
+
+pub fn sheet_of(person: TestClient, id: Str) -> Sheet { person.send(Server.sessions.get(id)) }
+
+// The dogs' names in running order, with a dash for an empty slot.
+pub fn order_of(person: TestClient, id: Str) -> Text {
+  sheet_of(person, id).rows.map(row => Text(row.booking?.profile.name else "-")).join(" ")
 }
 
 test "only a photographer can post a session, and a visitor sees none" with scenarios {

@@ -61,5 +61,34 @@ pub State is saved_state.Stored {
       id => id == tx.user_id and is_photographer,
     )
     tx.guard_rule("only a photographer posts a session, in their own name", posted_by_photographer)
+
+    only_own_dogs = sessions.all_changes(before.sessions, (_, old_session, new_session) => {
+      (old_dogs, new_dogs) = (old_session?.dogs else [], new_session?.dogs else [])
+      new_dogs.all(dog => dog.handler_id == tx.user_id or old_dogs.has(dog))
+    })
+
+    tx.guard_rule("nobody books or changes a dog in someone else's name", only_own_dogs)
+
+    nobody_is_bumped = sessions.all_changes(before.sessions, (_, old_session, new_session) => {
+      previous = old_session else return true
+      current = new_session else return false
+      is_in_charge(tx, previous)
+        or previous.dogs.all(dog => dog.handler_id == tx.user_id or current.dogs.has(dog))
+    })
+
+    tx.guard_rule("only its handler or the photographer takes a dog out", nobody_is_bumped)
+
+    booked_in_time = sessions.all_changes(before.sessions, (_, old_session, new_session) => {
+      previous = old_session else return true
+      is_in_charge(tx, previous) or tx.now < previous.details.starts or new_session == previous
+    })
+
+    tx.guard_rule("handlers can't alter a session after its start time", booked_in_time)
   }
+}
+
+// This is written apart from access.stet's, so that one slip can't change both.
+fn is_in_charge(tx: saved_state.Tx, session: Session) -> Bool {
+  is_theirs = session.photographer_id == tx.user_id and tx.role >= Role.photographer.rank()
+  is_theirs or tx.role >= Role.coordinator.rank()
 }

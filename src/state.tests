@@ -1,5 +1,6 @@
 // These tests break each rule in `State.rules` on purpose. The mutations never do, so nothing else
 // would notice if a rule were weakened or removed.
+import ./session { Dog, Profile }
 import ./sessions { march, portraits }
 
 // Pat and Quinn are photographers, Cal is a coordinator, and the rest are handlers.
@@ -9,13 +10,25 @@ table role_of(user_id: Str) -> Role {
   else             => :handler
 }
 
-fn is_allowed(user_id: Str, make_edit: fn(edit State)) -> Bool {
-  before = State {}
-  var after = copy before
-  var tx = saved_state.fake_tx(user_id, march(1, "09:00"), role_of(user_id).rank())
+// Starts from Pat's session, in which Ann and Bo have a dog each.
+fn is_allowed(user_id: Str, now: Moment = march(1, "09:00"), make_edit: fn(edit State)) -> Bool {
+  var before = State {}
+  dogs = [dog_of("ann", "Rex"), dog_of("bo", "Moss")]
+  before.sessions.put("s", Session { photographer_id: "pat", details: portraits(), dogs })
+  var after = copy before, tx = saved_state.fake_tx(user_id, now, role_of(user_id).rank())
   make_edit(edit after)
   saved_state.run_rules(before, after, edit tx)
   tx.broken_rule is none
+}
+
+fn dog_of(handler_id: Str, name: Str) -> Dog {
+  Dog { id: name, handler_id, profile: Profile { name } }
+}
+
+fn saved_in(current: State) -> Session { current.sessions.get("s") else panic("no session") }
+
+fn set_dogs(edit current: State, dogs: List<Dog>) {
+  current.sessions.put("s", Session { ..saved_in(current), dogs })
 }
 
 test "only staff can set someone else's name" {
@@ -32,4 +45,24 @@ test "only a photographer posts a session, in their own name" {
   expect is_allowed("pat", current => post_for(edit current, "pat"))
   expect not is_allowed("ann", current => post_for(edit current, "ann"))
   expect not is_allowed("quinn", current => post_for(edit current, "pat"))
+}
+
+test "nobody books or changes a dog in someone else's name" {
+  dogs: List<Dog> = [dog_of("ann", "Rex"), dog_of("bo", "Moss"), dog_of("ann", "Pip")]
+  expect is_allowed("ann", current => set_dogs(edit current, dogs))
+  expect not is_allowed(each("bo", "pat", "cal"), current => set_dogs(edit current, dogs))
+}
+
+test "only its handler or the photographer takes a dog out" {
+  dogs: List<Dog> = [dog_of("ann", "Rex")]
+  expect is_allowed(each("bo", "pat", "cal"), current => set_dogs(edit current, dogs))
+  expect not is_allowed(each("ann", "quinn"), current => set_dogs(edit current, dogs))
+  expect not is_allowed("pat", current => current.sessions.remove("s"))
+}
+
+test "handlers can't alter a session after its start time" {
+  dogs: List<Dog> = [dog_of("ann", "Rex")]
+  expect is_allowed("bo", march(6, "09:59"), current => set_dogs(edit current, dogs))
+  expect not is_allowed("bo", march(6, "10:00"), current => set_dogs(edit current, dogs))
+  expect is_allowed("pat", march(6, "10:00"), current => set_dogs(edit current, dogs))
 }

@@ -1,0 +1,131 @@
+import calls { ExportCall }
+import tasks
+import server/scenarios { TestClient, anonymous, kill, start, wait }
+import ./account { joined, signed_in }
+import ./main { play }
+import ./people { invited }
+import ./sessions { march, order_of, portraits, posted, sheet_of }
+import ./sheet { Booking }
+
+pub fn reserving(handler: TestClient, id: Str, name: Str, kennel: Str = "") -> ExportCall<Text> {
+  starts = sheet_of(handler, id).details.starts
+  Server.dogs.reserve(id, Seen.of(starts), Profile { name, kennel })
+}
+
+// Reserves a place for each word in `names`.
+pub fn book(handler: TestClient, id: Str, names: Str) {
+  for name in names.words() { _ = handler.send(reserving(handler, id, name)) }
+}
+
+pub fn booking_of(person: TestClient, id: Str, name: Str) -> Booking {
+  bookings = sheet_of(person, id).rows.filter_map(row => row.booking)
+  bookings.first_where(it => it.profile.name == name) else panic("not booked")
+}
+
+pub fn remove_dog(person: TestClient, id: Str, name: Str) {
+  booking = booking_of(person, id, name)
+  person.send(Server.dogs.remove(id, booking.dog_id, Seen.of(booking.profile)))
+}
+
+pub fn rename_dog(person: TestClient, id: Str, name: Str, new_name: Str) {
+  booking = booking_of(person, id, name)
+  change = Edit.of(booking.profile, Profile { name: new_name })
+  _ = person.send(Server.dogs.change(id, booking.dog_id, change))
+}
+
+test "a handler can bring a dog for every other slot, and others fill the gaps" with scenarios {
+  play(() => {
+    ((_, id), ann, bo) = (posted(portraits(slots: 6)), joined("ann"), joined("bo"))
+    expect sheet_of(ann, id).my_room == 3
+    book(ann, id, "Rex Pip Ivy")
+    expect order_of(ann, id) == "Rex - Pip - Ivy"
+    expect sheet_of(ann, id).my_room == 0 and sheet_of(bo, id).my_room == 3
+    expect book(ann, id, "Ted") fails e and e.message.contains("no room for another of your dogs")
+
+    book(bo, id, "Moss Fig Ash")
+    expect order_of(ann, id) == "Rex Moss Pip Fig Ivy Ash"
+    expect book(joined("cy"), id, "Ted") fails e and e.message == "This session is full."
+    remove_dog(ann, id, "Rex")
+    expect order_of(ann, id) == "Moss Pip Fig Ivy Ash"
+  })
+}
+
+test "a dog isn't booked twice, but two dogs may share a name" with scenarios {
+  play(() => {
+    ((_, id), ann, bo) = (posted(), joined("ann"), joined("bo"))
+    _ = ann.send(reserving(ann, id, "Bella", "B4"))
+    expect bo.send(reserving(bo, id, " BELLA", "b4")) fails e
+      and e.message.contains("already booked")
+    book(bo, id, "Bella Moss")
+    expect rename_dog(bo, id, "Moss", "bella") fails e and e.message.contains("already booked")
+  })
+}
+
+test "the sheet offers each person just what the server allows them" with scenarios {
+  play(() => {
+    ((pat, id), ann) = (posted(), joined("ann"))
+    for (person, may_change, may_remove) in [
+      (copy ann, true, true),
+      (joined("bo"), false, false),
+      (invited("quinn", :photographer).0, false, false),
+      (pat, false, true),
+      (signed_in("admin"), false, true),
+    ] {
+      if order_of(ann, id) == "" { book(ann, id, "Rex") }
+      booking = booking_of(person, id, "Rex")
+      expect booking.may_change == may_change and booking.may_remove == may_remove
+      expect may_change != (rename_dog(person, id, "Rex", "Rex") fails e and e.kind is :forbidden)
+      expect may_remove != (remove_dog(person, id, "Rex") fails e and e.kind is :forbidden)
+    }
+
+    expect anonymous().send(reserving(ann, id, "Ted")) fails e and e.kind is :signed_out
+  })
+}
+
+test "a place isn't given up from a screen that shows the dog it used to have" with scenarios {
+  play(() => {
+    ((pat, id), ann) = (posted(), joined("ann"))
+    book(ann, id, "Rex")
+    seen = booking_of(pat, id, "Rex")
+    rename_dog(ann, id, "Rex", "Pip")
+    expect pat.send(Server.dogs.remove(id, seen.dog_id, Seen.of(seen.profile))) fails e
+      and e.code == "changed_elsewhere"
+  })
+}
+
+test "bookings close at the start time, but the photographer can still take a dog out"
+    with scenarios {
+  play(() => {
+    ((pat, id), ann) = (posted(portraits(starts: march(1, "10:00"))), joined("ann"))
+    book(ann, id, "Rex")
+    wait(1h)
+    expect book(ann, id, "Pip") fails e and e.message.contains("Bookings closed")
+    expect rename_dog(ann, id, "Rex", "Pip") fails e and e.message.contains("Bookings closed")
+    expect remove_dog(ann, id, "Rex") fails e and e.message.contains("Bookings closed")
+    remove_dog(pat, id, "Rex")
+  })
+}
+
+test "five handlers race for three slots, and exactly three get one" with scenarios {
+  play(() => {
+    (pat, id) = posted(portraits(slots: 3))
+    handlers = ["ann", "bo", "cy", "di", "ed"].map(name => joined(name))
+    requests = [0, 1, 2, 3, 4].map(i => reserving(pat, id, "Dog{i}"))
+    simulate(only: [], () => {
+      replies = tasks.map_index(5, i => handlers[i].post_call(requests[i]))
+      expect replies.count(reply => reply.status() == 200) == 3
+      expect sheet_of(pat, id).dog_count == 3
+    })
+  })
+}
+
+test "a dog is booked once, even if it's sent again after the server is killed" with scenarios {
+  play(() => {
+    ((_, id), ann) = (posted(), joined("ann"))
+    (same_call, request) = (ann.with_header("idempotency-key", "k1"), reserving(ann, id, "Rex"))
+    dog_id = same_call.send(request)
+    kill()
+    start([])
+    expect same_call.send(request) == dog_id and order_of(ann, id) == "Rex"
+  })
+}

@@ -1,0 +1,67 @@
+// A session's running sheet is the session as one person sees it: the order, the times, and what
+// they may do.
+import server/backend { User }
+import ./access
+import ./account
+import ./order
+import ./session { Details, Dog, Profile, Session }
+import ./state { State }
+
+pub data Sheet {
+  key id: Text,
+  details: Details,
+  photographer: Text,
+  ends: Moment,
+  rows: List<Row>,  // up to the last dog, and without the free slots that follow it
+  dog_count: Int,
+  my_room: Int,  // how many more dogs this person could bring
+  why_closed: Text?,
+  is_in_charge: Bool,
+}
+
+// One slot of the running order, counting from 0. An empty one has no booking.
+pub data Row { key slot: Int, starts: Moment, fetch_at: Moment, booking: Booking? }
+
+pub data Booking {
+  dog_id: Text,
+  profile: Profile,
+  handler: Text,
+  handler_number: Int,  // tells a session's handlers apart, even if they have the same name
+  is_mine: Bool,
+  may_change: Bool,
+  may_remove: Bool,
+}
+
+pub fn of(db: State, user: User, now: Moment, id: Str, saved: Session) -> Sheet {
+  var rows = List<Row>()
+  for slot, dog in order.running_order(saved.dogs) {
+    starts = saved.details.starts + saved.details.slot_length() * slot
+    booking = dog.map(it => booking_of(db, user, now, saved, it))
+    rows.push(Row { slot, starts, fetch_at: starts - saved.details.slot_length(), booking })
+  }
+
+  Sheet {
+    id,
+    details: saved.details,
+    photographer: account.name_of(db, saved.photographer_id),
+    ends: saved.details.ends(),
+    rows,
+    dog_count: saved.dogs.size,
+    my_room: order.room_for(saved.dogs, user.id, saved.details.slot_count),
+    why_closed: access.booking_refusal(saved, now).map(reason => Text(reason)),
+    is_in_charge: access.is_in_charge(user, saved),
+  }
+}
+
+fn booking_of(db: State, user: User, now: Moment, saved: Session, dog: Dog) -> Booking {
+  Booking {
+    dog_id: dog.id,
+    profile: dog.profile,
+    handler: account.name_of(db, dog.handler_id),
+    handler_number: saved.handler_ids().find(dog.handler_id)
+      else panic("the dog is in the session"),
+    is_mine: dog.handler_id == user.id,
+    may_change: access.change_refusal(user, saved, dog, now) is none,
+    may_remove: access.removal_refusal(user, saved, dog, now) is none,
+  }
+}
