@@ -1,5 +1,5 @@
 // Puts a session's dogs in order, so that no handler has two slots in a row.
-import ./session { Dog }
+import ./session { Dog, SlotCount }
 
 // A slot is none if it's left empty, to give a handler time to fetch their next dog.
 pub type Slot = Dog?
@@ -27,7 +27,7 @@ pub fn slots_needed(dogs: [Dog]) -> Int {
 }
 
 // How many more dogs this handler could bring, if nobody else booked any.
-pub fn room_for(dogs: [Dog], handler_id: Str, slot_count: Int) -> Int {
+pub fn room_for(dogs: [Dog], handler_id: Str, slot_count: SlotCount) -> Int {
   min(slot_count - dogs.size, (slot_count + 1) / 2 - count_for(dogs, handler_id))
 }
 
@@ -129,8 +129,8 @@ pub proof fn any_order_fits(dogs: [Dog], order: [Slot]) {
 }
 
 // A handler is told that there's room exactly when their next dog would be accepted.
-pub proof fn room_is_real(dogs: [Dog], dog: Dog, slot_count: Int) {
-  require fits(dogs, slot_count) and dogs.size < Size.max_items()
+pub proof fn room_is_real(dogs: [Dog], dog: Dog, slot_count: SlotCount) {
+  require fits(dogs, slot_count)
   claim (room_for(dogs, dog.handler_id, slot_count) > 0) == fits(dogs + [dog], slot_count)
 }
 

@@ -4,6 +4,7 @@ import server/members
 import server/saved_state
 import server/store
 import ./roles { Role }
+import ./rules
 import ./session { Session }
 
 // A form shows the message that follows each `where`.
@@ -54,41 +55,39 @@ pub State is saved_state.Stored {
       only_own_name or tx.role >= Role.photographer.rank(),
     )
 
-    is_photographer = tx.role >= Role.photographer.rank()
-    posted_by_photographer = sessions.all_new_values(
-      before.sessions,
-      session => session.photographer_id,
-      id => id == tx.user_id and is_photographer,
+    kept_posting = tx.keeps_rule(
+      "only a photographer posts a session, and it stays theirs",
+      sessions.all_changes(before.sessions, (_, was, now) => {
+        now is some(saved) and rules.is_posted_properly(tx, was, saved)
+      }),
     )
-    tx.guard_rule("only a photographer posts a session, in their own name", posted_by_photographer)
+    proved require kept_posting
 
-    only_own_dogs = sessions.all_changes(before.sessions, (_, old_session, new_session) => {
-      (old_dogs, new_dogs) = (old_session?.dogs else [], new_session?.dogs else [])
-      new_dogs.all(dog => dog.handler_id == tx.user_id or old_dogs.has(dog))
-    })
+    kept_own_dogs = tx.keeps_rule(
+      "nobody books or changes a dog in someone else's name",
+      all_edits(before, after, (was, now) => rules.adds_only_own_dogs(tx, was, now)),
+    )
+    proved require kept_own_dogs
 
-    tx.guard_rule("nobody books or changes a dog in someone else's name", only_own_dogs)
+    kept_places = tx.keeps_rule(
+      "only its handler or the photographer takes a dog out",
+      all_edits(before, after, (was, now) => rules.bumps_nobody(tx, was, now)),
+    )
+    proved require kept_places
 
-    nobody_is_bumped = sessions.all_changes(before.sessions, (_, old_session, new_session) => {
-      previous = old_session else return true
-      current = new_session else return false
-      is_in_charge(tx, previous)
-        or previous.dogs.all(dog => dog.handler_id == tx.user_id or current.dogs.has(dog))
-    })
-
-    tx.guard_rule("only its handler or the photographer takes a dog out", nobody_is_bumped)
-
-    booked_in_time = sessions.all_changes(before.sessions, (_, old_session, new_session) => {
-      previous = old_session else return true
-      is_in_charge(tx, previous) or tx.now < previous.details.starts or new_session == previous
-    })
-
-    tx.guard_rule("handlers can't alter a session after its start time", booked_in_time)
+    kept_deadline = tx.keeps_rule(
+      "handlers can't alter a session after its start time",
+      all_edits(before, after, (was, now) => rules.is_in_time(tx, was, now)),
+    )
+    proved require kept_deadline
   }
 }
 
-// This is written apart from access.stet's, so that one slip can't change both.
-fn is_in_charge(tx: saved_state.Tx, session: Session) -> Bool {
-  is_theirs = session.photographer_id == tx.user_id and tx.role >= Role.photographer.rank()
-  is_theirs or tx.role >= Role.coordinator.rank()
+// Tests each session that was edited, as it was and as it is now. The rule about posting covers
+// those that are added, and lets none be removed.
+fn all_edits(before: State, after: State, is_allowed: fn(Session, Session) -> Bool) -> Bool {
+  after.sessions.all_changes(before.sessions, (_, was, now) => {
+    (some(old_session), some(new_session)) = (was, now) else return true
+    is_allowed(old_session, new_session)
+  })
 }

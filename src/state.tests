@@ -41,7 +41,11 @@ fn post_for(edit current: State, photographer_id: Str) {
   current.sessions.put("new", Session { photographer_id, details: portraits() })
 }
 
-test "only a photographer posts a session, in their own name" {
+test "only a photographer posts a session, and it stays theirs" {
+  expect not is_allowed("quinn", current => {
+    current.sessions.put("s", Session { ..saved_in(current), photographer_id: "quinn" })
+  })
+
   expect is_allowed("pat", current => post_for(edit current, "pat"))
   expect not is_allowed("ann", current => post_for(edit current, "ann"))
   expect not is_allowed("quinn", current => post_for(edit current, "pat"))

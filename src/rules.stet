@@ -1,0 +1,28 @@
+// How a saved session may change, whichever mutation changes it. `State.rules` applies these. They
+// share no code with access.stet, so that one slip can't change both.
+import server/saved_state { Tx }
+import ./roles { Role }
+import ./session { Session }
+
+// A new session is the poster's own, and begins with no dogs.
+pub fn is_posted_properly(tx: Tx, was: Session?, now: Session) -> Bool {
+  if was is some(earlier) { return now.photographer_id == earlier.photographer_id }
+  tx.role >= Role.photographer.rank() and now.photographer_id == tx.user_id and now.dogs.is_empty()
+}
+
+pub fn adds_only_own_dogs(tx: Tx, was: Session, now: Session) -> Bool {
+  now.dogs.all(dog => dog.handler_id == tx.user_id or was.dogs.has(dog))
+}
+
+pub fn bumps_nobody(tx: Tx, was: Session, now: Session) -> Bool {
+  is_in_charge(tx, was) or was.dogs.all(dog => dog.handler_id == tx.user_id or now.dogs.has(dog))
+}
+
+pub fn is_in_time(tx: Tx, was: Session, now: Session) -> Bool {
+  is_in_charge(tx, was) or tx.now < was.details.starts or now == was
+}
+
+fn is_in_charge(tx: Tx, session: Session) -> Bool {
+  is_theirs = session.photographer_id == tx.user_id and tx.role >= Role.photographer.rank()
+  is_theirs or tx.role >= Role.coordinator.rank()
+}
