@@ -1,0 +1,45 @@
+// One session: its running order, and beside that what the reader can do in it.
+import icons { Icon }
+import ../../src/sessions
+import ../../src/sheet { Sheet }
+import ./dog_forms { ReservePanel }
+import ./layout { Shell }
+import ./running_order { RunningOrder }
+import ./words
+
+view SessionScreen(id: Text) at "/sessions/{id}" in Shell {
+  live sheet = await Server.sessions.get(id)
+
+  <title>{@sheet.details.title}</title>
+  <Heading sheet={@sheet}/>
+  <div class="session">
+    <aside class="stack"><ReservePanel sheet={@sheet}/></aside>
+    <section class="card stack">
+      <hgroup>
+        <h2>"Running order"</h2>
+        <p class="totals">{totals(@sheet)}</p>
+      </hgroup>
+      <RunningOrder sheet={@sheet}/>
+    </section>
+  </div>
+}
+
+view Heading(sheet: Sheet) {
+  <div class="session-heading">
+    <h1>{sheet.details.title}</h1>
+    <p class="facts">
+      <span><Icon name={icons.calendar}/>{words.day(sheet.details.starts)}</span>
+      <span><Icon name={icons.clock}/>{words.hours(sheet)}</span>
+      <span><Icon name={icons.map_pin}/>{sheet.details.place}</span>
+      <span><Icon name={icons.camera}/>{sheet.photographer}</span>
+    </p>
+    if not sheet.details.note.is_blank() { <p class="note">{sheet.details.note}</p> }
+  </div>
+}
+
+fn totals(sheet: Sheet) -> Text {
+  empty = sheet.rows.count(row => row.booking is none)
+  size = "{words.slots(sheet.details.slot_count)} of {sheet.details.slot_minutes} minutes"
+  gaps = if empty == 0 { "" } else { ", with {empty.with_noun("empty slot", "empty slots")}" }
+  "{words.dogs(sheet.dog_count)} in {size}{gaps}"
+}

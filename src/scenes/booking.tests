@@ -1,0 +1,97 @@
+import test_tabs { BrowserTab, css }
+import server/scenarios { wait }
+import ../account { joined }
+import ../dogs { book }
+import ../main { play }
+import ../sessions { order_of, portraits, posted }
+
+with scenarios, test_tabs
+
+// Each line of the running order, as its time and then its dog.
+pub fn lines(tab: BrowserTab) -> List<Text> {
+  (times, names) = (tab.texts(css(".order .when")), tab.texts(css(".order h3, .order .gap .what")))
+  var found = List<Text>()
+  for at, time in times { found.push("{time} {names[at]}") }
+  found
+}
+
+pub fn reserve(tab: BrowserTab, name: Str, kennel: Str = "") {
+  tab.type("Dog's name", name)
+  tab.type("Kennel", kennel)
+  tab.click("Reserve a place")
+}
+
+test "a handler sees the order and their fetch times change as others book" {
+  play(() => {
+    (_, id) = posted(portraits(slots: 6))
+    tab = joined("ann").open_tab("/sessions/{id}")
+    expect tab.is_visible("No dogs are booked.") and tab.is_visible("10:00 AM – 11:00 AM")
+    reserve(tab, "Rex", "B4")
+    reserve(tab, "Pip")
+    expect lines(tab)
+      == ["10:00 AM Rex", "10:10 AM Empty slot, while ann fetches Pip", "10:20 AM Pip"]
+    expect tab.is_visible("2 dogs in 6 slots of 10 minutes, with 1 empty slot")
+    expect tab.is_visible("You can bring up to 1 more dog.")
+      and tab.is_visible("3 slots left at the end")
+
+    book(joined("bo"), id, "Moss")
+    wait(5s)
+    expect lines(tab) == ["10:00 AM Rex", "10:10 AM Moss", "10:20 AM Pip"]
+    expect tab.texts(css(".order .facts span")) == [
+      "ann (you)", "Kennel B4", "Fetch at 9:50 AM", "bo", "Fetch at 10:00 AM", "ann (you)",
+      "Fetch at 10:10 AM",
+    ]
+
+    reserve(tab, "Ivy")
+    expect tab.has_text(css(".reserve"), "the slots that are left are for other handlers")
+    expect not tab.is_visible("Reserve a place")
+  })
+}
+
+test "a handler edits and takes out their own dog, and has no buttons for another's" {
+  play(() => {
+    ((_, id), ann) = (posted(portraits(slots: 2)), joined("ann"))
+    book(ann, id, "Rex")
+    book(joined("bo"), id, "Moss")
+    tab = ann.open_tab("/sessions/{id}")
+    expect tab.is_visible("This session is full.")
+    expect not tab.is_visible("Edit Moss") and not tab.is_visible("Take out Moss")
+
+    tab.click("Edit Rex")
+    tab.type("Dog's name", " ")
+    tab.click("Save")
+    expect tab.is_visible("Enter a name of up to 40 characters.")
+    tab.type("Dog's name", "Pip")
+    tab.type("Anything to know?", "Deaf")
+    tab.click("Save")
+    expect lines(tab) == ["10:00 AM Pip", "10:10 AM Moss"] and tab.is_visible("Deaf")
+
+    tab.click("Take out Pip")
+    tab.click("Take out")
+    expect lines(tab) == ["10:00 AM Moss"]
+  })
+}
+
+test "of two handlers who both see the last place, the slower is told that it has gone" {
+  play(() => {
+    (pat, id) = posted(portraits(slots: 1))
+    (ann, bo) = (joined("ann").open_tab("/sessions/{id}"), joined("bo").open_tab("/sessions/{id}"))
+    bo.set_network(:late_request(2s))
+    reserve(bo, "Moss")
+    reserve(ann, "Rex")
+    wait(5s)
+    expect order_of(pat, id) == "Rex" and lines(bo) == ["10:00 AM Rex"]
+    expect bo.is_visible("This session is full.") and not bo.is_visible("Moss has a place.")
+  })
+}
+
+test "a dog is booked once, whatever the network does" {
+  play(() => {
+    (pat, id) = posted()
+    tab = joined("ann").open_tab("/sessions/{id}")
+    tab.set_network(each(:lost_request(1), :lost_reply(1), :repeat(5s)))
+    reserve(tab, "Rex")
+    wait(45s)
+    expect order_of(pat, id) == "Rex" and tab.value("Dog's name") == ""
+  })
+}
