@@ -79,3 +79,4 @@ fieldset[name=code] { display: contents }
 .free { padding: 0.6rem; border: 1px dashed var(--border); border-radius: 0.4rem; text-align: center }
 
 .short-form { max-width: 38rem }
+.timing { --column-width: 8rem }

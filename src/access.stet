@@ -21,6 +21,15 @@ pub fn is_in_charge(user: User, saved: Session) -> Bool {
     or (user.role >= Role.photographer.rank() and saved.photographer_id == user.id)
 }
 
+pub fn session_to_run(db: State, user: User, id: Str) -> Session {
+  saved = session(db, user, id)
+  if not is_in_charge(user, saved) {
+    fail calls.forbidden("Only this session's photographer can do that.")
+  }
+
+  saved
+}
+
 // ## Dogs
 // Each `refusal` says why something isn't allowed, or is none if it is. The queries ask these too,
 // so the page offers only what the server would accept.

@@ -5,7 +5,7 @@ import ./account { joined, signed_in }
 import ./dogs { book, remove_dog, rename_dog }
 import ./main { play }
 import ./people { invited }
-import ./sessions { march, portraits }
+import ./sessions { change_to, march, portraits }
 
 // This fails if a user can see or change what's another's, or use what's only for staff. It finds
 // each export by itself. What the app is meant to share is listed here.
@@ -50,6 +50,7 @@ fn set_up_users(name: Str) -> Customer {
     (invited("clerk-{name}", :photographer), invited("left-{name}", :photographer))
   day = if name == access_test.names[0] { 6 } else { 7 }
   session_id = clerk.send(Server.sessions.post(portraits(starts: march(day, "10:00"))))
+  change_to(clerk, session_id, portraits(slots: 8, starts: march(day, "10:00")))
   book(user, session_id, "Rex Pip")
   rename_dog(user, session_id, "Rex", "Rexy")
   remove_dog(user, session_id, "Pip")
@@ -57,7 +58,7 @@ fn set_up_users(name: Str) -> Customer {
   Customer {
     people: [user],
     staff: [copy admin, copy clerk],  // They may see every user's data.
-    staff_only: ["/_calls/people/*", "/_calls/sessions/post"],
+    staff_only: ["/_calls/people/*", "/_calls/sessions/post", "/_calls/sessions/change"],
     refused: [(signed_out, "/_calls/account/my_name"), (clerk, only_for_admins)],
     leavers: [(leaver, admin.new_call(Server.people.set_disabled(leaver_id, true)))],
   }

@@ -22,6 +22,10 @@ pub fn is_in_time(tx: Tx, was: Session, now: Session) -> Bool {
   is_in_charge(tx, was) or tx.now < was.details.starts or now == was
 }
 
+pub fn is_run_by_its_photographer(tx: Tx, was: Session, now: Session) -> Bool {
+  is_in_charge(tx, was) or now.details == was.details
+}
+
 fn is_in_charge(tx: Tx, session: Session) -> Bool {
   is_theirs = session.photographer_id == tx.user_id and tx.role >= Role.photographer.rank()
   is_theirs or tx.role >= Role.coordinator.rank()

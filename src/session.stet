@@ -24,6 +24,16 @@ pub data Details {
 pub fn Details.slot_length(self) -> Duration { 1m * @slot_minutes }
 pub fn Details.ends(self) -> Moment { @starts + @slot_length() * @slot_count }
 
+// A session really begins a slot before it starts, when its first dog is fetched.
+pub fn Details.first_fetch(self) -> Moment { @starts - @slot_length() }
+
+pub fn Details.overlaps(self, other: Details) -> Bool {
+  @first_fetch() < other.ends() and other.first_fetch() < @ends()
+}
+
+// This is the most slots of the longest length, with the first fetch.
+pub const longest_session: Duration = 30m * 49
+
 pub type DogName = Text
   where not it.is_blank() and it.char_count() <= 40, "Enter a name of up to 40 characters."
 

@@ -1,7 +1,8 @@
-// Posting sessions, and listing them.
-import calls
+// Listing sessions, posting them and changing their details.
+import calls { Edit }
 import server/backend { Now, Staff, Tx, User }
 import ./access
+import ./order
 import ./session { Details, Session }
 import ./sheet
 import ./sheet { Sheet }
@@ -19,8 +20,37 @@ export query get(user: User, db: State, now: Now, id: Text) -> Sheet {
 export mutation post(_: Staff, edit db: State, edit tx: Tx, details: Details) -> Text {
   check_start(details.starts, tx.now)
   id = tx.new_id()
+  check_no_clash(db, id, details)
   db.sessions.insert(id, Session { photographer_id: tx.user_id, details })
   id
+}
+
+export mutation change(
+  user: User,
+  edit db: State,
+  edit tx: Tx,
+  id: Text,
+  change: Edit<Details>,
+) -> Details {
+  saved = access.session_to_run(db, user, id)
+  details = change.over(saved.details)
+  if details.starts != saved.details.starts { check_start(details.starts, tx.now) }
+  check_no_clash(db, id, details)
+  needed = order.slots_needed(saved.dogs)
+  if details.slot_count < needed {
+    fail calls.invalid("The dogs that are booked need {needed} slots.", field: "slot_count")
+  }
+
+  db.sessions.put(id, Session { ..saved, details })
+  details
+}
+
+fn check_no_clash(db: State, id: Str, details: Details) {
+  other = db.clash(id, details) else return
+  fail calls.invalid(
+    "That clashes with “{other.title}”. Leave a slot between sessions, to fetch the first dog.",
+    field: "starts",
+  )
 }
 
 // A start that's years away is far more likely to be a slip than a plan.

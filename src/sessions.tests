@@ -1,7 +1,8 @@
 import test_tabs { css }
 import time
 import server/scenarios { TestClient, anonymous, wait }
-import ./account { joined }
+import ./account { joined, signed_in }
+import ./dogs { book, reserving }
 import ./main { play }
 import ./people { invited }
 
@@ -27,6 +28,10 @@ pub fn sheet_of(person: TestClient, id: Str) -> Sheet { person.send(Server.sessi
 // The dogs' names in running order, with a dash for an empty slot.
 pub fn order_of(person: TestClient, id: Str) -> Text {
   sheet_of(person, id).rows.map(row => Text(row.booking?.profile.name else "-")).join(" ")
+}
+
+pub fn change_to(person: TestClient, id: Str, details: Details) {
+  _ = person.send(Server.sessions.change(id, Edit.of(sheet_of(person, id).details, details)))
 }
 
 test "only a photographer can post a session, and a visitor sees none" with scenarios {
@@ -61,5 +66,63 @@ test "sessions are listed soonest first, until they're over" with scenarios, tes
 
     wait(48h)
     expect pat.open_tab("/").texts(css("li h2")) == ["Hounds", "Seniors"]
+  })
+}
+
+test "only its photographer or a coordinator changes a session" with scenarios {
+  play(() => {
+    (admin, (pat, pat_id)) = (signed_in("admin"), invited("pat", :photographer))
+    id = pat.send(Server.sessions.post(portraits()))
+    for other in [joined("ann"), invited("quinn", :photographer).0] {
+      expect change_to(other, id, portraits(slots: 9)) fails e and e.kind is :forbidden
+    }
+
+    change_to(pat, id, portraits(slots: 9))
+    admin.send(Server.people.set_role(pat_id, :handler))
+    expect change_to(pat, id, portraits(slots: 7)) fails e and e.kind is :forbidden
+    change_to(admin, id, portraits(slots: 7))
+  })
+}
+
+test "a session is never shortened so far that a dog or an empty slot is lost" with scenarios {
+  play(() => {
+    (pat, id) = posted(portraits(slots: 8))
+    book(joined("ann"), id, "Rex Pip Ivy")
+    expect change_to(pat, id, portraits(slots: 4)) fails e
+      and e.message == "The dogs that are booked need 5 slots."
+    change_to(pat, id, portraits(slots: 5))
+    expect order_of(pat, id) == "Rex - Pip - Ivy"
+  })
+}
+
+test "a dog isn't booked from a screen that shows the session's old time" with scenarios {
+  play(() => {
+    (pat, id) = posted()
+    request = reserving(pat, id, "Rex")
+    change_to(pat, id, portraits(starts: march(7, "10:00")))
+    expect joined("ann").send(request) fails e and e.message.contains("This session has moved")
+    expect change_to(pat, id, portraits(starts: march(1, "08:00"))) fails e
+      and e.message == "That time has already passed."
+  })
+}
+
+test "there's always a slot between one session's end and the next one's start" with scenarios {
+  play(() => {
+    (pat, id) = posted(portraits(slots: 6, starts: march(6, "10:00")))
+    for clock in ["08:51", "10:00", "11:09"] {
+      expect pat.send(Server.sessions.post(portraits(starts: march(6, clock)))) fails e
+        and e.message.contains("clashes with “Portraits”")
+    }
+
+    for clock in ["08:50", "11:10"] {
+      _ = pat.send(Server.sessions.post(portraits(starts: march(6, clock))))
+    }
+
+    expect change_to(pat, id, portraits(slots: 7)) fails e and e.message.contains("clashes")
+
+    all_day = Details { ..portraits(slots: 48, starts: march(8, "10:00")), slot_minutes: 30 }
+    _ = pat.send(Server.sessions.post(all_day))
+    expect pat.send(Server.sessions.post(Details { ..all_day, starts: march(9, "10:29") })) fails _
+    _ = pat.send(Server.sessions.post(Details { ..all_day, starts: march(9, "10:30") }))
   })
 }

@@ -5,7 +5,7 @@ import server/saved_state
 import server/store
 import ./roles { Role }
 import ./rules
-import ./session { Session }
+import ./session { Details, Session, longest_session }
 
 // A form shows the message that follows each `where`.
 pub type UserName = Text
@@ -26,6 +26,17 @@ pub SessionIndexes is store.Indexes<Text, Session> {
 }
 
 pub State is store.Tables
+
+// Finds another session that needs the backdrop at some of the same time as `details`.
+pub fn State.clash(self, id: Str, details: Details) -> Details? {
+  (earliest, latest) = (details.starts - longest_session, details.starts + longest_session)
+  for row in @sessions.all_by(it => it.starts).from(earliest).through(latest) {
+    other = row.value()
+    if row.key() != id and other.details.overlaps(details) { return other.details }
+  }
+
+  none
+}
 
 pub const database = saved_state.Database<State>.new()
 
@@ -80,6 +91,17 @@ pub State is saved_state.Stored {
       all_edits(before, after, (was, now) => rules.is_in_time(tx, was, now)),
     )
     proved require kept_deadline
+
+    kept_charge = tx.keeps_rule(
+      "only its photographer or a coordinator runs a session",
+      all_edits(before, after, (was, now) => rules.is_run_by_its_photographer(tx, was, now)),
+    )
+    proved require kept_charge
+
+    tx.guard_rule("sessions don't overlap", sessions.all_changes(before.sessions, (id, _, now) => {
+      saved = now else return true
+      after.clash(id, saved.details) is none
+    }))
   }
 }
 

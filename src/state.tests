@@ -37,8 +37,8 @@ test "only staff can set someone else's name" {
   expect is_allowed("pat", current => current.names.put("ann", "Ann"))
 }
 
-fn post_for(edit current: State, photographer_id: Str) {
-  current.sessions.put("new", Session { photographer_id, details: portraits() })
+fn post_for(edit current: State, photographer_id: Str, starts: Moment = march(7, "10:00")) {
+  current.sessions.put("new", Session { photographer_id, details: portraits(starts: starts) })
 }
 
 test "only a photographer posts a session, and it stays theirs" {
@@ -69,4 +69,17 @@ test "handlers can't alter a session after its start time" {
   expect is_allowed("bo", march(6, "09:59"), current => set_dogs(edit current, dogs))
   expect not is_allowed("bo", march(6, "10:00"), current => set_dogs(edit current, dogs))
   expect is_allowed("pat", march(6, "10:00"), current => set_dogs(edit current, dogs))
+}
+
+fn lengthen(edit current: State) {
+  current.sessions.put("s", Session { ..saved_in(current), details: portraits(slots: 9) })
+}
+
+test "only its photographer or a coordinator runs a session" {
+  expect is_allowed(each("pat", "cal"), lengthen)
+  expect not is_allowed(each("ann", "quinn"), lengthen)
+}
+
+test "sessions don't overlap" {
+  expect not is_allowed("pat", current => post_for(edit current, "pat", march(6, "11:00")))
 }

@@ -13,7 +13,12 @@ view SessionScreen(id: Text) at "/sessions/{id}" in Shell {
   <title>{@sheet.details.title}</title>
   <Heading sheet={@sheet}/>
   <div class="session">
-    <aside class="stack"><ReservePanel sheet={@sheet}/></aside>
+    <aside class="stack">
+      if @sheet.is_in_charge {
+        <a class="button" href="/sessions/{id}/edit">"Edit details"</a>
+      }
+      <ReservePanel sheet={@sheet}/>
+    </aside>
     <section class="card stack">
       <hgroup>
         <h2>"Running order"</h2>
