@@ -80,3 +80,4 @@ fieldset[name=code] { display: contents }
 
 .short-form { max-width: 38rem }
 .timing { --column-width: 8rem }
+.fetch-time { min-width: 5rem; font-size: 1.1rem; font-variant-numeric: tabular-nums; color: var(--primary-text) }

@@ -3,7 +3,7 @@
 import calls
 import server/backend { User }
 import ./roles { Role }
-import ./session { Dog, Session }
+import ./session { Dog, Session, Stage }
 import ./state { State }
 
 // Everyone who is signed in may see every session. These are in order of their start.
@@ -30,11 +30,18 @@ pub fn session_to_run(db: State, user: User, id: Str) -> Session {
   saved
 }
 
-// ## Dogs
+// ## Changing a session
 // Each `refusal` says why something isn't allowed, or is none if it is. The queries ask these too,
 // so the page offers only what the server would accept.
 
+pub table lock_refusal(stage: Stage) -> Str? {
+  :open     => none
+  :locked   => "The photographer has locked the running order."
+  :canceled => "This session has been canceled."
+}
+
 pub fn booking_refusal(saved: Session, now: Moment) -> Str? {
+  if lock_refusal(saved.stage) is some(reason) { return reason }
   if now >= saved.details.starts { return "Bookings closed at this session's start time." }
   none
 }
@@ -46,7 +53,7 @@ pub fn change_refusal(user: User, saved: Session, dog: Dog, now: Moment) -> Str?
 
 // The photographer can take out any dog, even after the start time, as when a handler hasn't come.
 pub fn removal_refusal(user: User, saved: Session, dog: Dog, now: Moment) -> Str? {
-  if is_in_charge(user, saved) { return none }
+  if is_in_charge(user, saved) { return lock_refusal(saved.stage) }
   change_refusal(user, saved, dog, now)
 }
 

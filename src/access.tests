@@ -6,6 +6,7 @@ import ./dogs { book, remove_dog, rename_dog }
 import ./main { play }
 import ./people { invited }
 import ./sessions { change_to, march, portraits }
+import ./stages { make_move }
 
 // This fails if a user can see or change what's another's, or use what's only for staff. It finds
 // each export by itself. What the app is meant to share is listed here.
@@ -55,10 +56,15 @@ fn set_up_users(name: Str) -> Customer {
   rename_dog(user, session_id, "Rex", "Rexy")
   remove_dog(user, session_id, "Pip")
   book(leaver, session_id, "Moss")
+  rename_dog(leaver, session_id, "Moss", "Mossy")
+  make_move(clerk, session_id, :lock)
+  make_move(clerk, session_id, :unlock)
   Customer {
     people: [user],
     staff: [copy admin, copy clerk],  // They may see every user's data.
-    staff_only: ["/_calls/people/*", "/_calls/sessions/post", "/_calls/sessions/change"],
+    staff_only: [
+      "/_calls/people/*", "/_calls/sessions/post", "/_calls/sessions/change", "/_calls/stages/make",
+    ],
     refused: [(signed_out, "/_calls/account/my_name"), (clerk, only_for_admins)],
     leavers: [(leaver, admin.new_call(Server.people.set_disabled(leaver_id, true)))],
   }

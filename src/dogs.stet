@@ -23,7 +23,7 @@ export mutation reserve(
 
   dog = Dog { id: tx.new_id(), handler_id: user.id, profile }
   check_not_booked(saved, dog)
-  db.sessions.put(session_id, with_dog(saved, dog))
+  db.save(session_id, with_dog(saved, dog))
   dog.id
 }
 
@@ -70,7 +70,7 @@ export mutation change(
   var dogs = saved.dogs
   dogs[at].profile = profile.over(dogs[at].profile)
   check_not_booked(saved, dogs[at])
-  db.sessions.put(session_id, Session { ..saved, dogs })
+  db.save(session_id, Session { ..saved, dogs })
   dogs[at].profile
 }
 
@@ -89,7 +89,7 @@ export mutation remove(
 
   var dogs = saved.dogs
   _ = dogs.remove(at)
-  db.sessions.put(session_id, Session { ..saved, dogs })
+  db.save(session_id, Session { ..saved, dogs })
 }
 
 fn position_of(saved: Session, dog_id: Str) -> Size {

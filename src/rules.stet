@@ -18,12 +18,16 @@ pub fn bumps_nobody(tx: Tx, was: Session, now: Session) -> Bool {
   is_in_charge(tx, was) or was.dogs.all(dog => dog.handler_id == tx.user_id or now.dogs.has(dog))
 }
 
+pub fn respects_lock(was: Session, now: Session) -> Bool {
+  was.stage is :open or (now.dogs == was.dogs and now.details == was.details)
+}
+
 pub fn is_in_time(tx: Tx, was: Session, now: Session) -> Bool {
   is_in_charge(tx, was) or tx.now < was.details.starts or now == was
 }
 
 pub fn is_run_by_its_photographer(tx: Tx, was: Session, now: Session) -> Bool {
-  is_in_charge(tx, was) or now.details == was.details
+  is_in_charge(tx, was) or (now.details == was.details and now.stage == was.stage)
 }
 
 fn is_in_charge(tx: Tx, session: Session) -> Bool {

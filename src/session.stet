@@ -44,9 +44,16 @@ pub data Profile { name: DogName, kennel: Kennel = "", note: Note = "" }
 
 pub data Dog { key id: Text, handler_id: Text, profile: Profile }
 
+pub type Stage = open | locked | canceled
+
 // The dogs are kept in the order they were booked, and the running order is worked out from that.
-pub data Session { photographer_id: Text, details: Details, dogs: List<Dog> = [] }
-  where order.fits(dogs, details.slot_count)
+pub data Session {
+  photographer_id: Text,
+  details: Details,
+  dogs: List<Dog> = [],
+  stage: Stage = :open,
+  revision: Int = 0,
+} where order.fits(dogs, details.slot_count)
 
 // Each handler once, in the order of their first booking.
 pub fn Session.handler_ids(self) -> List<Text> {

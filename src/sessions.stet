@@ -33,6 +33,7 @@ export mutation change(
   change: Edit<Details>,
 ) -> Details {
   saved = access.session_to_run(db, user, id)
+  access.enforce(access.lock_refusal(saved.stage))
   details = change.over(saved.details)
   if details.starts != saved.details.starts { check_start(details.starts, tx.now) }
   check_no_clash(db, id, details)
@@ -41,7 +42,7 @@ export mutation change(
     fail calls.invalid("The dogs that are booked need {needed} slots.", field: "slot_count")
   }
 
-  db.sessions.put(id, Session { ..saved, details })
+  db.save(id, Session { ..saved, details })
   details
 }
 

@@ -4,11 +4,15 @@ import server/backend { User }
 import ./access
 import ./account
 import ./order
-import ./session { Details, Dog, Profile, Session }
+import ./session { Details, Dog, Profile, Session, Stage }
+import ./stages
+import ./stages { Move, Version }
 import ./state { State }
 
 pub data Sheet {
   key id: Text,
+  version: Version,
+  stage: Stage,
   details: Details,
   photographer: Text,
   ends: Moment,
@@ -17,6 +21,7 @@ pub data Sheet {
   my_room: Int,  // how many more dogs this person could bring
   why_closed: Text?,
   is_in_charge: Bool,
+  moves: List<Move>,
 }
 
 // One slot of the running order, counting from 0. An empty one has no booking.
@@ -40,8 +45,11 @@ pub fn of(db: State, user: User, now: Moment, id: Str, saved: Session) -> Sheet 
     rows.push(Row { slot, starts, fetch_at: starts - saved.details.slot_length(), booking })
   }
 
+  is_in_charge = access.is_in_charge(user, saved)
   Sheet {
     id,
+    version: Version { id, revision: saved.revision },
+    stage: saved.stage,
     details: saved.details,
     photographer: account.name_of(db, saved.photographer_id),
     ends: saved.details.ends(),
@@ -49,7 +57,8 @@ pub fn of(db: State, user: User, now: Moment, id: Str, saved: Session) -> Sheet 
     dog_count: saved.dogs.size,
     my_room: order.room_for(saved.dogs, user.id, saved.details.slot_count),
     why_closed: access.booking_refusal(saved, now).map(reason => Text(reason)),
-    is_in_charge: access.is_in_charge(user, saved),
+    is_in_charge,
+    moves: Move.all.filter(move => is_in_charge and stages.refusal(saved, move) is none),
   }
 }
 

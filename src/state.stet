@@ -27,12 +27,17 @@ pub SessionIndexes is store.Indexes<Text, Session> {
 
 pub State is store.Tables
 
+pub fn State.save(edit self, id: Str, changed: Session) {
+  @sessions.put(id, Session { ..changed, revision: changed.revision + 1 })
+}
+
 // Finds another session that needs the backdrop at some of the same time as `details`.
 pub fn State.clash(self, id: Str, details: Details) -> Details? {
   (earliest, latest) = (details.starts - longest_session, details.starts + longest_session)
   for row in @sessions.all_by(it => it.starts).from(earliest).through(latest) {
     other = row.value()
-    if row.key() != id and other.details.overlaps(details) { return other.details }
+    if row.key() == id or other.stage is :canceled { continue }
+    if other.details.overlaps(details) { return other.details }
   }
 
   none
@@ -86,6 +91,10 @@ pub State is saved_state.Stored {
     )
     proved require kept_places
 
+    kept_lock =
+      tx.keeps_rule("nobody alters a locked session", all_edits(before, after, rules.respects_lock))
+    proved require kept_lock
+
     kept_deadline = tx.keeps_rule(
       "handlers can't alter a session after its start time",
       all_edits(before, after, (was, now) => rules.is_in_time(tx, was, now)),
@@ -100,7 +109,7 @@ pub State is saved_state.Stored {
 
     tx.guard_rule("sessions don't overlap", sessions.all_changes(before.sessions, (id, _, now) => {
       saved = now else return true
-      after.clash(id, saved.details) is none
+      saved.stage is :canceled or after.clash(id, saved.details) is none
     }))
   }
 }

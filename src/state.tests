@@ -1,6 +1,6 @@
 // These tests break each rule in `State.rules` on purpose. The mutations never do, so nothing else
 // would notice if a rule were weakened or removed.
-import ./session { Dog, Profile }
+import ./session { Dog, Profile, Stage }
 import ./sessions { march, portraits }
 
 // Pat and Quinn are photographers, Cal is a coordinator, and the rest are handlers.
@@ -11,10 +11,15 @@ table role_of(user_id: Str) -> Role {
 }
 
 // Starts from Pat's session, in which Ann and Bo have a dog each.
-fn is_allowed(user_id: Str, now: Moment = march(1, "09:00"), make_edit: fn(edit State)) -> Bool {
+fn is_allowed(
+  user_id: Str,
+  now: Moment = march(1, "09:00"),
+  stage: Stage = :open,
+  make_edit: fn(edit State),
+) -> Bool {
   var before = State {}
   dogs = [dog_of("ann", "Rex"), dog_of("bo", "Moss")]
-  before.sessions.put("s", Session { photographer_id: "pat", details: portraits(), dogs })
+  before.sessions.put("s", Session { photographer_id: "pat", details: portraits(), dogs, stage })
   var after = copy before, tx = saved_state.fake_tx(user_id, now, role_of(user_id).rank())
   make_edit(edit after)
   saved_state.run_rules(before, after, edit tx)
@@ -78,6 +83,18 @@ fn lengthen(edit current: State) {
 test "only its photographer or a coordinator runs a session" {
   expect is_allowed(each("pat", "cal"), lengthen)
   expect not is_allowed(each("ann", "quinn"), lengthen)
+  expect is_allowed("pat", stage: :locked, unlock)
+  expect not is_allowed("ann", stage: :locked, unlock)
+}
+
+fn unlock(edit current: State) {
+  current.sessions.put("s", Session { ..saved_in(current), stage: :open })
+}
+
+test "nobody alters a locked session" {
+  dogs: List<Dog> = [dog_of("ann", "Rex")]
+  expect not is_allowed(each("bo", "pat"), stage: :locked, current => set_dogs(edit current, dogs))
+  expect not is_allowed("pat", stage: :locked, lengthen)
 }
 
 test "sessions don't overlap" {

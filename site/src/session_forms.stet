@@ -45,6 +45,9 @@ view EditSession(id: Text) at "/sessions/{id}/edit" in Shell {
     <p>"Only this session's photographer can change it."</p>
     return
   }
+  if @sheet.stage is not :open {
+    <p class="alert warning short-form">{@sheet.why_closed else ""}</p>
+  }
   <form
     class="card short-form"
     edits={edit @draft}

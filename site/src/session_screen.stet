@@ -4,6 +4,8 @@ import ../../src/sessions
 import ../../src/sheet { Sheet }
 import ./dog_forms { ReservePanel }
 import ./layout { Shell }
+import ./my_dogs
+import ./photographer_panel { PhotographerPanel }
 import ./running_order { RunningOrder }
 import ./words
 
@@ -14,8 +16,9 @@ view SessionScreen(id: Text) at "/sessions/{id}" in Shell {
   <Heading sheet={@sheet}/>
   <div class="session">
     <aside class="stack">
-      if @sheet.is_in_charge {
-        <a class="button" href="/sessions/{id}/edit">"Edit details"</a>
+      if @sheet.stage is not :canceled {
+        if @sheet.is_in_charge { <PhotographerPanel sheet={@sheet}/> }
+        if not my_dogs.in_sheet(@sheet).is_empty() { <my_dogs.MyDogsPanel sheet={@sheet}/> }
       }
       <ReservePanel sheet={@sheet}/>
     </aside>

@@ -1,12 +1,18 @@
 // How times and counts are put into words. Times are in the reader's own time zone.
 import locale
-import ../../src/sheet { Sheet }
+import ../../src/session { Profile }
+import ../../src/sheet { Booking, Sheet }
 
 pub fn clock(at: Moment) -> Text { locale.moment_time(at) }
 pub fn day(at: Moment) -> Text { locale.moment_date(at, :full) }
 pub fn hours(sheet: Sheet) -> Text { "{clock(sheet.details.starts)} – {clock(sheet.ends)}" }
 pub fn dogs(count: Int) -> Text { count.with_noun("dog", "dogs") }
 pub fn slots(count: Int) -> Text { count.with_noun("slot", "slots") }
+
+pub fn dog_and_kennel(booking: Booking) -> Text {
+  Profile { name, kennel, .. } = booking.profile
+  if kennel.is_blank() { name } else { "{name} from kennel {kennel}" }
+}
 
 // What the reader can still book.
 pub fn room(sheet: Sheet) -> Text {

@@ -1,0 +1,55 @@
+// What the photographer can do before the shoot.
+import calls
+import icons { Icon }
+import widgets/dialog
+import ../../src/sheet { Sheet }
+import ../../src/stages
+
+pub view PhotographerPanel(sheet: Sheet) {
+  live decision = calls.deciding_on(sheet.version)
+
+  <section class="card stack panel">
+    <hgroup>
+      <h2>"Behind the camera"</h2>
+      <p>{advice(sheet)}</p>
+    </hgroup>
+    if sheet.moves.has(:lock) {
+      <button class="primary" on.click={await Server.stages.make(@decision.seen, :lock)}>
+        <Icon name={icons.lock}/>"Lock the order"
+      </button>
+    }
+    <div class="row">
+      if sheet.stage is :open {
+        <a class="button" href="/sessions/{sheet.id}/edit">"Edit details"</a>
+      }
+      if sheet.moves.has(:unlock) {
+        <button on.click={await Server.stages.make(@decision.seen, :unlock)}>"Unlock"</button>
+      }
+      if sheet.moves.has(:cancel) {
+        <button
+          class="ghost"
+          on.click={
+            detail = "Every dog loses its place. This can't be undone."
+            if await dialog.confirm(
+              "Cancel {sheet.details.title}?",
+              detail,
+              accept: "Cancel it",
+              decline: "Keep it",
+              is_destructive: true,
+            ) {
+              await Server.stages.make(@decision.seen, :cancel)
+            }
+          }
+        >
+          "Cancel session"
+        </button>
+      }
+    </div>
+  </section>
+}
+
+fn advice(sheet: Sheet) -> Text {
+  if sheet.stage is :locked { return "To change a dog or a time, unlock the order first." }
+  if sheet.dog_count == 0 { return "Once a dog is booked, you can lock the order." }
+  "Lock the order before you start, so that everyone's fetch times are final."
+}

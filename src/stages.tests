@@ -1,0 +1,97 @@
+import calls { ExportCall }
+import tasks
+import server/scenarios { TestClient, kill, start }
+import ./account { joined, signed_in }
+import ./dogs { book, remove_dog, rename_dog, reserving }
+import ./main { play }
+import ./people { invited }
+import ./sessions { change_to, order_of, portraits, posted, sheet_of }
+
+with scenarios
+
+pub fn making(person: TestClient, id: Str, move: Move) -> ExportCall<()> {
+  Server.stages.make(Seen.of(sheet_of(person, id).version), move)
+}
+
+pub fn make_move(person: TestClient, id: Str, move: Move) { person.send(making(person, id, move)) }
+
+test "nobody alters a locked session, even after a restart, until it's unlocked" {
+  play(() => {
+    ((pat, id), ann) = (posted(), joined("ann"))
+    book(ann, id, "Rex Pip")
+    make_move(pat, id, :lock)
+    kill()
+    start([])
+    expect book(ann, id, "Ivy") fails e and e.message.contains("locked")
+    expect rename_dog(ann, id, "Rex", "Ivy") fails e and e.message.contains("locked")
+    expect remove_dog(ann, id, "Rex") fails e and e.message.contains("locked")
+    expect remove_dog(pat, id, "Rex") fails e and e.message.contains("locked")
+    expect change_to(pat, id, portraits(slots: 9)) fails e and e.message.contains("locked")
+    expect order_of(ann, id) == "Rex - Pip"
+
+    make_move(pat, id, :unlock)
+    remove_dog(ann, id, "Rex")
+  })
+}
+
+test "only its photographer or a coordinator makes a move" {
+  play(() => {
+    ((_, id), ann, (quinn, _)) = (posted(), joined("ann"), invited("quinn", :photographer))
+    book(ann, id, "Rex")
+    for other in [ann, quinn] {
+      expect sheet_of(other, id).moves == []
+      for move in Move.all {
+        expect make_move(other, id, move) fails e and e.kind is :forbidden
+      }
+    }
+
+    make_move(signed_in("admin"), id, :lock)
+  })
+}
+
+test "a move that the sheet doesn't offer is refused" {
+  play(() => {
+    (pat, id) = posted()
+    expect_moves(pat, id, [:cancel])
+    book(joined("ann"), id, "Rex")
+    expect_moves(pat, id, [:lock, :cancel])
+    make_move(pat, id, :lock)
+    expect_moves(pat, id, [:unlock, :cancel])
+    make_move(pat, id, :cancel)
+    expect_moves(pat, id, [])
+  })
+}
+
+fn expect_moves(pat: TestClient, id: Str, offered: List<Move>) {
+  expect sheet_of(pat, id).moves == offered
+  for move in Move.all.filter(it => not offered.has(it)) {
+    expect make_move(pat, id, move) fails e and e.kind is :invalid
+  }
+}
+
+test "when a booking and a lock race, only one of them happens" {
+  play(() => {
+    ((pat, id), ann) = (posted(), joined("ann"))
+    book(ann, id, "Rex")
+    (locking, booking) = (making(pat, id, :lock), reserving(ann, id, "Pip"))
+    simulate(only: [], () => {
+      _ = tasks.map_index(2, i => if i == 0 {
+        pat.post_call(locking)
+      } else {
+        ann.post_call(booking)
+      })
+
+      expect order_of(pat, id)
+        == if sheet_of(pat, id).stage is :locked { "Rex" } else { "Rex - Pip" }
+    })
+  })
+}
+
+test "a canceled session takes no bookings, and frees its time for another" {
+  play(() => {
+    (pat, id) = posted()
+    make_move(pat, id, :cancel)
+    expect book(joined("ann"), id, "Rex") fails e and e.message.contains("canceled")
+    _ = pat.send(Server.sessions.post(portraits()))
+  })
+}
