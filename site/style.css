@@ -81,3 +81,32 @@ fieldset[name=code] { display: contents }
 .short-form { max-width: 38rem }
 .timing { --column-width: 8rem }
 .fetch-time { min-width: 5rem; font-size: 1.1rem; font-variant-numeric: tabular-nums; color: var(--primary-text) }
+
+.stage-notice { display: flex; align-items: center; gap: 0.35rem; font-weight: 500 }
+.stage-notice svg { flex: none }
+.session:not(:has(> aside > *)) { grid-template-columns: minmax(0, 1fr) }
+.session > aside:empty { display: none }
+
+/* During the shoot */
+.order > .turn-done { border-color: var(--border); background: none; color: var(--muted-foreground) }
+.order > .turn-done .note { display: none }
+.order > .turn-current { outline: 2px solid var(--primary) }
+.order .turn-current .when, .order .fetching { font-weight: 600; color: var(--primary-text) }
+.eyebrow { font-size: 0.8rem; font-weight: 600; letter-spacing: 0.06em; text-transform: uppercase; color: var(--primary-text) }
+.controls { display: flex; flex-wrap: wrap; align-items: center; gap: 1rem 2rem; border: 2px solid var(--primary) }
+.controls .on-camera { flex: 1 1 9rem }
+.controls h2 { font-size: 2.5rem; line-height: 1.15 }
+.controls .calls { display: grid; flex: 0 1 20.5rem; gap: 0.5rem }
+.controls .calls > button { min-height: 4rem; font-size: 1.3rem }
+.up-next { font-size: 0.875rem }
+.countdown { text-align: center; color: var(--muted-foreground) }
+.countdown b { display: block; font-size: 2.25rem; line-height: 1.1; font-variant-numeric: tabular-nums; color: var(--foreground) }
+.countdown.late b { color: var(--destructive) }
+.cue-place:empty { display: contents }
+.cue { display: flex; align-items: center; gap: 1rem; padding: 1.25rem; border-radius: var(--radius); background: var(--muted) }
+.cue svg { flex: none; width: 2.5rem; height: 2.5rem }
+.cue h2 { font-size: 1.6rem; line-height: 1.2; color: inherit }
+.cue.urgent { background: var(--primary); color: var(--primary-foreground) }
+@media (max-width: 40rem) {
+  .controls .calls { flex-grow: 1 }
+}

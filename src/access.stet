@@ -35,9 +35,11 @@ pub fn session_to_run(db: State, user: User, id: Str) -> Session {
 // so the page offers only what the server would accept.
 
 pub table lock_refusal(stage: Stage) -> Str? {
-  :open     => none
-  :locked   => "The photographer has locked the running order."
-  :canceled => "This session has been canceled."
+  :open        => none
+  :locked      => "The photographer has locked the running order."
+  :shooting(_) => "The shoot has started, so the running order is locked."
+  :finished    => "This session has finished."
+  :canceled    => "This session has been canceled."
 }
 
 pub fn booking_refusal(saved: Session, now: Moment) -> Str? {

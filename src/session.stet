@@ -11,6 +11,8 @@ pub type Note = Text where it.char_count() <= 300, "Keep the note to 300 charact
 pub type SlotMinutes = Int where 2 <= it <= 30, "Choose from 2 to 30 minutes."
 pub type SlotCount = Int where 1 <= it <= 48, "Choose from 1 to 48 slots."
 
+pub type SlotNumber = Int where 0 <= it < 48
+
 // What the photographer fills in.
 pub data Details {
   title: Title,
@@ -44,7 +46,10 @@ pub data Profile { name: DogName, kennel: Kennel = "", note: Note = "" }
 
 pub data Dog { key id: Text, handler_id: Text, profile: Profile }
 
-pub type Stage = open | locked | canceled
+// The slot that the photographer last called, counting from 0, and when they did.
+pub data Call { slot: SlotNumber, at: Moment }
+
+pub type Stage = open | locked | shooting(Call) | finished | canceled
 
 // The dogs are kept in the order they were booked, and the running order is worked out from that.
 pub data Session {
@@ -64,3 +69,19 @@ pub fn Session.handler_ids(self) -> List<Text> {
 
   ids
 }
+
+// Shoots seldom keep to time, so once one is under way its slots count from the latest call.
+pub fn Session.slot_start(self, slot: Int) -> Moment {
+  if @stage is :shooting(call) and slot >= call.slot {
+    return call.at + @details.slot_length() * (slot - call.slot)
+  }
+
+  @details.starts + @details.slot_length() * slot
+}
+
+// A photographer may forget to finish, or work from a printout, so time ends a session too.
+pub fn Session.is_over(self, now: Moment) -> Bool {
+  @stage is :finished or now > @slot_start(@details.slot_count) + overrun
+}
+
+pub const overrun: Duration = 3h

@@ -16,6 +16,7 @@ pub data Sheet {
   details: Details,
   photographer: Text,
   ends: Moment,
+  is_over: Bool,
   rows: List<Row>,  // up to the last dog, and without the free slots that follow it
   dog_count: Int,
   my_room: Int,  // how many more dogs this person could bring
@@ -25,7 +26,9 @@ pub data Sheet {
 }
 
 // One slot of the running order, counting from 0. An empty one has no booking.
-pub data Row { key slot: Int, starts: Moment, fetch_at: Moment, booking: Booking? }
+pub data Row { key slot: Int, starts: Moment, fetch_at: Moment, turn: Turn, booking: Booking? }
+
+pub type Turn = later | next | current | done
 
 pub data Booking {
   dog_id: Text,
@@ -40,9 +43,10 @@ pub data Booking {
 pub fn of(db: State, user: User, now: Moment, id: Str, saved: Session) -> Sheet {
   var rows = List<Row>()
   for slot, dog in order.running_order(saved.dogs) {
-    starts = saved.details.starts + saved.details.slot_length() * slot
+    starts = saved.slot_start(slot)
     booking = dog.map(it => booking_of(db, user, now, saved, it))
-    rows.push(Row { slot, starts, fetch_at: starts - saved.details.slot_length(), booking })
+    fetch_at = starts - saved.details.slot_length()
+    rows.push(Row { slot, starts, fetch_at, turn: turn_of(slot, saved, now), booking })
   }
 
   is_in_charge = access.is_in_charge(user, saved)
@@ -53,12 +57,25 @@ pub fn of(db: State, user: User, now: Moment, id: Str, saved: Session) -> Sheet 
     details: saved.details,
     photographer: account.name_of(db, saved.photographer_id),
     ends: saved.details.ends(),
+    is_over: saved.is_over(now),
     rows,
     dog_count: saved.dogs.size,
     my_room: order.room_for(saved.dogs, user.id, saved.details.slot_count),
     why_closed: access.booking_refusal(saved, now).map(reason => Text(reason)),
     is_in_charge,
-    moves: Move.all.filter(move => is_in_charge and stages.refusal(saved, move) is none),
+    moves: Move.all.filter(move => is_in_charge and stages.refusal(saved, move, now) is none),
+  }
+}
+
+fn turn_of(slot: Int, saved: Session, now: Moment) -> Turn {
+  match saved.stage {
+    // Nobody calls for the first dog, so it goes by the clock.
+    :locked if slot == 0 and now >= saved.details.first_fetch() and not saved.is_over(now) => :next
+    :shooting(call) if slot < call.slot => :done
+    :shooting(call) if slot == call.slot => :current
+    :shooting(call) if slot == call.slot + 1 => :next
+    :finished => :done
+    else => :later
   }
 }
 

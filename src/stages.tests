@@ -1,11 +1,11 @@
 import calls { ExportCall }
 import tasks
-import server/scenarios { TestClient, kill, start }
+import server/scenarios { TestClient, kill, start, wait }
 import ./account { joined, signed_in }
 import ./dogs { book, remove_dog, rename_dog, reserving }
 import ./main { play }
 import ./people { invited }
-import ./sessions { change_to, order_of, portraits, posted, sheet_of }
+import ./sessions { change_to, march, order_of, portraits, posted, sheet_of }
 
 with scenarios
 
@@ -93,5 +93,47 @@ test "a canceled session takes no bookings, and frees its time for another" {
     make_move(pat, id, :cancel)
     expect book(joined("ann"), id, "Rex") fails e and e.message.contains("canceled")
     _ = pat.send(Server.sessions.post(portraits()))
+  })
+}
+
+test "a shoot goes through every slot, can go back, and is never unlocked or canceled" {
+  play(() => {
+    ((pat, id), ann) = (posted(portraits(starts: march(1, "10:30"))), joined("ann"))
+    book(ann, id, "Rex Pip")
+    make_move(pat, id, :lock)
+    expect_moves(pat, id, [:unlock, :cancel])
+    wait(30m)
+    expect_moves(pat, id, [:unlock, :next, :cancel])
+
+    for turns in ["current next later", "done current next", "done done current"] {
+      make_move(pat, id, :next)
+      expect turns_of(ann, id) == turns
+      expect_moves(pat, id, [:next, :back])
+      expect remove_dog(ann, id, "Pip") fails e and e.message.contains("locked")
+    }
+
+    make_move(pat, id, :next)
+    expect turns_of(ann, id) == "done done done" and sheet_of(ann, id).is_over
+    expect_moves(pat, id, [:back])
+    make_move(pat, id, :back)
+    expect turns_of(ann, id) == "done done current"
+    for _ in 0..3 { make_move(pat, id, :back) }
+    expect sheet_of(ann, id).stage is :locked
+  })
+}
+
+fn turns_of(person: TestClient, id: Str) -> Text {
+  sheet_of(person, id).rows.map(row => Text(row.turn.name)).join(" ")
+}
+
+test "two devices that both call the next dog don't skip one" {
+  play(() => {
+    (pat, id) = posted(portraits(starts: march(1, "09:30")))
+    book(joined("ann"), id, "Rex Pip")
+    make_move(pat, id, :lock)
+    calling = making(pat, id, :next)
+    pat.send(calling)
+    expect signed_in("admin").send(calling) fails e and e.code == "changed_elsewhere"
+    expect turns_of(pat, id) == "current next later"
   })
 }

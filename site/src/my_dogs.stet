@@ -1,4 +1,5 @@
 // A handler's own dogs in a session, and when to fetch each.
+import ../../src/session { Stage }
 import ../../src/sheet { Booking, Row, Sheet }
 import ./words
 
@@ -15,12 +16,15 @@ pub view MyDogsPanel(sheet: Sheet) {
   <section class="card stack my-dogs">
     <hgroup>
       <h2>"When to fetch your dogs"</h2>
-      <p>{certainty(sheet)}</p>
+      <p>{certainty(sheet.stage)}</p>
     </hgroup>
     <ul class="list">
-      for (row, booking) in in_sheet(sheet) key booking.dog_id {
+      for (row, booking) in in_sheet(sheet).filter(((it, _)) => it.turn is not :done)
+          key booking.dog_id {
         <li>
-          <b class="fetch-time">{words.clock(row.fetch_at)}</b>
+          <b class="fetch-time">
+            if row.turn is :current { "Posing" } else { {words.clock(row.fetch_at)} }
+          </b>
           <div>
             {words.dog_and_kennel(booking)}
             <small>"Portrait at {words.clock(row.starts)}"</small>
@@ -31,10 +35,8 @@ pub view MyDogsPanel(sheet: Sheet) {
   </section>
 }
 
-fn certainty(sheet: Sheet) -> Str {
-  if sheet.stage is :open {
-    "These times may change until the order is locked."
-  } else {
-    "The order is locked."
-  }
+table certainty(stage: Stage) -> Str {
+  :open        => "These times may change until the order is locked."
+  :shooting(_) => "These times follow the photographer's calls."
+  else         => "The order is locked."
 }

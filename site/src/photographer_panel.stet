@@ -1,4 +1,4 @@
-// What the photographer can do before the shoot.
+// What the photographer can do before and after the shoot.
 import calls
 import icons { Icon }
 import widgets/dialog
@@ -18,12 +18,26 @@ pub view PhotographerPanel(sheet: Sheet) {
         <Icon name={icons.lock}/>"Lock the order"
       </button>
     }
+    if sheet.stage is :locked {
+      <button
+        class="primary"
+        disabled={not sheet.moves.has(:next)}
+        on.click={await Server.stages.make(@decision.seen, :next)}
+      >
+        <Icon name={icons.play}/>"Start the shoot"
+      </button>
+    }
     <div class="row">
       if sheet.stage is :open {
         <a class="button" href="/sessions/{sheet.id}/edit">"Edit details"</a>
       }
       if sheet.moves.has(:unlock) {
         <button on.click={await Server.stages.make(@decision.seen, :unlock)}>"Unlock"</button>
+      }
+      if sheet.moves.has(:back) {
+        <button on.click={await Server.stages.make(@decision.seen, :back)}>
+          "Back to the last dog"
+        </button>
       }
       if sheet.moves.has(:cancel) {
         <button
@@ -49,7 +63,12 @@ pub view PhotographerPanel(sheet: Sheet) {
 }
 
 fn advice(sheet: Sheet) -> Text {
-  if sheet.stage is :locked { return "To change a dog or a time, unlock the order first." }
+  if sheet.stage is :finished { return "That's a wrap. Thank you!" }
+  if sheet.moves.has(:next) { return "Start when the first dog is in front of you." }
+  if sheet.stage is :locked {
+    return "You can start from an hour before the first portrait."
+  }
+
   if sheet.dog_count == 0 { return "Once a dog is booked, you can lock the order." }
   "Lock the order before you start, so that everyone's fetch times are final."
 }

@@ -19,14 +19,14 @@ pub view RunningOrder(sheet: Sheet) {
       if row.booking is some(booking) {
         <DogLine sheet={sheet} row={row} booking={booking}/>
       } else {
-        <li class="gap">
-          <span class="when">{words.clock(row.starts)}</span>
+        <li class="gap turn-{row.turn.name}">
+          <When row={row}/>
           <p class="what">"Empty slot, while {fetching_during(sheet, row)}"</p>
         </li>
       }
     }
   </ol>
-  if @free_slots > 0 and not sheet.rows.is_empty() {
+  if @free_slots > 0 and sheet.stage is :open and not sheet.rows.is_empty() {
     <p class="free muted">"{words.slots(@free_slots)} left at the end"</p>
   }
 }
@@ -37,9 +37,23 @@ pub fn fetching_during(sheet: Sheet, row: Row) -> Text {
   "{next.handler} fetches {next.profile.name}"
 }
 
+view When(row: Row) {
+  <span class="when">
+    match row.turn {
+      :done => "Done"
+      :current => "Now"
+      else => "{words.clock(row.starts)}"
+    }
+  </span>
+}
+
 view DogLine(sheet: Sheet, row: Row, booking: Booking) {
-  <li class="handler-{color_of(booking)}" class.mine={booking.is_mine} tabindex="-1">
-    <span class="when">{words.clock(row.starts)}</span>
+  <li
+    class="handler-{color_of(booking)} turn-{row.turn.name}"
+    class.mine={booking.is_mine}
+    tabindex="-1"
+  >
+    <When row={row}/>
     <div class="what">
       <h3>{booking.profile.name}</h3>
       <p class="facts">
@@ -47,7 +61,8 @@ view DogLine(sheet: Sheet, row: Row, booking: Booking) {
           if booking.is_mine { "{booking.handler} (you)" } else { {booking.handler} }
         </span>
         if not booking.profile.kennel.is_blank() { <span>"Kennel {booking.profile.kennel}"</span> }
-        <span>"Fetch at {words.clock(row.fetch_at)}"</span>
+        if row.turn is :next { <span class="fetching">"Fetch now"</span> }
+        if row.turn is :later { <span>"Fetch at {words.clock(row.fetch_at)}"</span> }
       </p>
       if not booking.profile.note.is_blank() { <p class="note">{booking.profile.note}</p> }
     </div>

@@ -7,6 +7,7 @@ import ./layout { Shell }
 import ./my_dogs
 import ./photographer_panel { PhotographerPanel }
 import ./running_order { RunningOrder }
+import ./shoot
 import ./words
 
 view SessionScreen(id: Text) at "/sessions/{id}" in Shell {
@@ -14,14 +15,12 @@ view SessionScreen(id: Text) at "/sessions/{id}" in Shell {
 
   <title>{@sheet.details.title}</title>
   <Heading sheet={@sheet}/>
+  if @sheet.is_in_charge and @sheet.rows.first_where(row => row.turn is :current) is some(current) {
+    <shoot.Controls sheet={@sheet} current={current}/>
+  }
+  <shoot.Cue sheet={@sheet}/>
   <div class="session">
-    <aside class="stack">
-      if @sheet.stage is not :canceled {
-        if @sheet.is_in_charge { <PhotographerPanel sheet={@sheet}/> }
-        if not my_dogs.in_sheet(@sheet).is_empty() { <my_dogs.MyDogsPanel sheet={@sheet}/> }
-      }
-      <ReservePanel sheet={@sheet}/>
-    </aside>
+    <SidePanels sheet={@sheet}/>
     <section class="card stack">
       <hgroup>
         <h2>"Running order"</h2>
@@ -41,8 +40,27 @@ view Heading(sheet: Sheet) {
       <span><Icon name={icons.map_pin}/>{sheet.details.place}</span>
       <span><Icon name={icons.camera}/>{sheet.photographer}</span>
     </p>
+    if sheet.stage is not :open {
+      <p class="stage-notice" class.danger={sheet.stage is :canceled}>
+        <Icon name={icons.lock}/>{sheet.why_closed else ""}
+      </p>
+    }
     if not sheet.details.note.is_blank() { <p class="note">{sheet.details.note}</p> }
   </div>
+}
+
+view SidePanels(sheet: Sheet) {
+  live has_dogs_to_fetch = sheet.stage is not :canceled
+    and not sheet.is_over
+    and my_dogs.in_sheet(sheet).any(((row, _)) => row.turn is not :done)
+
+  <aside class="stack">
+    if sheet.is_in_charge and sheet.stage is :open | :locked | :finished {
+      <PhotographerPanel sheet={sheet}/>
+    }
+    if @has_dogs_to_fetch { <my_dogs.MyDogsPanel sheet={sheet}/> }
+    if sheet.stage is :open { <ReservePanel sheet={sheet}/> }
+  </aside>
 }
 
 fn totals(sheet: Sheet) -> Text {

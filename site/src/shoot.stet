@@ -1,0 +1,115 @@
+// The top of the screen during a shoot. The photographer calls each slot, and each handler is told
+// what to do now.
+import calls { Seen }
+import icons { Icon }
+import ../../src/sheet { Row, Sheet }
+import ../../src/stages
+import ./my_dogs
+import ./running_order { fetching_during }
+import ./words
+
+pub view Controls(sheet: Sheet, current: Row) {
+  live following = sheet.rows.get(current.slot + 1).map(row => copy row)
+
+  <section class="card controls">
+    <div class="on-camera">
+      <p class="eyebrow">"Slot {current.slot + 1} of {sheet.rows.size}"</p>
+      if current.booking is some(booking) {
+        <h2>{booking.profile.name}</h2>
+        <p>"with {booking.handler}"</p>
+        if not booking.profile.note.is_blank() { <p class="note muted">{booking.profile.note}</p> }
+      } else {
+        <h2>"Empty slot"</h2>
+        <p>"while {fetching_during(sheet, current)}"</p>
+      }
+    </div>
+    <Countdown until={current.starts + 1m * sheet.details.slot_minutes}/>
+    <div class="calls">
+      // The stage is meant to keep changing as they watch, so only the server checks what was seen.
+      <button class="primary" on.click={await Server.stages.make(Seen.of(sheet.version), :next)}>
+        {call_for(@following)}
+      </button>
+      <div class="row">
+        <button
+          class="ghost small"
+          on.click={await Server.stages.make(Seen.of(sheet.version), :back)}
+        >
+          <Icon name={icons.undo_2}/>"Go back"
+        </button>
+        if @following?.booking is some(next) {
+          <p class="up-next muted end">"Next: {next.profile.name}, with {next.handler}"</p>
+        }
+      </div>
+    </div>
+  </section>
+}
+
+fn call_for(following: Row?) -> Str {
+  row = following else return "Finish the shoot"
+  if row.booking is none { "Start the empty slot" } else { "Next dog, please" }
+}
+
+view Countdown(until: Moment) {
+  var now = Clock.now()
+  live seconds = (until - @now).ms().ceil_div(1000)
+
+  task tick {
+    restart on until
+
+    loop {
+      @now = Clock.now()
+      await sleep(1s)
+    }
+  }
+
+  <p class="countdown" class.late={@seconds < 0} role="timer">
+    <b>"{@seconds.abs() / 60}:{(@seconds.abs() % 60).zero_pad(2)}"</b>
+    if @seconds < 0 { " over" } else { " left" }
+  </p>
+}
+
+data Advice { headline: Text, detail: Text, is_urgent: Bool = false }
+
+pub view Cue(sheet: Sheet) {
+  <div class="cue-place" role="status">
+    if advice_for(sheet) is some(advice) {
+      <div class="cue" class.urgent={advice.is_urgent}>
+        <Icon name={icons.paw_print}/>
+        <div><h2>{advice.headline}</h2><p>{advice.detail}</p></div>
+      </div>
+    }
+  </div>
+}
+
+fn advice_for(sheet: Sheet) -> Advice? {
+  mine = my_dogs.in_sheet(sheet)
+  if sheet.is_over or mine.is_empty() { return none }
+  to_come = mine.filter(((row, _)) => row.turn is not :done)
+  (row, booking) = to_come.first() else return Advice {
+    headline: "Your dogs are all done",
+    detail: "Thank you for bringing them.",
+  }
+
+  match row.turn {
+    :current => Advice {
+      headline: "You're on, with {booking.profile.name}",
+      detail: if to_come.get(1) is some((_, after)) {
+        "Next you'll fetch {words.dog_and_kennel(after)}."
+      } else {
+        "This is your last dog in this session."
+      },
+    }
+    :next => Advice {
+      headline: "Fetch {words.dog_and_kennel(booking)} now",
+      detail: "The portrait is next, at about {words.clock(row.starts)}.",
+      is_urgent: true,
+    }
+    else => {
+      :shooting(call) = sheet.stage else return none
+      Advice {
+        headline: "Fetch {words.dog_and_kennel(booking)} in {words.slots(row.slot - 1 - call.slot)}",
+        detail: "That's at about {words.clock(row.fetch_at)}, if the shoot keeps to time.",
+      }
+    }
+  }
+}
