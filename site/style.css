@@ -110,3 +110,29 @@ fieldset[name=code] { display: contents }
 @media (max-width: 40rem) {
   .controls .calls { flex-grow: 1 }
 }
+
+/* A block for each slot */
+.strip { display: flex; gap: 3px; height: 1.1rem }
+.strip > span { flex: 1; border: 1px dashed var(--input); border-radius: 0.3rem; opacity: 0.6 }
+.strip > .booked { border: 0; background: var(--handler); opacity: 1 }
+.strip > .done { opacity: 0.3 }
+.strip > .gap { border: 0; background: repeating-linear-gradient(135deg, var(--input) 0 2px, transparent 2px 6px) }
+
+/* The list of sessions */
+.session-cards { display: grid; gap: 1rem; margin-block: 0; padding: 0; list-style: none }
+.session-card { position: relative; display: grid; grid-template-columns: auto minmax(0, 1fr); gap: 1.25rem; align-items: start; margin: 0 }
+.session-card:hover { border-color: var(--primary) }
+.session-card > .stack { --gap: 0.65rem }
+.session-card h2 { font-size: 1.35rem }
+.session-card h2 a { color: inherit; text-decoration: none }
+.session-card h2 a::after { content: ""; position: absolute; inset: 0 }
+.date-tile { display: grid; width: 5rem; overflow: hidden; border: 1px solid var(--border); border-radius: 0.5rem; text-align: center }
+.date-tile span { padding: 0.15rem; background: var(--primary); color: var(--primary-foreground); font-size: 0.8rem; font-weight: 600; text-transform: uppercase }
+.date-tile b { padding-block: 0.6rem; font-family: var(--font-heading); font-size: 1.15rem }
+.fetches { display: flex; flex-wrap: wrap; gap: 0.4rem; margin: 0; padding: 0; list-style: none }
+.fetches li { margin: 0; padding: 0.2rem 0.7rem; border-radius: 1rem; background: color-mix(in oklab, var(--primary) 12%, transparent); font-size: 0.875rem }
+@media (max-width: 40rem) {
+  .session-card { gap: 0.75rem }
+  .date-tile { width: 3.75rem }
+  .date-tile b { font-size: 0.95rem }
+}

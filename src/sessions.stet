@@ -3,13 +3,17 @@ import calls { Edit }
 import server/backend { Now, Staff, Tx, User }
 import ./access
 import ./order
-import ./session { Details, Session }
+import ./session { Details, Session, longest_session, overrun }
 import ./sheet
 import ./sheet { Sheet }
 import ./state { State }
 
+// A canceled session stays on the list for those who had dogs in it, so that they don't turn up.
 export query upcoming(user: User, db: State, now: Now) -> List<Sheet> {
-  access.sessions_from(db, user, now).map(((id, saved)) => sheet.of(db, user, now, id, saved))
+  access.sessions_from(db, user, now - longest_session - overrun)
+    .filter(((_, saved)) => not saved.is_over(now))
+    .map(((id, saved)) => sheet.of(db, user, now, id, saved))
+    .filter(it => it.status is not :canceled or it.rows.any(row => row.booking?.is_mine == true))
 }
 
 export query get(user: User, db: State, now: Now, id: Text) -> Sheet {

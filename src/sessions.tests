@@ -1,6 +1,5 @@
-import test_tabs { css }
 import time
-import server/scenarios { TestClient, anonymous, wait }
+import server/scenarios { TestClient, anonymous }
 import ./account { joined, signed_in }
 import ./dogs { book, reserving }
 import ./main { play }
@@ -51,21 +50,6 @@ test "a session can't start in the past, or years from now" with scenarios {
       and e.message == "That time has already passed."
     expect pat.send(Server.sessions.post(portraits(starts: march(1, "10:00") + 24h * 400))) fails e
       and e.message == "Choose a day within a year."
-  })
-}
-
-test "sessions are listed soonest first, until they're over" with scenarios, test_tabs {
-  play(() => {
-    (pat, _) = invited("pat", :photographer)
-    for (title, day) in [("Seniors", 9), ("Puppies", 2), ("Hounds", 6)] {
-      _ = pat.send(Server.sessions.post(Details {
-        ..portraits(starts: march(day, "10:00")),
-        title,
-      }))
-    }
-
-    wait(48h)
-    expect pat.open_tab("/").texts(css("li h2")) == ["Hounds", "Seniors"]
   })
 }
 

@@ -13,10 +13,10 @@ pub data Sheet {
   key id: Text,
   version: Version,
   stage: Stage,
+  status: Status,
   details: Details,
   photographer: Text,
   ends: Moment,
-  is_over: Bool,
   rows: List<Row>,  // up to the last dog, and without the free slots that follow it
   dog_count: Int,
   my_room: Int,  // how many more dogs this person could bring
@@ -24,6 +24,9 @@ pub data Sheet {
   is_in_charge: Bool,
   moves: List<Move>,
 }
+
+// A session's stage as a reader would put it, which also depends on the time and on the bookings.
+pub type Status = open | full | closed | locked | under_way | over | canceled
 
 // One slot of the running order, counting from 0. An empty one has no booking.
 pub data Row { key slot: Int, starts: Moment, fetch_at: Moment, turn: Turn, booking: Booking? }
@@ -54,16 +57,28 @@ pub fn of(db: State, user: User, now: Moment, id: Str, saved: Session) -> Sheet 
     id,
     version: Version { id, revision: saved.revision },
     stage: saved.stage,
+    status: status_of(saved, now),
     details: saved.details,
     photographer: account.name_of(db, saved.photographer_id),
     ends: saved.details.ends(),
-    is_over: saved.is_over(now),
     rows,
     dog_count: saved.dogs.size,
     my_room: order.room_for(saved.dogs, user.id, saved.details.slot_count),
     why_closed: access.booking_refusal(saved, now).map(reason => Text(reason)),
     is_in_charge,
     moves: Move.all.filter(move => is_in_charge and stages.refusal(saved, move, now) is none),
+  }
+}
+
+pub fn status_of(saved: Session, now: Moment) -> Status {
+  match saved.stage {
+    :canceled => :canceled
+    _ if saved.is_over(now) => :over
+    :open if now >= saved.details.starts => :closed
+    :open if saved.dogs.size == saved.details.slot_count => :full
+    :open => :open
+    :locked => :locked
+    else => :under_way
   }
 }
 

@@ -113,7 +113,7 @@ test "a shoot goes through every slot, can go back, and is never unlocked or can
     }
 
     make_move(pat, id, :next)
-    expect turns_of(ann, id) == "done done done" and sheet_of(ann, id).is_over
+    expect turns_of(ann, id) == "done done done" and sheet_of(ann, id).status is :over
     expect_moves(pat, id, [:back])
     make_move(pat, id, :back)
     expect turns_of(ann, id) == "done done current"

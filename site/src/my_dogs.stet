@@ -12,6 +12,11 @@ pub fn in_sheet(sheet: Sheet) -> List<(Row, Booking)> {
   mine
 }
 
+pub fn still_to_come(sheet: Sheet) -> List<(Row, Booking)> {
+  if sheet.status is :over | :canceled { return [] }
+  in_sheet(sheet).filter(((row, _)) => row.turn is not :done)
+}
+
 pub view MyDogsPanel(sheet: Sheet) {
   <section class="card stack my-dogs">
     <hgroup>
@@ -19,8 +24,7 @@ pub view MyDogsPanel(sheet: Sheet) {
       <p>{certainty(sheet.stage)}</p>
     </hgroup>
     <ul class="list">
-      for (row, booking) in in_sheet(sheet).filter(((it, _)) => it.turn is not :done)
-          key booking.dog_id {
+      for (row, booking) in still_to_come(sheet) key booking.dog_id {
         <li>
           <b class="fetch-time">
             if row.turn is :current { "Posing" } else { {words.clock(row.fetch_at)} }

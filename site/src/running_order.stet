@@ -2,10 +2,8 @@
 import icons { Icon }
 import ../../src/sheet { Booking, Row, Sheet }
 import ./dog_forms { DogButtons }
+import ./session_parts { color_of }
 import ./words
-
-// Colors repeat in a session with many handlers, so a name is always shown beside one.
-pub fn color_of(booking: Booking) -> Int { booking.handler_number % 8 }
 
 pub view RunningOrder(sheet: Sheet) {
   live free_slots = sheet.details.slot_count - sheet.rows.size

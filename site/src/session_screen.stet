@@ -7,6 +7,7 @@ import ./layout { Shell }
 import ./my_dogs
 import ./photographer_panel { PhotographerPanel }
 import ./running_order { RunningOrder }
+import ./session_parts { SlotStrip, StatusBadge }
 import ./shoot
 import ./words
 
@@ -26,6 +27,7 @@ view SessionScreen(id: Text) at "/sessions/{id}" in Shell {
         <h2>"Running order"</h2>
         <p class="totals">{totals(@sheet)}</p>
       </hgroup>
+      <SlotStrip sheet={@sheet}/>
       <RunningOrder sheet={@sheet}/>
     </section>
   </div>
@@ -33,7 +35,7 @@ view SessionScreen(id: Text) at "/sessions/{id}" in Shell {
 
 view Heading(sheet: Sheet) {
   <div class="session-heading">
-    <h1>{sheet.details.title}</h1>
+    <div class="row"><h1>{sheet.details.title}</h1><StatusBadge status={sheet.status}/></div>
     <p class="facts">
       <span><Icon name={icons.calendar}/>{words.day(sheet.details.starts)}</span>
       <span><Icon name={icons.clock}/>{words.hours(sheet)}</span>
@@ -50,15 +52,11 @@ view Heading(sheet: Sheet) {
 }
 
 view SidePanels(sheet: Sheet) {
-  live has_dogs_to_fetch = sheet.stage is not :canceled
-    and not sheet.is_over
-    and my_dogs.in_sheet(sheet).any(((row, _)) => row.turn is not :done)
-
   <aside class="stack">
     if sheet.is_in_charge and sheet.stage is :open | :locked | :finished {
       <PhotographerPanel sheet={sheet}/>
     }
-    if @has_dogs_to_fetch { <my_dogs.MyDogsPanel sheet={sheet}/> }
+    if not my_dogs.still_to_come(sheet).is_empty() { <my_dogs.MyDogsPanel sheet={sheet}/> }
     if sheet.stage is :open { <ReservePanel sheet={sheet}/> }
   </aside>
 }

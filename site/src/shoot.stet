@@ -82,9 +82,8 @@ pub view Cue(sheet: Sheet) {
 }
 
 fn advice_for(sheet: Sheet) -> Advice? {
-  mine = my_dogs.in_sheet(sheet)
-  if sheet.is_over or mine.is_empty() { return none }
-  to_come = mine.filter(((row, _)) => row.turn is not :done)
+  if sheet.status is :over | :canceled or my_dogs.in_sheet(sheet).is_empty() { return none }
+  to_come = my_dogs.still_to_come(sheet)
   (row, booking) = to_come.first() else return Advice {
     headline: "Your dogs are all done",
     detail: "Thank you for bringing them.",
