@@ -3,18 +3,30 @@
 @palette { color: #b4501e; gray: warm }
 
 :root {
-  --radius: 0.75rem;
+  --radius: 0.6rem;
+  --font-size: 0.9375rem;
   --font-heading: "Iowan Old Style", Charter, "Bitstream Charter", Georgia, serif;
 }
 
 /* The frame */
 .brand { font-family: var(--font-heading); font-size: 1.15rem }
-.brand svg { color: var(--primary-text) }
 .me { display: flex; align-items: center; gap: 0.5rem; color: inherit; text-decoration: none }
 main { overflow-wrap: anywhere }
-h1 { font-size: 2rem }
+h1 { font-size: clamp(1.6rem, 6vw, 2.1rem) }
+.order h3, .controls h2, .cue h2, .session-card h2 { font-family: var(--font-heading) }
+:is(.session-heading, .what, .on-camera, .cue > div) > * { margin-block: 0 }
+.short-form { max-width: 38rem }
+.timing { --column-width: 8rem }
 
 /* Signing in */
+.welcome { display: flex; flex-wrap: wrap; place-content: center; align-items: center; gap: 2rem 5rem; min-height: 100dvh; padding: 2rem 1rem }
+.welcome > .stack { flex: 0 1 26rem }
+.welcome > .stack h1 { font-size: clamp(2.25rem, 9vw, 3.25rem); line-height: 1.1 }
+.welcome .lead { font-size: 1.15rem; color: var(--muted-foreground) }
+.welcome .sign-in { margin: 0 }
+.parade { display: flex; gap: 0.5rem }
+.parade span { display: grid; place-items: center; width: 3.5rem; height: 3.5rem; border-radius: 1rem; background: var(--handler); color: #1c1917 }
+.parade svg { width: 2rem; height: 2rem }
 .sign-in { width: 100%; max-width: 24rem; margin-inline: auto }
 .signed-out { visibility: hidden }
 .sign-in-again { width: 26rem; border: 0; background: none; box-shadow: none }
@@ -45,7 +57,8 @@ fieldset[name=code] { display: contents }
 .note { white-space: pre-line }
 
 /* A session */
-.session-heading { display: grid; gap: 0.5rem }
+.session-heading { display: grid; gap: 0.5rem; margin-block-end: 1.25rem }
+.panel > button, .reserve form > button { width: 100% }
 .session { display: grid; gap: 1.25rem; grid-template-columns: minmax(0, 1fr); align-items: start }
 .name-and-kennel { display: grid; gap: 0.75rem; grid-template-columns: minmax(0, 1fr) 6.5rem }
 @media screen and (min-width: 56rem) {
@@ -57,7 +70,7 @@ fieldset[name=code] { display: contents }
 .order { display: grid; gap: 0.375rem; margin: 0; padding: 0; list-style: none }
 .order > li {
   display: grid;
-  grid-template-columns: 4.5rem minmax(0, 1fr) auto;
+  grid-template-columns: 4.75rem minmax(0, 1fr) auto;
   gap: 0.75rem;
   align-items: center;
   margin: 0;
@@ -71,15 +84,12 @@ fieldset[name=code] { display: contents }
 .order > li.gap { border-inline-start: 5px dotted var(--border); background: none; color: var(--muted-foreground) }
 .order .when { font-weight: 600; font-variant-numeric: tabular-nums; white-space: nowrap }
 .order .gap .when { font-weight: 400 }
-.order h3 { font-size: 1.2rem }
+.order h3 { font-size: 1.3rem }
 .order .facts, .order .note { font-size: 0.875rem }
 .order .note { font-style: italic }
 .order .handler { font-weight: 600; color: var(--handler-text) }
 .dog-buttons { display: flex }
-.free { padding: 0.6rem; border: 1px dashed var(--border); border-radius: 0.4rem; text-align: center }
-
-.short-form { max-width: 38rem }
-.timing { --column-width: 8rem }
+.free { max-width: none; padding: 0.6rem; border: 1px dashed var(--border); border-radius: 0.4rem; text-align: center }
 .fetch-time { min-width: 5rem; font-size: 1.1rem; font-variant-numeric: tabular-nums; color: var(--primary-text) }
 
 .stage-notice { display: flex; align-items: center; gap: 0.35rem; font-weight: 500 }
@@ -88,7 +98,7 @@ fieldset[name=code] { display: contents }
 .session > aside:empty { display: none }
 
 /* During the shoot */
-.order > .turn-done { border-color: var(--border); background: none; color: var(--muted-foreground) }
+.order > li.turn-done { border-color: var(--border); background: none; color: var(--muted-foreground) }
 .order > .turn-done .note { display: none }
 .order > .turn-current { outline: 2px solid var(--primary) }
 .order .turn-current .when, .order .fetching { font-weight: 600; color: var(--primary-text) }
@@ -113,10 +123,10 @@ fieldset[name=code] { display: contents }
 
 /* A block for each slot */
 .strip { display: flex; gap: 3px; height: 1.1rem }
-.strip > span { flex: 1; border: 1px dashed var(--input); border-radius: 0.3rem; opacity: 0.6 }
-.strip > .booked { border: 0; background: var(--handler); opacity: 1 }
+.strip > span { flex: 1; box-sizing: border-box; border: 1px dashed var(--input); border-radius: 0.3rem; opacity: 0.6 }
+.strip > .booked { border-color: transparent; background: var(--handler); opacity: 1 }
 .strip > .done { opacity: 0.3 }
-.strip > .gap { border: 0; background: repeating-linear-gradient(135deg, var(--input) 0 2px, transparent 2px 6px) }
+.strip > .gap { border-color: transparent; background: repeating-linear-gradient(135deg, var(--input) 0 2px, transparent 2px 6px) }
 
 /* The list of sessions */
 .session-cards { display: grid; gap: 1rem; margin-block: 0; padding: 0; list-style: none }
@@ -135,4 +145,11 @@ fieldset[name=code] { display: contents }
   .session-card { gap: 0.75rem }
   .date-tile { width: 3.75rem }
   .date-tile b { font-size: 0.95rem }
+}
+
+/* A printout is the running order alone, for a clipboard. */
+@media print {
+  .session > aside, .dog-buttons, .print, .strip, .free, .controls, .cue, .shell > header { display: none }
+  .session > section { padding: 0; border: 0 }
+  .order > li { border-block-end: 1px solid var(--border); border-radius: 0 }
 }

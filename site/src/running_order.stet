@@ -46,6 +46,8 @@ view When(row: Row) {
 }
 
 view DogLine(sheet: Sheet, row: Row, booking: Booking) {
+  live is_on = sheet.status is not :over | :canceled
+
   <li
     class="handler-{color_of(booking)} turn-{row.turn.name}"
     class.mine={booking.is_mine}
@@ -59,8 +61,8 @@ view DogLine(sheet: Sheet, row: Row, booking: Booking) {
           if booking.is_mine { "{booking.handler} (you)" } else { {booking.handler} }
         </span>
         if not booking.profile.kennel.is_blank() { <span>"Kennel {booking.profile.kennel}"</span> }
-        if row.turn is :next { <span class="fetching">"Fetch now"</span> }
-        if row.turn is :later { <span>"Fetch at {words.clock(row.fetch_at)}"</span> }
+        if @is_on and row.turn is :next { <span class="fetching">"Fetch now"</span> }
+        if @is_on and row.turn is :later { <span>"Fetch at {words.clock(row.fetch_at)}"</span> }
       </p>
       if not booking.profile.note.is_blank() { <p class="note">{booking.profile.note}</p> }
     </div>

@@ -23,10 +23,17 @@ view SessionScreen(id: Text) at "/sessions/{id}" in Shell {
   <div class="session">
     <SidePanels sheet={@sheet}/>
     <section class="card stack">
-      <hgroup>
-        <h2>"Running order"</h2>
-        <p class="totals">{totals(@sheet)}</p>
-      </hgroup>
+      <div class="row">
+        <hgroup>
+          <h2>"Running order"</h2>
+          <p>{totals(@sheet)}</p>
+        </hgroup>
+        if @sheet.dog_count > 0 {
+          <button class="ghost end print wide-only" on.click={Window.print()}>
+            <Icon name={icons.printer}/>"Print"
+          </button>
+        }
+      </div>
       <SlotStrip sheet={@sheet}/>
       <RunningOrder sheet={@sheet}/>
     </section>
@@ -42,7 +49,7 @@ view Heading(sheet: Sheet) {
       <span><Icon name={icons.map_pin}/>{sheet.details.place}</span>
       <span><Icon name={icons.camera}/>{sheet.photographer}</span>
     </p>
-    if sheet.stage is not :open {
+    if sheet.stage is :locked | :finished | :canceled {
       <p class="stage-notice" class.danger={sheet.stage is :canceled}>
         <Icon name={icons.lock}/>{sheet.why_closed else ""}
       </p>

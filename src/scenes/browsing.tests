@@ -64,6 +64,8 @@ test "a canceled session is listed only for those who had dogs in it, with nothi
     make_move(pat, id, :cancel)
     tab = ann.open_tab("/")
     expect tab.texts(css(".badge")) == ["Canceled"] and not tab.has_text(css("main"), "Fetch Rex")
+    tab.click("Portraits")
+    expect tab.is_visible("Rex") and not tab.has_text(css("main"), "etch")
     expect joined("bo").send(Server.sessions.upcoming()).is_empty()
   })
 }
