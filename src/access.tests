@@ -16,6 +16,7 @@ test "each route keeps users apart" with scenarios {
     :shared("/_calls/account/join"),
     :shared("/_calls/reset/*"),
     :shared("/_calls/sessions/upcoming"),
+    :shared("/_calls/sessions/past"),
     :shared("/_calls/sessions/get"),
     :shared("/_calls/dogs/reserve"),
   ])

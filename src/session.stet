@@ -80,8 +80,10 @@ pub fn Session.slot_start(self, slot: Int) -> Moment {
 }
 
 // A photographer may forget to finish, or work from a printout, so time ends a session too.
-pub fn Session.is_over(self, now: Moment) -> Bool {
-  @stage is :finished or now > @slot_start(@details.slot_count) + overrun
+pub fn Session.has_lapsed(self, now: Moment) -> Bool {
+  now > @slot_start(@details.slot_count) + overrun
 }
+
+pub fn Session.is_over(self, now: Moment) -> Bool { @stage is :finished or @has_lapsed(now) }
 
 pub const overrun: Duration = 3h

@@ -1,11 +1,13 @@
 // Listing sessions, posting them and changing their details.
 import calls { Edit }
+import fields
 import server/backend { Now, Staff, Tx, User }
 import ./access
+import ./account
 import ./order
 import ./session { Details, Session, longest_session, overrun }
 import ./sheet
-import ./sheet { Sheet }
+import ./sheet { Sheet, Status }
 import ./state { State }
 
 // A canceled session stays on the list for those who had dogs in it, so that they don't turn up.
@@ -14,6 +16,36 @@ export query upcoming(user: User, db: State, now: Now) -> List<Sheet> {
     .filter(((_, saved)) => not saved.is_over(now))
     .map(((id, saved)) => sheet.of(db, user, now, id, saved))
     .filter(it => it.status is not :canceled or it.rows.any(row => row.booking?.is_mine == true))
+}
+
+pub data PastSession {
+  key id: Text,
+  title: Text,
+  starts: Moment,
+  photographer: Text,
+  dogs: Text,
+  status: Status,
+}
+
+pub PastSession is fields.Fields
+
+// The latest comes first.
+export query past(user: User, db: State, now: Now) -> List<PastSession> {
+  var found = List<PastSession>()
+  for (id, saved) in access.sessions_from(db, user, Moment.epoch()).reversed() {
+    status = sheet.status_of(saved, now)
+    if status is not :over | :canceled { continue }
+    found.push(PastSession {
+      id,
+      title: saved.details.title,
+      starts: saved.details.starts,
+      photographer: account.name_of(db, saved.photographer_id),
+      dogs: saved.dogs.map(dog => Text(dog.profile.name)).join(", "),
+      status,
+    })
+  }
+
+  found
 }
 
 export query get(user: User, db: State, now: Now, id: Text) -> Sheet {

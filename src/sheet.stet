@@ -86,6 +86,7 @@ fn turn_of(slot: Int, saved: Session, now: Moment) -> Turn {
   match saved.stage {
     // Nobody calls for the first dog, so it goes by the clock.
     :locked if slot == 0 and now >= saved.details.first_fetch() and not saved.is_over(now) => :next
+    :shooting(call) if saved.is_over(now) => if slot <= call.slot { :done } else { :later }
     :shooting(call) if slot < call.slot => :done
     :shooting(call) if slot == call.slot => :current
     :shooting(call) if slot == call.slot + 1 => :next

@@ -29,7 +29,8 @@ pub fn refusal(saved: Session, move: Move, now: Moment) -> Str? {
   if stage_refusal(saved.stage, move) is some(reason) { return reason }
   if move is :lock and saved.dogs.is_empty() { return "There are no dogs to put in order yet." }
 
-  // A stray press days ahead would send handlers to the kennels.
+  // A stray press days before or after the session would send handlers to the kennels.
+  if move is :lock | :next | :back and saved.has_lapsed(now) { return "This session is over." }
   if move is :next and saved.stage is :locked and now < saved.details.starts - 1h {
     return "The shoot can start from an hour before its time."
   }

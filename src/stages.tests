@@ -137,3 +137,16 @@ test "two devices that both call the next dog don't skip one" {
     expect turns_of(pat, id) == "current next later"
   })
 }
+
+test "a session can't be started or resumed long after its time" {
+  play(() => {
+    (pat, id) = posted(portraits(starts: march(1, "09:30")))
+    book(joined("ann"), id, "Rex Pip")
+    make_move(pat, id, :lock)
+    calls_made = each(0, 1, 4)
+    for _ in 0..calls_made { make_move(pat, id, :next) }
+    wait(5h)
+    expect_moves(pat, id, if calls_made == 0 { [:unlock, :cancel] } else { [] })
+    expect sheet_of(pat, id).rows.all(row => row.turn is :done | :later)
+  })
+}

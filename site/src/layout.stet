@@ -37,6 +37,9 @@ pub view Shell(children: view()) in Layout {
         <a href="/" aria-current={if @section == "sessions" { "page" }}>
           <Icon name={icons.camera}/>"Sessions"
         </a>
+        <a href="/past" aria-current={if @section == "past" { "page" }}>
+          <Icon name={icons.archive}/>"Past"
+        </a>
         if @is_staff {
           <a href="/people" aria-current={if @section == "people" { "page" }}>
             <Icon name={icons.users}/>"People"

@@ -18,7 +18,7 @@ pub view PhotographerPanel(sheet: Sheet) {
         <Icon name={icons.lock}/>"Lock the order"
       </button>
     }
-    if sheet.stage is :locked {
+    if sheet.status is :locked {
       <button
         class="primary"
         disabled={not sheet.moves.has(:next)}
@@ -64,6 +64,10 @@ pub view PhotographerPanel(sheet: Sheet) {
 
 fn advice(sheet: Sheet) -> Text {
   if sheet.stage is :finished { return "That's a wrap. Thank you!" }
+  if sheet.status is :over {
+    return "This session is over. To hold it after all, give it a new time."
+  }
+
   if sheet.moves.has(:next) { return "Start when the first dog is in front of you." }
   if sheet.stage is :locked {
     return "You can start from an hour before the first portrait."

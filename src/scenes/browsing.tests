@@ -69,3 +69,20 @@ test "a canceled session is listed only for those who had dogs in it, with nothi
     expect joined("bo").send(Server.sessions.upcoming()).is_empty()
   })
 }
+
+test "past sessions are listed latest first, and can be searched for a dog" {
+  play(() => {
+    ((pat, _), ann) = (invited("pat", :photographer), joined("ann"))
+    book(ann, post_on(pat, 1, "Puppies"), "Rex Pip")
+    book(ann, post_on(pat, 2, "Seniors"), "Ash")
+    make_move(pat, post_on(pat, 3, "Hounds"), :cancel)
+    _ = post_on(pat, 9, "Terriers")
+    wait(30h)
+    tab = ann.open_tab("/past")
+    expect tab.texts(css(".row-link")) == ["Hounds", "Seniors", "Puppies"]
+    expect tab.texts(css("td .badge")) == ["Canceled", "Over", "Over"]
+    tab.type(css("input[type=search]"), "pip")
+    wait(1s)
+    expect tab.texts(css("tbody td")) == ["Puppies", "Mar 1, 2027", "pat", "Rex, Pip", "Over"]
+  })
+}
