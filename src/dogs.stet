@@ -3,6 +3,7 @@ import calls { Edit, Seen }
 import unicode
 import server/backend { Tx, User }
 import ./access
+import ./news
 import ./order
 import ./session { Dog, Profile, Session }
 import ./state { State }
@@ -88,8 +89,11 @@ export mutation remove(
   profile.check_unchanged(saved.dogs[at].profile)
 
   var dogs = saved.dogs
-  _ = dogs.remove(at)
+  removed = dogs.remove(at)
   db.save(session_id, Session { ..saved, dogs })
+  if removed.handler_id != user.id {
+    news.tell(edit tx, [removed.handler_id], session_id, :taken_out(removed.profile.name))
+  }
 }
 
 fn position_of(saved: Session, dog_id: Str) -> Size {

@@ -79,6 +79,9 @@ pub fn Session.slot_start(self, slot: Int) -> Moment {
   @details.starts + @details.slot_length() * slot
 }
 
+// It takes a slot to walk to the kennels and back.
+pub fn Session.fetch_time(self, slot: Int) -> Moment { @slot_start(slot) - @details.slot_length() }
+
 // A photographer may forget to finish, or work from a printout, so time ends a session too.
 pub fn Session.has_lapsed(self, now: Moment) -> Bool {
   now > @slot_start(@details.slot_count) + overrun

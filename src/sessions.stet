@@ -4,6 +4,7 @@ import fields
 import server/backend { Now, Staff, Tx, User }
 import ./access
 import ./account
+import ./news
 import ./order
 import ./session { Details, Session, longest_session, overrun }
 import ./sheet
@@ -79,7 +80,12 @@ export mutation change(
   }
 
   db.save(id, Session { ..saved, details })
+  if has_moved(saved.details, details) { news.tell(edit tx, saved.handler_ids(), id, :moved) }
   details
+}
+
+fn has_moved(was: Details, now: Details) -> Bool {
+  was.starts != now.starts or was.slot_minutes != now.slot_minutes or was.place != now.place
 }
 
 fn check_no_clash(db: State, id: Str, details: Details) {

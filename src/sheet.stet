@@ -48,7 +48,7 @@ pub fn of(db: State, user: User, now: Moment, id: Str, saved: Session) -> Sheet 
   for slot, dog in order.running_order(saved.dogs) {
     starts = saved.slot_start(slot)
     booking = dog.map(it => booking_of(db, user, now, saved, it))
-    fetch_at = starts - saved.details.slot_length()
+    fetch_at = saved.fetch_time(slot)
     rows.push(Row { slot, starts, fetch_at, turn: turn_of(slot, saved, now), booking })
   }
 

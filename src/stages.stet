@@ -2,6 +2,7 @@
 import calls { Seen }
 import server/backend { Tx, User }
 import ./access
+import ./news
 import ./order
 import ./session { Call, Session, Stage }
 import ./state { State }
@@ -20,6 +21,8 @@ export mutation make(user: User, edit db: State, edit tx: Tx, seen: Seen<Version
   seen.check_unchanged(Version { id, revision: saved.revision })
   if refusal(saved, move, tx.now) is some(reason) { fail calls.invalid(reason) }
   db.save(id, Session { ..saved, stage: stage_after(saved, move, tx.now) })
+  if move is :lock { news.tell(edit tx, saved.handler_ids(), id, :locked) }
+  if move is :cancel { news.tell(edit tx, saved.handler_ids(), id, :canceled) }
 }
 
 pub fn refusal(saved: Session, move: Move, now: Moment) -> Str? {

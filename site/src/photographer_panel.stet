@@ -43,7 +43,7 @@ pub view PhotographerPanel(sheet: Sheet) {
         <button
           class="ghost"
           on.click={
-            detail = "Every dog loses its place. This can't be undone."
+            detail = "Its handlers will be told by mail. This can't be undone."
             if await dialog.confirm(
               "Cancel {sheet.details.title}?",
               detail,
@@ -74,5 +74,5 @@ fn advice(sheet: Sheet) -> Text {
   }
 
   if sheet.dog_count == 0 { return "Once a dog is booked, you can lock the order." }
-  "Lock the order before you start, so that everyone's fetch times are final."
+  "Lock the order before you start, and each handler is mailed their fetch times."
 }

@@ -1,0 +1,102 @@
+// Mail that tells handlers what the photographer has done, since they won't be watching the page.
+import error
+import json { Json }
+import smtp
+import tzdata
+import zone { Zone }
+import server/backend { Tx }
+import server/jobs
+import server/mail
+import ./mail_settings { Mailer }
+import ./order
+import ./session { Session }
+import ./state { database }
+
+pub type News = locked | moved | canceled | taken_out(dog: Text)
+
+News is Json { is_saved = true }
+
+data Notice { handler_id: Text, session_id: Text, news: News }
+
+Notice is Json { is_saved = true }
+
+data Notices {}
+
+Notices is jobs.Queue {
+  name = "notices"
+  Value = Notice
+}
+
+// The mail is queued in the change that causes it, so a crash can't lose it.
+pub fn tell(edit tx: Tx, handler_ids: [Text], session_id: Str, news: News) {
+  for handler_id in handler_ids {
+    Notices {}.add(edit tx, session_id, Notice { handler_id, session_id, news })
+  }
+}
+
+// Runs until the server stops. account_mail logs what's wrong with the mail settings.
+pub fn send_queued() {
+  (mailer, site_url) = (mail_settings.mailer(), mail_settings.site_url()) catch _ { return }
+  Notices {}.run_calls(database, :one_peer, job => send(mailer, site_url, job.value))
+}
+
+// The session is read at each try, so a mail that's held up never gives an old time.
+fn send(mailer: Mailer, site_url: Href, notice: Notice) {
+  member = database.members().get(notice.handler_id) else return
+  saved = database.state().sessions.get(notice.session_id) else return
+  if member.disabled or is_outdated(notice.news, saved) { return }
+
+  address =
+    smtp.Address.parse_international(member.name) else fail jobs.give_up(error.other("bad address"))
+  link: Href = "{site_url}/sessions/{notice.session_id}"
+  message = smtp.Mail {
+    sender: smtp.Mailbox { name: "Next Dog, Please", address: mailer.sender },
+    to: [smtp.Mailbox { name: "", address }],
+    subject: headline(notice.news),
+    text: "{body(notice, saved, shelter_zone())}\n{link}\n",
+  }
+
+  with mail.Transport = mailer.relay { jobs.require_sent(mail.try_send("", message)) }
+}
+
+fn is_outdated(news: News, saved: Session) -> Bool {
+  match news {
+    :locked => saved.stage is not :locked
+    :moved => saved.stage is :canceled
+    else => false
+  }
+}
+
+// A mail names the zone beside its times, so they're still right if this falls back to UTC.
+fn shelter_zone() -> Zone { tzdata.load(Env.get("TZ") else "UTC") else Zone.new_utc() }
+
+table headline(news: News) -> Str {
+  :locked       => "When to fetch your dogs"
+  :moved        => "A portrait session has moved"
+  :canceled     => "A portrait session is canceled"
+  :taken_out(_) => "One of your dogs has been taken out of a session"
+}
+
+fn body(notice: Notice, saved: Session, local: Zone) -> Text {
+  title = saved.details.title
+  when = local.format("%A %-d %B, %H:%M %Z", saved.details.starts)
+  match notice.news {
+    :locked => "The order is locked for {title}.\n{when}, {saved.details.place}\n\n"
+      + fetch_times(saved, notice.handler_id, local)
+    :moved => "{title} has a new time or place.\n{when}, {saved.details.place}\n"
+    :canceled => "{title}, on {when}, is canceled.\n"
+    :taken_out(dog) => "{dog} has been taken out of {title}, on {when}.\n"
+  }
+}
+
+fn fetch_times(saved: Session, handler_id: Str, local: Zone) -> Text {
+  var lines = ""
+  for slot, booked in order.running_order(saved.dogs) {
+    dog = booked else continue
+    if dog.handler_id != handler_id { continue }
+    kennel = if dog.profile.kennel.is_blank() { "" } else { " from kennel {dog.profile.kennel}" }
+    lines.add("{local.format("%H:%M", saved.fetch_time(slot))}  Fetch {dog.profile.name}{kennel}\n")
+  }
+
+  lines
+}

@@ -1,0 +1,67 @@
+import server/scenarios { Checkpoint, checkpoint, kill, start, wait }
+import ./account { joined }
+import ./dogs { book, remove_dog, reserving }
+import ./main { play }
+import ./session { Details }
+import ./sessions { change_to, march, portraits, posted }
+import ./stages { make_move }
+
+with scenarios
+
+fn mails_to(name: Str, since: Checkpoint) -> List<Text> {
+  wait(1m)
+  since.outgoing_calls("MAIL {name}@example.com").map(call => Text(call.body.replace("\r", "")))
+}
+
+test "locking mails each handler their own fetch times, in the shelter's time zone" {
+  play(() => {
+    ((pat, id), ann, bo) = (posted(), joined("ann"), joined("bo"))
+    kill()
+    start(["TZ=America/Chicago"])
+    _ = ann.send(reserving(ann, id, "Rex", "B4"))
+    book(ann, id, "Pip")
+    book(bo, id, "Moss")
+    since = checkpoint()
+    make_move(pat, id, :lock)
+    [mail_text] = mails_to("ann", since) else panic("not one mail")
+    expect mail_text.lines() == [
+      "The order is locked for Portraits.",
+      "Saturday 6 March, 04:00 CST, The yard",
+      "",
+      "03:50  Fetch Rex from kennel B4",
+      "04:10  Fetch Pip",
+      "",
+      "https://app.example/sessions/{id}",
+    ]
+    expect mails_to("bo", since).map(it => it.contains("\n\n04:00  Fetch Moss\n\n")) == [true]
+  })
+}
+
+test "a handler hears of a move, a dog that's taken out and a cancellation, and of nothing else" {
+  play(() => {
+    ((pat, id), ann, _) = (posted(), joined("ann"), joined("bo"))
+    since = checkpoint()
+    book(ann, id, "Rex Pip Ivy")
+    remove_dog(ann, id, "Ivy")
+    change_to(pat, id, Details { ..portraits(slots: 9), note: "Bring treats." })
+    expect mails_to("ann", since).is_empty()
+
+    change_to(pat, id, portraits(starts: march(7, "11:00")))
+    wait(1m)
+    remove_dog(pat, id, "Pip")
+    wait(1m)
+    make_move(pat, id, :cancel)
+    expect mails_to("ann", since).map(it => Text(it.cut_text("\n\n").0)) == [
+      "Portraits has a new time or place.\nSunday 7 March, 11:00 UTC, The yard",
+      "Pip has been taken out of Portraits, on Sunday 7 March, 11:00 UTC.",
+      "Portraits, on Sunday 7 March, 11:00 UTC, is canceled.",
+    ]
+    expect mails_to("bo", since).is_empty()
+  })
+}
+
+test "a mail that was held up isn't sent once it's no longer true" {
+  unlocked = Session { photographer_id: "pat", details: portraits() }
+  expect is_outdated(:locked, unlocked) and not is_outdated(:moved, unlocked)
+  expect is_outdated(:moved, Session { ..unlocked, stage: :canceled })
+}
