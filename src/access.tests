@@ -1,12 +1,12 @@
 import server/access_test { Customer }
-import server/scenarios { anonymous }
+import server/scenarios { TestClient, anonymous }
 import server/two_worlds
 import ./account { joined, signed_in }
 import ./dogs { book, remove_dog, rename_dog }
 import ./main { play }
 import ./people { invited }
 import ./sessions { change_to, march, portraits }
-import ./stages { make_move }
+import ./stages { Move, make_move }
 
 // This fails if a user can see or change what's another's, or use what's only for staff. It finds
 // each export by itself. What the app is meant to share is listed here.
@@ -50,16 +50,9 @@ fn set_up_users(name: Str) -> Customer {
   expect signed_out.post("/_calls/sign_out", "").status() == 204
   ((clerk, _), (leaver, leaver_id)) =
     (invited("clerk-{name}", :photographer), invited("left-{name}", :photographer))
-  day = if name == access_test.names[0] { 6 } else { 7 }
-  session_id = clerk.send(Server.sessions.post(portraits(starts: march(day, "10:00"))))
-  change_to(clerk, session_id, portraits(slots: 8, starts: march(day, "10:00")))
-  book(user, session_id, "Rex Pip")
-  rename_dog(user, session_id, "Rex", "Rexy")
-  remove_dog(user, session_id, "Pip")
-  book(leaver, session_id, "Moss")
-  rename_dog(leaver, session_id, "Moss", "Mossy")
-  make_move(clerk, session_id, :lock)
-  make_move(clerk, session_id, :unlock)
+  (day, clock) = if name == access_test.names[0] { (6, "09:20") } else { (7, "09:50") }
+  plan_session(leaver, user, march(day, "10:00"))
+  start_session(clerk, user, march(1, clock))
   Customer {
     people: [user],
     staff: [copy admin, copy clerk],  // They may see every user's data.
@@ -69,4 +62,19 @@ fn set_up_users(name: Str) -> Customer {
     refused: [(signed_out, "/_calls/account/my_name"), (clerk, only_for_admins)],
     leavers: [(leaver, admin.new_call(Server.people.set_disabled(leaver_id, true)))],
   }
+}
+
+fn plan_session(photographer: TestClient, handler: TestClient, starts: Moment) {
+  id = photographer.send(Server.sessions.post(portraits(starts: starts)))
+  change_to(photographer, id, portraits(slots: 8, starts: starts))
+  book(handler, id, "Rex Pip Ivy")
+  rename_dog(handler, id, "Rex", "Rexy")
+  remove_dog(handler, id, "Pip")
+  remove_dog(photographer, id, "Ivy")
+}
+
+fn start_session(photographer: TestClient, handler: TestClient, starts: Moment) {
+  id = photographer.send(Server.sessions.post(portraits(slots: 1, starts: starts)))
+  book(handler, id, "Moss")
+  for move in [Move.lock, :next, :back, :unlock] { make_move(photographer, id, move) }
 }
