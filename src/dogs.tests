@@ -106,6 +106,18 @@ test "bookings close at the start time, but the photographer can still take a do
   })
 }
 
+test "a handler who has been disabled can't touch their dog, which keeps its place" with scenarios {
+  play(() => {
+    ((pat, id), (ann, ann_id)) = (posted(), invited("ann"))
+    book(ann, id, "Rex")
+    booking = booking_of(ann, id, "Rex")
+    pat.send(Server.people.set_disabled(ann_id, true))
+    expect ann.send(Server.dogs.remove(id, booking.dog_id, Seen.of(booking.profile))) fails e
+      and e.kind is :signed_out
+    expect order_of(pat, id) == "Rex"
+  })
+}
+
 test "five handlers race for three slots, and exactly three get one" with scenarios {
   play(() => {
     (pat, id) = posted(portraits(slots: 3))

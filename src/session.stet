@@ -1,4 +1,5 @@
 // A portrait session, as it's saved. A form shows the message that follows each `where`.
+import time
 import ./order
 
 pub type Title = Text
@@ -90,3 +91,20 @@ pub fn Session.has_lapsed(self, now: Moment) -> Bool {
 pub fn Session.is_over(self, now: Moment) -> Bool { @stage is :finished or @has_lapsed(now) }
 
 pub const overrun: Duration = 3h
+
+// The harm that the order is there to prevent: by the planned times, nobody is due at the kennels
+// before their earlier dog's portrait has ended.
+pub proof fn nobody_fetches_while_posing(session: Session, earlier: SlotNumber, later: SlotNumber) {
+  spec slots = order.running_order(session.dogs)
+
+  require earlier < later < slots.size and session.stage is not :shooting(_)
+
+  // Sums of times are clamped some 18,000 years away, and a start has to be within a year.
+  require time.min_millis <= session.details.starts.ms() <= time.max_millis
+
+  claim if slots[earlier] is some(first)
+      and slots[later] is some(second)
+      and first.handler_id == second.handler_id {
+    session.slot_start(earlier + 1) <= session.fetch_time(later)
+  }
+}

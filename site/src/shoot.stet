@@ -11,6 +11,11 @@ import ./words
 pub view Controls(sheet: Sheet, current: Row) {
   live following = sheet.rows.get(current.slot + 1).map(row => copy row)
 
+  fn make(move: stages.Move) {
+    // allow(unchecked-edit): The slot is meant to change as they watch, and the server still checks.
+    await Server.stages.make(Seen.of(sheet.version), move)
+  }
+
   <section class="card controls">
     <div class="on-camera">
       <p class="eyebrow">"Slot {current.slot + 1} of {sheet.rows.size}"</p>
@@ -25,15 +30,9 @@ pub view Controls(sheet: Sheet, current: Row) {
     </div>
     <Countdown until={current.starts + 1m * sheet.details.slot_minutes}/>
     <div class="calls">
-      // The stage is meant to keep changing as they watch, so only the server checks what was seen.
-      <button class="primary" on.click={await Server.stages.make(Seen.of(sheet.version), :next)}>
-        {call_for(@following)}
-      </button>
+      <button class="primary" on.click={await make(:next)}>{call_for(@following)}</button>
       <div class="row">
-        <button
-          class="ghost small"
-          on.click={await Server.stages.make(Seen.of(sheet.version), :back)}
-        >
+        <button class="ghost small" on.click={await make(:back)}>
           <Icon name={icons.undo_2}/>"Go back"
         </button>
         if @following?.booking is some(next) {
