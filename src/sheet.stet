@@ -84,8 +84,9 @@ pub fn status_of(saved: Session, now: Moment) -> Status {
 
 fn turn_of(slot: Int, saved: Session, now: Moment) -> Turn {
   match saved.stage {
-    // Nobody calls for the first dog, so it goes by the clock.
-    :locked if slot == 0 and now >= saved.details.first_fetch() and not saved.is_over(now) => :next
+    // Nobody calls for the first dog, so it goes by the clock. A photographer who works from a
+    // printout makes no calls at all, so this also ends by the clock.
+    :locked if slot == 0 and saved.fetch_time(0) <= now < saved.slot_start(1) => :next
     :shooting(call) if saved.is_over(now) => if slot <= call.slot { :done } else { :later }
     :shooting(call) if slot < call.slot => :done
     :shooting(call) if slot == call.slot => :current

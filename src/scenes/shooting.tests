@@ -94,3 +94,15 @@ test "a call whose reply is lost moves on by one dog, and no more" {
     expect camera.is_visible("Slot 2 of 3")
   })
 }
+
+test "the first screen cues the first dog by the clock, and stops once its slot has passed" {
+  play(() => {
+    ((pat, id), ann) = (posted(portraits(starts: march(1, "09:05"))), joined("ann"))
+    book(ann, id, "Rex")
+    make_move(pat, id, :lock)
+    tab = ann.open_tab("/")
+    expect cue(tab) == "Fetch Rex now / The portrait is next, at about 9:05 AM."
+    wait(15m + 5s)
+    expect cue(tab) == ""
+  })
+}
