@@ -89,6 +89,10 @@ fieldset[name=code] { display: contents }
 .order .note { font-style: italic }
 .order .handler { font-weight: 600; color: var(--handler-text) }
 .dog-buttons { display: flex }
+@media (max-width: 40rem) {
+  .order > li { gap: 0.5rem }
+  .dog-buttons { flex-direction: column }
+}
 .free { max-width: none; padding: 0.6rem; border: 1px dashed var(--border); border-radius: 0.4rem; text-align: center }
 .fetch-time { min-width: 5rem; font-size: 1.1rem; font-variant-numeric: tabular-nums; color: var(--primary-text) }
 
@@ -150,6 +154,6 @@ fieldset[name=code] { display: contents }
 /* A printout is the running order alone, for a clipboard. */
 @media print {
   .session > aside, .dog-buttons, .print, .strip, .free, .controls, .cue, .shell > header { display: none }
-  .session > section { padding: 0; border: 0 }
+  .session > section { padding: 0; border: 0; background: none }
   .order > li { border-block-end: 1px solid var(--border); border-radius: 0 }
 }

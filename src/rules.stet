@@ -4,10 +4,13 @@ import server/saved_state { Tx }
 import ./roles { Role }
 import ./session { Session }
 
-// A new session is the poster's own, and begins with no dogs.
+// A new session is the poster's own, and begins open and with no dogs.
 pub fn is_posted_properly(tx: Tx, was: Session?, now: Session) -> Bool {
   if was is some(earlier) { return now.photographer_id == earlier.photographer_id }
-  tx.role >= Role.photographer.rank() and now.photographer_id == tx.user_id and now.dogs.is_empty()
+  tx.role >= Role.photographer.rank()
+    and now.photographer_id == tx.user_id
+    and now.dogs.is_empty()
+    and now.stage is :open
 }
 
 pub fn adds_only_own_dogs(tx: Tx, was: Session, now: Session) -> Bool {
@@ -20,6 +23,10 @@ pub fn bumps_nobody(tx: Tx, was: Session, now: Session) -> Bool {
 
 pub fn respects_lock(was: Session, now: Session) -> Bool {
   was.stage is :open or (now.dogs == was.dogs and now.details == was.details)
+}
+
+pub fn locks_before_starting(was: Session, now: Session) -> Bool {
+  was.stage is not :open or now.stage is :open | :locked | :canceled
 }
 
 pub fn is_in_time(tx: Tx, was: Session, now: Session) -> Bool {

@@ -150,3 +150,19 @@ test "a session can't be started or resumed long after its time" {
     expect sheet_of(pat, id).rows.all(row => row.turn is :done | :later)
   })
 }
+
+test "the largest session fills up, and is shot to its end" {
+  play(() => {
+    (pat, id) = posted(portraits(slots: 48, starts: march(1, "09:30")))
+    for name in ["ann", "bo"] {
+      handler = joined(name)
+      for number in 1..=24 { book(handler, id, "{name}{number}") }
+    }
+
+    expect order_of(pat, id).ends_with("ann23 bo23 ann24 bo24")
+      and sheet_of(pat, id).rows.size == 48
+    make_move(pat, id, :lock)
+    for _ in 0..=48 { make_move(pat, id, :next) }
+    expect sheet_of(pat, id).stage is :finished
+  })
+}

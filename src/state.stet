@@ -95,6 +95,12 @@ pub State is saved_state.Stored {
       tx.keeps_rule("nobody alters a locked session", all_edits(before, after, rules.respects_lock))
     proved require kept_lock
 
+    kept_start = tx.keeps_rule(
+      "a shoot starts only once its order is locked",
+      all_edits(before, after, rules.locks_before_starting),
+    )
+    proved require kept_start
+
     kept_deadline = tx.keeps_rule(
       "handlers can't alter a session after its start time",
       all_edits(before, after, (was, now) => rules.is_in_time(tx, was, now)),

@@ -1,6 +1,6 @@
 // These tests break each rule in `State.rules` on purpose. The mutations never do, so nothing else
 // would notice if a rule were weakened or removed.
-import ./session { Dog, Profile, Stage }
+import ./session { Call, Dog, Profile, Stage }
 import ./sessions { march, portraits }
 
 // Pat and Quinn are photographers, Cal is a coordinator, and the rest are handlers.
@@ -99,4 +99,14 @@ test "nobody alters a locked session" {
 
 test "sessions don't overlap" {
   expect not is_allowed("pat", current => post_for(edit current, "pat", march(6, "11:00")))
+}
+
+fn start_shoot(edit current: State) {
+  stage = Stage.shooting(Call { slot: 0, at: march(6, "10:00") })
+  current.sessions.put("s", Session { ..saved_in(current), stage })
+}
+
+test "a shoot starts only once its order is locked" {
+  expect is_allowed("pat", stage: :locked, start_shoot)
+  expect not is_allowed("pat", stage: :open, start_shoot)
 }
