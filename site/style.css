@@ -126,8 +126,8 @@ fieldset[name=code] { display: contents }
 }
 
 /* A block for each slot */
-.strip { display: flex; gap: 3px; height: 1.1rem }
-.strip > span { flex: 1; box-sizing: border-box; border: 1px dashed var(--input); border-radius: 0.3rem; opacity: 0.6 }
+.strip { display: grid; grid-template-columns: repeat(auto-fit, minmax(0.65rem, 1fr)); grid-auto-rows: 1.1rem; gap: 3px }
+.strip > span { border: 1px dashed var(--input); border-radius: 0.3rem; opacity: 0.6 }
 .strip > .booked { border-color: transparent; background: var(--handler); opacity: 1 }
 .strip > .done { opacity: 0.3 }
 .strip > .gap { border-color: transparent; background: repeating-linear-gradient(135deg, var(--input) 0 2px, transparent 2px 6px) }

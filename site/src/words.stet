@@ -5,9 +5,13 @@ import ../../src/sheet { Booking, Sheet }
 
 pub fn clock(at: Moment) -> Text { locale.moment_time(at) }
 pub fn day(at: Moment) -> Text { locale.moment_date(at, :full) }
-pub fn hours(sheet: Sheet) -> Text { "{clock(sheet.details.starts)} – {clock(sheet.ends)}" }
 pub fn dogs(count: Int) -> Text { count.with_noun("dog", "dogs") }
 pub fn slots(count: Int) -> Text { count.with_noun("slot", "slots") }
+
+pub fn hours(sheet: Sheet) -> Text {
+  overnight = if day(sheet.ends) == day(sheet.details.starts) { "" } else { " the next day" }
+  "{clock(sheet.details.starts)} – {clock(sheet.ends)}{overnight}"
+}
 
 pub fn dog_and_kennel(booking: Booking) -> Text {
   Profile { name, kennel, .. } = booking.profile

@@ -86,3 +86,10 @@ test "past sessions are listed latest first, and can be searched for a dog" {
     expect tab.texts(css("tbody td")) == ["Puppies", "Mar 1, 2027", "pat", "Rex, Pip", "Over"]
   })
 }
+
+test "a session that runs past midnight says so" {
+  play(() => {
+    (pat, _) = posted(portraits(starts: march(6, "23:30")))
+    expect pat.open_tab("/").is_visible("11:30 PM – 12:30 AM the next day")
+  })
+}
