@@ -12,6 +12,7 @@
 - The order has the fewest empty slots possible.
 - A dog is accepted only if everyone already booked still fits. Nobody is bumped, by another dog or by a session being shortened.
 - Handlers can't alter a locked session. Its dogs and its planned times stay as they are until its photographer unlocks it.
+- A shoot starts only once its order is locked.
 - Sessions don't overlap, counting the slot before each in which its first dog is fetched.
 
 ### Who may see and do what
@@ -20,3 +21,17 @@
 - **A photographer** can also post sessions. Only a session's own photographer, or a coordinator, can change, lock, unlock, run or cancel it, or take out someone else's dog. Nobody can book or change a dog in someone else's name.
 - **A coordinator** can also run any session, and gives out the roles.
 - Only photographers and coordinators see email addresses, and can invite or disable a handler.
+
+## Other rules that a user would notice
+- Dogs go in the order they were booked, except where that would give a handler two slots in a row, or cost an extra empty slot. Free slots after the last dog don't count as empty.
+- A dog's fetch time is one slot before its portrait, so the first is fetched before the session starts.
+- A session has 1 to 48 slots of 2 to 30 minutes, and starts within the next year. One handler can bring a dog for every other slot.
+- A session can't have two dogs with the same name and kennel, whatever their case.
+- Editing a dog keeps its place, so a handler can swap one dog for another.
+- A photographer can bring dogs too. Someone who stops being a photographer stops being in charge of their sessions, and a disabled handler's dogs keep their places until they're taken out.
+- A session with no dogs can't be locked. A lock is refused if the session has changed since the photographer saw it, and a booking is refused if its start time has.
+- A shoot can start from an hour before its time. Each call restarts the clock for the slots that follow. Going back undoes a call, and going back from the first slot returns to the locked order.
+- A session can be canceled until its shoot starts, and that can't be undone. It then stays on the first screen only for those who had dogs in it. No session is deleted.
+- A session is over when it's finished, or three hours after it was due to end. After those three hours it can't be locked, started or resumed.
+- Handlers are mailed when their session is locked or canceled, when its start, slot length or place changes, and when someone else takes out their dog.
+- A coordinator can demote or disable any other coordinator.
