@@ -65,3 +65,20 @@ test "a mail that was held up isn't sent once it's no longer true" {
   expect is_outdated(:locked, unlocked) and not is_outdated(:moved, unlocked)
   expect is_outdated(:moved, Session { ..unlocked, stage: :canceled })
 }
+
+test "a new place or slot length counts as a move" {
+  play(() => {
+    (pat, id) = posted()
+    book(joined("ann"), id, "Rex")
+    since = checkpoint()
+    change_to(
+      pat,
+      id,
+      each(
+        Details { ..portraits(), place: "The barn" },
+        Details { ..portraits(), slot_minutes: 5 },
+      ),
+    )
+    expect mails_to("ann", since).map(it => it.contains("has a new time or place")) == [true]
+  })
+}

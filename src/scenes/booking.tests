@@ -95,3 +95,12 @@ test "a dog is booked once, whatever the network does" {
     expect order_of(pat, id) == "Rex" and tab.value("Dog's name") == ""
   })
 }
+
+test "a session whose order reaches its end isn't full while it has an empty slot" {
+  play(() => {
+    ((_, id), ann) = (posted(portraits(slots: 3)), joined("ann"))
+    book(ann, id, "Rex Pip")
+    expect ann.open_tab("/sessions/{id}").has_text(css(".reserve"), "are for other handlers")
+    expect joined("bo").open_tab("/sessions/{id}").is_visible("You can bring up to 1 more dog.")
+  })
+}
