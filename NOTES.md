@@ -12,7 +12,8 @@
 - The order has the fewest empty slots possible.
 - A dog is accepted only if everyone already booked still fits. Nobody is bumped, by another dog or by a session being shortened.
 - Handlers can't alter a locked session. Its dogs and its planned times stay as they are until its photographer unlocks it.
-- A shoot starts only once its order is locked.
+- A shoot starts only once its order is locked. One that's under way or finished can't go straight to open or canceled.
+- A canceled session stays canceled.
 - Sessions don't overlap, counting the slot before each in which its first dog is fetched.
 
 ### Who may see and do what

@@ -29,6 +29,15 @@ pub fn locks_before_starting(was: Session, now: Session) -> Bool {
   was.stage is not :open or now.stage is :open | :locked | :canceled
 }
 
+pub fn stays_canceled(was: Session, now: Session) -> Bool {
+  was.stage is not :canceled or now.stage is :canceled
+}
+
+// To reopen or cancel a shoot, its photographer first has to go back to the locked order.
+pub fn respects_shoot(was: Session, now: Session) -> Bool {
+  was.stage is not :shooting(_) | :finished or now.stage is not :open | :canceled
+}
+
 pub fn is_in_time(tx: Tx, was: Session, now: Session) -> Bool {
   is_in_charge(tx, was) or tx.now < was.details.starts or now == was
 }

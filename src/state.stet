@@ -101,6 +101,18 @@ pub State is saved_state.Stored {
     )
     proved require kept_start
 
+    kept_canceled = tx.keeps_rule(
+      "a canceled session stays canceled",
+      all_edits(before, after, rules.stays_canceled),
+    )
+    proved require kept_canceled
+
+    kept_shoot = tx.keeps_rule(
+      "a shoot that's under way or finished isn't reopened or canceled",
+      all_edits(before, after, rules.respects_shoot),
+    )
+    proved require kept_shoot
+
     kept_deadline = tx.keeps_rule(
       "handlers can't alter a session after its start time",
       all_edits(before, after, (was, now) => rules.is_in_time(tx, was, now)),

@@ -91,10 +91,27 @@ fn unlock(edit current: State) {
   current.sessions.put("s", Session { ..saved_in(current), stage: :open })
 }
 
-test "nobody alters a locked session" {
-  dogs: List<Dog> = [dog_of("ann", "Rex")]
-  expect not is_allowed(each("bo", "pat"), stage: :locked, current => set_dogs(edit current, dogs))
-  expect not is_allowed("pat", stage: :locked, lengthen)
+fn under_way() -> Stage { :shooting(Call { slot: 0, at: march(6, "10:00") }) }
+
+test "nobody alters a session that's locked, under way, finished or canceled" {
+  stage = each(Stage.open, :locked, under_way(), :finished, :canceled)
+  (rex, moss, fig) = (dog_of("ann", "Rex"), dog_of("bo", "Moss"), dog_of("bo", "Fig"))
+  edits: List<(Text, List<Dog>)> = [
+    ("bo", [rex]),
+    ("bo", [rex, fig]),
+    ("bo", [rex, moss, fig]),
+    ("pat", [rex]),
+    ("cal", [rex]),
+  ]
+
+  for (user_id, dogs) in edits {
+    expect is_allowed(user_id, stage: stage, current => set_dogs(edit current, dogs))
+      == (stage is :open)
+  }
+
+  for user_id in ["pat", "cal"] {
+    expect is_allowed(user_id, stage: stage, lengthen) == (stage is :open)
+  }
 }
 
 test "sessions don't overlap" {
@@ -109,4 +126,21 @@ fn start_shoot(edit current: State) {
 test "a shoot starts only once its order is locked" {
   expect is_allowed("pat", stage: :locked, start_shoot)
   expect not is_allowed("pat", stage: :open, start_shoot)
+}
+
+// The stages that even a coordinator can't save next.
+fn refused_after(stage: Stage) -> List<Stage> {
+  [Stage.open, :locked, under_way(), :finished, :canceled].filter(next => {
+    not is_allowed("cal", stage: stage, current => {
+      current.sessions.put("s", Session { ..saved_in(current), stage: next })
+    })
+  })
+}
+
+test "a canceled session stays canceled, and a shoot isn't reopened or canceled" {
+  expect refused_after(:open) == [under_way(), :finished]
+  expect refused_after(:locked) == []
+  expect refused_after(under_way()) == [:open, :canceled]
+  expect refused_after(:finished) == [:open, :canceled]
+  expect refused_after(:canceled) == [:open, :locked, under_way(), :finished]
 }
