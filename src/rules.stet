@@ -43,7 +43,10 @@ pub fn is_in_time(tx: Tx, was: Session, now: Session) -> Bool {
 }
 
 pub fn is_run_by_its_photographer(tx: Tx, was: Session, now: Session) -> Bool {
-  is_in_charge(tx, was) or (now.details == was.details and now.stage == was.stage)
+  is_in_charge(tx, was)
+    or (now.details == was.details
+      and now.stage == was.stage
+      and now.earlier_calls == was.earlier_calls)
 }
 
 fn is_in_charge(tx: Tx, session: Session) -> Bool {

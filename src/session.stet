@@ -58,6 +58,7 @@ pub data Session {
   details: Details,
   dogs: List<Dog> = [],
   stage: Stage = :open,
+  earlier_calls: List<Call> = [],  // oldest first, so that going back can restore their times
   revision: Int = 0,
 } where order.fits(dogs, details.slot_count)
 

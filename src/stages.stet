@@ -20,7 +20,7 @@ export mutation make(user: User, edit db: State, edit tx: Tx, seen: Seen<Version
   saved = access.session_to_run(db, user, id)
   seen.check_unchanged(Version { id, revision: saved.revision })
   if refusal(saved, move, tx.now) is some(reason) { fail calls.invalid(reason) }
-  db.save(id, Session { ..saved, stage: stage_after(saved, move, tx.now) })
+  db.save(id, after_move(saved, move, tx.now))
   if move is :lock { news.tell(edit tx, saved.handler_ids(), id, :locked) }
   if move is :cancel { news.tell(edit tx, saved.handler_ids(), id, :canceled) }
 }
@@ -36,6 +36,11 @@ pub fn refusal(saved: Session, move: Move, now: Moment) -> Str? {
   if move is :lock | :next | :back and saved.has_lapsed(now) { return "This session is over." }
   if move is :next and saved.stage is :locked and now < saved.details.starts - 1h {
     return "The shoot can start from an hour before its time."
+  }
+
+  // The shoot would be over at once, and could then never be finished.
+  if move is :back and current_slot(saved) > 0 and before_last_call(saved, now).has_lapsed(now) {
+    return "That call was too long ago to go back to."
   }
 
   none
@@ -54,25 +59,51 @@ table stage_refusal(stage: Stage, move: Move) -> Str? {
   :finished    | _                => "This session has finished."
 }
 
-fn stage_after(saved: Session, move: Move, now: Moment) -> Stage {
-  length = order.slots_needed(saved.dogs)
-  current = match saved.stage {
-    :shooting(call) => Int(call.slot)
-    :finished => length
-    else => -1
-  }
-
+fn after_move(saved: Session, move: Move, now: Moment) -> Session {
   match move {
-    :lock => :locked
-    :unlock => :open
-    :next => stage_at(current + 1, length, now)
-    :back => stage_at(current - 1, length, now)
-    :cancel => :canceled
+    :lock => Session { ..saved, stage: :locked }
+    :unlock => Session { ..saved, stage: :open }
+    :next => after_call(saved, now)
+    :back => before_last_call(saved, now)
+    :cancel => Session { ..saved, stage: :canceled }
   }
 }
 
-fn stage_at(slot: Int, length: Int, now: Moment) -> Stage {
-  if slot < 0 { return :locked }
-  if slot >= length { return :finished }
-  :shooting(Call { slot, at: now })
+fn after_call(saved: Session, now: Moment) -> Session {
+  var earlier_calls = saved.earlier_calls
+  if saved.stage is :shooting(call) { earlier_calls.push(call) }
+  Session { ..saved, stage: stage_at(saved, current_slot(saved) + 1, now), earlier_calls }
+}
+
+fn before_last_call(saved: Session, now: Moment) -> Session {
+  if current_slot(saved) <= 0 { return Session { ..saved, stage: :locked } }
+  var earlier_calls = saved.earlier_calls
+
+  // A shoot that was saved before calls were kept has no time to restore.
+  called_at = earlier_calls.pop()?.at else now
+  Session { ..saved, stage: stage_at(saved, current_slot(saved) - 1, called_at), earlier_calls }
+}
+
+fn current_slot(saved: Session) -> Int {
+  match saved.stage {
+    :shooting(call) => call.slot
+    :finished => order.slots_needed(saved.dogs)
+    else => -1
+  }
+}
+
+fn stage_at(saved: Session, slot: Int, called_at: Moment) -> Stage {
+  if slot >= order.slots_needed(saved.dogs) { return :finished }
+  :shooting(Call { slot, at: called_at })
+}
+
+// However much later the photographer goes back, the session is as it was before the call.
+pub proof fn going_back_undoes_a_call(saved: Session, called_at: Moment, undone_at: Moment) {
+  require match saved.stage {
+    :locked => not saved.dogs.is_empty()
+    :shooting(call) => call.slot < order.slots_needed(saved.dogs)
+    else => false
+  }
+
+  claim after_move(after_move(saved, :next, called_at), :back, undone_at) == saved
 }

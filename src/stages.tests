@@ -6,6 +6,7 @@ import ./dogs { book, remove_dog, rename_dog, reserving }
 import ./main { play }
 import ./people { invited }
 import ./sessions { change_to, march, order_of, portraits, posted, sheet_of }
+import ./sheet { Sheet }
 
 with scenarios
 
@@ -165,4 +166,49 @@ test "the largest session fills up, and is shot to its end" {
     for _ in 0..=48 { make_move(pat, id, :next) }
     expect sheet_of(pat, id).stage is :finished
   })
+}
+
+test "going back undoes each call, with its times, even after a restart" {
+  play(() => {
+    ((pat, id), ann) = (posted(portraits(starts: march(1, "09:30"))), joined("ann"))
+    book(ann, id, "Rex Pip")
+    make_move(pat, id, :lock)
+    make_move(pat, id, :next)
+    var shown = List<Sheet>()
+    for _ in 0..3 {
+      wait(8m)
+      shown.push(sheet_of(ann, id))
+      make_move(pat, id, :next)
+    }
+
+    expect sheet_of(ann, id).stage is :finished
+    kill()
+    start([])
+    for earlier in reverse shown {
+      make_move(pat, id, :back)
+      expect sheet_of(ann, id).rows == earlier.rows
+    }
+
+    expect march(1, "09:10") <= sheet_of(ann, id).rows[1].starts < march(1, "09:11")
+  })
+}
+
+test "going back is refused if the times that it restored would end the shoot" {
+  play(() => {
+    (pat, id) = posted(portraits(starts: march(1, "09:30")))
+    book(joined("ann"), id, "Rex Pip")
+    for move in [Move.lock, :next] { make_move(pat, id, move) }
+    wait(3h + 59m)
+    make_move(pat, id, :next)
+    expect_moves(pat, id, [:next, :back])
+    wait(2m)
+    expect_moves(pat, id, [:next])
+  })
+}
+
+test "a shoot that was saved without its earlier calls can still go back" {
+  stage = Stage.shooting(Call { slot: 2, at: march(6, "10:20") })
+  saved = Session { photographer_id: "pat", details: portraits(), dogs: order.dogs("a1 a2"), stage }
+  expect after_move(saved, :back, march(6, "10:25")).stage
+    == :shooting(Call { slot: 1, at: march(6, "10:25") })
 }

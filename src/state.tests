@@ -85,6 +85,13 @@ test "only its photographer or a coordinator runs a session" {
   expect not is_allowed(each("ann", "quinn"), lengthen)
   expect is_allowed("pat", stage: :locked, unlock)
   expect not is_allowed("ann", stage: :locked, unlock)
+  expect is_allowed("pat", stage: :finished, add_call)
+  expect not is_allowed("ann", stage: :finished, add_call)
+}
+
+fn add_call(edit current: State) {
+  call = Call { slot: 0, at: march(6, "10:00") }
+  current.sessions.put("s", Session { ..saved_in(current), earlier_calls: [call] })
 }
 
 fn unlock(edit current: State) {
