@@ -2,7 +2,7 @@
 // share no code with access.stet, so that one slip can't change both.
 import server/saved_state { Tx }
 import ./roles { Role }
-import ./session { Session }
+import ./session { Details, Session }
 
 // A new session is the poster's own, and begins open and with no dogs.
 pub fn is_posted_properly(tx: Tx, was: Session?, now: Session) -> Bool {
@@ -47,6 +47,20 @@ pub fn is_run_by_its_photographer(tx: Tx, was: Session, now: Session) -> Bool {
     or (now.details == was.details
       and now.stage == was.stage
       and now.earlier_calls == was.earlier_calls)
+}
+
+// This shares nothing with `State.clash` either, which is the search that the mutations use.
+pub spec fn are_apart(one: Session, other: Session) -> Bool {
+  one.stage is :canceled
+    or other.stage is :canceled
+    or leaves_time_for(one.details, other.details)
+    or leaves_time_for(other.details, one.details)
+}
+
+// The earlier session's last slot is over by the time that the later one's first dog is fetched.
+pub spec fn leaves_time_for(earlier: Details, later: Details) -> Bool {
+  minutes_needed = earlier.slot_count * earlier.slot_minutes + later.slot_minutes
+  later.starts.micros() - earlier.starts.micros() >= minutes_needed * 60_000_000
 }
 
 fn is_in_charge(tx: Tx, session: Session) -> Bool {

@@ -1,6 +1,7 @@
 // A portrait session, as it's saved. A form shows the message that follows each `where`.
 import time
 import ./order
+import ./rules
 
 pub type Title = Text
   where not it.is_blank() and it.char_count() <= 80, "Enter a title of up to 80 characters."
@@ -25,13 +26,15 @@ pub data Details {
 }
 
 pub fn Details.slot_length(self) -> Duration { 1m * @slot_minutes }
-pub fn Details.ends(self) -> Moment { @starts + @slot_length() * @slot_count }
+fn Details.length(self) -> Duration { @slot_length() * @slot_count }
+pub fn Details.ends(self) -> Moment { @starts + @length() }
 
 // A session really begins a slot before it starts, when its first dog is fetched.
-pub fn Details.first_fetch(self) -> Moment { @starts - @slot_length() }
-
 pub fn Details.overlaps(self, other: Details) -> Bool {
-  @first_fetch() < other.ends() and other.first_fetch() < @ends()
+  claim result == not (rules.leaves_time_for(self, other) or rules.leaves_time_for(other, self))
+
+  @starts - other.starts < other.length() + @slot_length()
+    and other.starts - @starts < @length() + other.slot_length()
 }
 
 // This is the most slots of the longest length, with the first fetch.

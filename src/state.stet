@@ -33,7 +33,23 @@ pub fn State.save(edit self, id: Str, changed: Session) {
 
 // Finds another session that needs the backdrop at some of the same time as `details`.
 pub fn State.clash(self, id: Str, details: Details) -> Details? {
+  claim (result is none) == every other_id: Text {
+    if other_id != id and @sessions.row(other_id) is some(other) and other.stage is not :canceled {
+      rules.leaves_time_for(other.details, details) or rules.leaves_time_for(details, other.details)
+    }
+  }
+
   (earliest, latest) = (details.starts - longest_session, details.starts + longest_session)
+
+  // No session that starts outside those times is long enough to matter.
+  prove every other: Details {
+    if other.starts < earliest { rules.leaves_time_for(other, details) }
+  }
+
+  prove every other: Details {
+    if other.starts > latest { rules.leaves_time_for(details, other) }
+  }
+
   for row in @sessions.all_by(it => it.starts).from(earliest).through(latest) {
     other = row.value()
     if row.key() == id or other.stage is :canceled { continue }
@@ -125,6 +141,15 @@ pub State is saved_state.Stored {
     )
     proved require kept_charge
 
+    // The guard below uses the mutations' own search, and this proof doesn't.
+    if not tx.skips_proof {
+      proved require every id: Text {
+        every other_id: Text {
+          if before.keeps_apart(id, other_id) { after.keeps_apart(id, other_id) }
+        }
+      }
+    }
+
     tx.guard_rule("sessions don't overlap", sessions.all_changes(before.sessions, (id, _, now) => {
       saved = now else return true
       saved.stage is :canceled or after.clash(id, saved.details) is none
@@ -139,4 +164,12 @@ fn all_edits(before: State, after: State, is_allowed: fn(Session, Session) -> Bo
     (some(old_session), some(new_session)) = (was, now) else return true
     is_allowed(old_session, new_session)
   })
+}
+
+spec fn State.keeps_apart(self, id: Text, other_id: Text) -> Bool {
+  if id != other_id and @sessions.row(id) is some(one) and @sessions.row(other_id) is some(other) {
+    rules.are_apart(one, other)
+  } else {
+    true
+  }
 }

@@ -123,6 +123,18 @@ test "nobody alters a session that's locked, under way, finished or canceled" {
 
 test "sessions don't overlap" {
   expect not is_allowed("pat", current => post_for(edit current, "pat", march(6, "11:00")))
+  for (clock, is_apart) in [("08:50", true), ("08:51", false), ("11:09", false), ("11:10", true)] {
+    expect is_allowed("pat", current => post_for(edit current, "pat", march(6, clock))) == is_apart
+  }
+}
+
+test "only a canceled session gives up its time" {
+  stage = each(Stage.open, :locked, under_way(), :finished, :canceled)
+  expect is_allowed(
+    "pat",
+    stage: stage,
+    current => post_for(edit current, "pat", march(6, "10:00")),
+  ) == (stage is :canceled)
 }
 
 fn start_shoot(edit current: State) {
