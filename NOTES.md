@@ -2,6 +2,7 @@
 
 ## Open questions
 - **Can two sessions run at once?** The brief has one photographer, so we assume one shelter with one backdrop, and keep sessions apart. That also stops a handler from having the last slot of one session and the first of the next. A shelter with two studios would need this rule to be about each handler instead.
+- **May a photographer end someone else's forgotten shoot?** We assume not. A shoot that nobody finishes holds up the next one until its own photographer or a coordinator finishes it, or it's three hours overdue. The refusal says so.
 - **Should strangers be able to join?** Anyone who can reach the site can, and then sees the volunteers' names and when they're at the shelter. share/joining.stet makes it invitation only.
 
 ## Rules that must always hold
@@ -15,6 +16,7 @@
 - A shoot starts only once its order is locked. One that's under way or finished can't go straight to open or canceled.
 - A canceled session stays canceled.
 - Sessions don't overlap, counting the slot before each in which its first dog is fetched.
+- Only one shoot is under way at a time, however early or late they run. Nobody is cued for two dogs at once.
 
 ### Who may see and do what
 - **A visitor** sees only the sign-in form.
@@ -31,7 +33,8 @@
 - Editing a dog keeps its place, so a handler can swap one dog for another.
 - A photographer can bring dogs too. Someone who stops being a photographer stops being in charge of their sessions, and a disabled handler's dogs keep their places until they're taken out.
 - A session with no dogs can't be locked. A lock is refused if the session has changed since the photographer saw it, and a booking is refused if its start time has.
-- A shoot can start from an hour before its time. Each call restarts the clock for the slots that follow. Going back undoes a call and restores the times from before it, and going back from the first slot returns to the locked order. Going back to an earlier call is refused if, by its times, the session would be over.
+- A shoot can start from an hour before its time, but not while an earlier session that's open or locked still has time left. A locked session's first dog is cued by the clock, unless another shoot is under way.
+- Each call restarts the clock for the slots that follow. Going back undoes a call and restores the times from before it, and going back from the first slot returns to the locked order. Going back to an earlier call is refused if, by its times, the session would be over.
 - A session can be canceled until its shoot starts, and that can't be undone. It then stays on the first screen only for those who had dogs in it. No session is deleted.
 - A session is over when it's finished, or three hours after it was due to end. After those three hours it can't be locked, started or resumed.
 - Handlers are mailed when their session is locked or canceled, when its start, slot length or place changes, and when someone else takes out their dog.

@@ -50,7 +50,9 @@ fn set_up_users(name: Str) -> Customer {
   expect signed_out.post("/_calls/sign_out", "").status() == 204
   ((clerk, _), (leaver, leaver_id)) =
     (invited("clerk-{name}", :photographer), invited("left-{name}", :photographer))
-  (day, clock) = if name == access_test.names[0] { (6, "09:20") } else { (7, "09:50") }
+
+  // The later session is started first, since it can't start once one is posted ahead of it.
+  (day, clock) = if name == access_test.names[0] { (6, "09:50") } else { (7, "09:20") }
   plan_session(leaver, user, march(day, "10:00"))
   start_session(clerk, user, march(1, clock))
   Customer {

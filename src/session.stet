@@ -88,8 +88,11 @@ pub fn Session.slot_start(self, slot: Int) -> Moment {
 pub fn Session.fetch_time(self, slot: Int) -> Moment { @slot_start(slot) - @details.slot_length() }
 
 // A photographer may forget to finish, or work from a printout, so time ends a session too.
-pub fn Session.has_lapsed(self, now: Moment) -> Bool {
-  now > @slot_start(@details.slot_count) + overrun
+pub fn Session.lapses(self) -> Moment { @slot_start(@details.slot_count) + overrun }
+pub fn Session.has_lapsed(self, now: Moment) -> Bool { now > @lapses() }
+
+pub fn Session.is_under_way(self, now: Moment) -> Bool {
+  @stage is :shooting(_) and not @has_lapsed(now)
 }
 
 pub fn Session.is_over(self, now: Moment) -> Bool { @stage is :finished or @has_lapsed(now) }

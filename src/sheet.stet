@@ -23,6 +23,7 @@ pub data Sheet {
   why_closed: Text?,
   is_in_charge: Bool,
   moves: List<Move>,
+  why_not_start: Text?,  // if the order is locked, but its shoot has to wait
 }
 
 // A session's stage as a reader would put it, which also depends on the time and on the bookings.
@@ -44,12 +45,14 @@ pub data Booking {
 }
 
 pub fn of(db: State, user: User, now: Moment, id: Str, saved: Session) -> Sheet {
+  is_backdrop_free = db.other_shoot(id, now) is none
   var rows = List<Row>()
   for slot, dog in order.running_order(saved.dogs) {
     starts = saved.slot_start(slot)
     booking = dog.map(it => booking_of(db, user, now, saved, it))
     fetch_at = saved.fetch_time(slot)
-    rows.push(Row { slot, starts, fetch_at, turn: turn_of(slot, saved, now), booking })
+    turn = turn_of(slot, saved, now, is_backdrop_free)
+    rows.push(Row { slot, starts, fetch_at, turn, booking })
   }
 
   is_in_charge = access.is_in_charge(user, saved)
@@ -66,7 +69,14 @@ pub fn of(db: State, user: User, now: Moment, id: Str, saved: Session) -> Sheet 
     my_room: order.room_for(saved.dogs, user.id, saved.details.slot_count),
     why_closed: access.booking_refusal(saved, now).map(reason => Text(reason)),
     is_in_charge,
-    moves: Move.all.filter(move => is_in_charge and stages.refusal(saved, move, now) is none),
+    moves: Move.all.filter(
+      move => is_in_charge and stages.refusal(db, id, saved, move, now) is none
+    ),
+    why_not_start: if saved.stage is :locked {
+      stages.refusal(db, id, saved, :next, now)
+    } else {
+      none
+    },
   }
 }
 
@@ -82,8 +92,11 @@ pub fn status_of(saved: Session, now: Moment) -> Status {
   }
 }
 
-fn turn_of(slot: Int, saved: Session, now: Moment) -> Turn {
+fn turn_of(slot: Int, saved: Session, now: Moment, is_backdrop_free: Bool) -> Turn {
   match saved.stage {
+    // The first dog's handler may be posing in the other shoot.
+    :locked if not is_backdrop_free => :later
+
     // Nobody calls for the first dog, so it goes by the clock. A photographer who works from a
     // printout makes no calls at all, so this also ends by the clock.
     :locked if slot == 0 and saved.fetch_time(0) <= now < saved.slot_start(1) => :next

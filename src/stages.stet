@@ -19,13 +19,13 @@ export mutation make(user: User, edit db: State, edit tx: Tx, seen: Seen<Version
   id = seen.value.id
   saved = access.session_to_run(db, user, id)
   seen.check_unchanged(Version { id, revision: saved.revision })
-  if refusal(saved, move, tx.now) is some(reason) { fail calls.invalid(reason) }
+  if refusal(db, id, saved, move, tx.now) is some(reason) { fail calls.invalid(reason) }
   db.save(id, after_move(saved, move, tx.now))
   if move is :lock { news.tell(edit tx, saved.handler_ids(), id, :locked) }
   if move is :cancel { news.tell(edit tx, saved.handler_ids(), id, :canceled) }
 }
 
-pub fn refusal(saved: Session, move: Move, now: Moment) -> Str? {
+pub fn refusal(db: State, id: Str, saved: Session, move: Move, now: Moment) -> Text? {
   // The photographer locks the running order before starting.
   claim if saved.stage is :open and move is :next { result is not none }
 
@@ -35,7 +35,7 @@ pub fn refusal(saved: Session, move: Move, now: Moment) -> Str? {
   // A stray press days before or after the session would send handlers to the kennels.
   if move is :lock | :next | :back and saved.has_lapsed(now) { return "This session is over." }
   if move is :next and saved.stage is :locked and now < saved.details.starts - 1h {
-    return "The shoot can start from an hour before its time."
+    return "You can start from an hour before the first portrait."
   }
 
   // The shoot would be over at once, and could then never be finished.
@@ -43,7 +43,21 @@ pub fn refusal(saved: Session, move: Move, now: Moment) -> Str? {
     return "That call was too long ago to go back to."
   }
 
+  if (saved.stage, move) is (:locked, :next) | (:finished, :back) {
+    return backdrop_refusal(db, id, saved, now)
+  }
+
   none
+}
+
+// Shoots start early and run late, so keeping their planned times apart isn't enough.
+fn backdrop_refusal(db: State, id: Str, saved: Session, now: Moment) -> Text? {
+  if db.other_shoot(id, now) is some(other) {
+    return "“{other.title}” is still under way. Its photographer or a coordinator can finish it."
+  }
+
+  earlier = try db.due_before(saved.details, now)
+  "“{earlier.title}” comes first. You can start once it's finished, or its time is up."
 }
 
 table stage_refusal(stage: Stage, move: Move) -> Str? {

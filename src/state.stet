@@ -19,10 +19,13 @@ pub type State {
   pub sessions: store.Table<Text, Session, store.InMemory, SessionIndexes> = store.Table(),
 }
 
-pub data SessionIndexes { starts: store.Index<Moment> }
+pub data SessionIndexes { starts: store.Index<Moment>, shoot_lapses: store.Index<Moment> }
 
 pub SessionIndexes is store.Indexes<Text, Session> {
-  fn add_keys(edit self, _id: Text, session: Session) { @starts.add(session.details.starts) }
+  fn add_keys(edit self, _id: Text, session: Session) {
+    @starts.add(session.details.starts)
+    if session.stage is :shooting(_) { @shoot_lapses.add(session.lapses()) }
+  }
 }
 
 pub State is store.Tables
@@ -54,6 +57,29 @@ pub fn State.clash(self, id: Str, details: Details) -> Details? {
     other = row.value()
     if row.key() == id or other.stage is :canceled { continue }
     if other.details.overlaps(details) { return other.details }
+  }
+
+  none
+}
+
+// Finds another session whose shoot has the backdrop now, whatever time it was planned for.
+pub fn State.other_shoot(self, id: Str, now: Moment) -> Details? {
+  claim (result is none) == every other_id: Text {
+    if other_id != id and @sessions.row(other_id) is some(other) { not other.is_under_way(now) }
+  }
+
+  for row in @sessions.all_by(it => it.shoot_lapses).from(now) {
+    if row.key() != id { return row.value().details }
+  }
+
+  none
+}
+
+// Finds a session that's planned before `details`, hasn't been shot, and still has time left.
+pub fn State.due_before(self, details: Details, now: Moment) -> Details? {
+  for row in @sessions.all_by(it => it.starts).from(now - longest_session).before(details.starts) {
+    other = row.value()
+    if other.stage is :open | :locked and now < other.details.ends() { return other.details }
   }
 
   none
@@ -140,6 +166,16 @@ pub State is saved_state.Stored {
       all_edits(before, after, (was, now) => rules.is_run_by_its_photographer(tx, was, now)),
     )
     proved require kept_charge
+
+    kept_one_shoot = tx.keeps_rule(
+      "a shoot isn't started or resumed while another is under way",
+      sessions.all_changes(before.sessions, (id, was, now) => {
+        was?.is_under_way(tx.now) == true
+          or now?.is_under_way(tx.now) != true
+          or after.other_shoot(id, tx.now) is none
+      }),
+    )
+    proved require kept_one_shoot
 
     // The guard below uses the mutations' own search, and this proof doesn't.
     if not tx.skips_proof {

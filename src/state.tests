@@ -163,3 +163,26 @@ test "a canceled session stays canceled, and a shoot isn't reopened or canceled"
   expect refused_after(:finished) == [:open, :canceled]
   expect refused_after(:canceled) == [:open, :locked, under_way(), :finished]
 }
+
+// Pat's session is under way, and Quinn starts or resumes the next one.
+fn may_shoot_next(stage: Stage, now: Moment) -> Bool {
+  var before = State {}
+  first = Session { photographer_id: "pat", details: portraits(), stage: under_way() }
+  second = Session {
+    photographer_id: "quinn",
+    details: portraits(starts: march(6, "14:00")),
+    stage,
+  }
+
+  before.sessions.put("first", first)
+  before.sessions.put("second", second)
+  var after = copy before, tx = saved_state.fake_tx("quinn", now, Role.photographer.rank())
+  after.sessions.put("second", Session { ..second, stage: :shooting(Call { slot: 0, at: now }) })
+  saved_state.run_rules(before, after, edit tx)
+  tx.broken_rule is none
+}
+
+test "a shoot isn't started or resumed while another is under way" {
+  stage = each(Stage.locked, :finished)
+  expect not may_shoot_next(stage, march(6, "14:00")) and may_shoot_next(stage, march(6, "14:01"))
+}

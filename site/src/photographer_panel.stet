@@ -69,10 +69,7 @@ fn advice(sheet: Sheet) -> Text {
   }
 
   if sheet.moves.has(:next) { return "Start when the first dog is in front of you." }
-  if sheet.stage is :locked {
-    return "You can start from an hour before the first portrait."
-  }
-
+  if sheet.why_not_start is some(reason) { return reason }
   if sheet.dog_count == 0 { return "Once a dog is booked, you can lock the order." }
   "Lock the order before you start, and each handler is mailed their fetch times."
 }

@@ -9,7 +9,7 @@ import ./booking { lines }
 
 with scenarios, test_tabs
 
-fn cue(tab: BrowserTab) -> Text { tab.texts(css(".cue h2, .cue p")).join(" / ") }
+pub fn cue(tab: BrowserTab) -> Text { tab.texts(css(".cue h2, .cue p")).join(" / ") }
 
 fn call(camera: BrowserTab, button: Str) {
   camera.click(button)

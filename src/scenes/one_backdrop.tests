@@ -1,0 +1,84 @@
+// Sessions whose planned times are apart, but whose shoots start early or run late.
+import tasks
+import test_tabs { css }
+import server/scenarios { TestClient, wait }
+import ../account { joined }
+import ../dogs { book }
+import ../main { play }
+import ../session { Details }
+import ../sessions { march, portraits, posted, sheet_of }
+import ../stages { make_move, making }
+import ./shooting { cue }
+
+with scenarios, test_tabs
+
+data Morning { pat: TestClient, ann: TestClient, first: Text, second: Text }
+
+// Ann has Rex in a session at 9:10, and Pip in one at 9:50. Both are locked, and it's 9:00.
+fn morning() -> Morning {
+  ((pat, first), ann) = (posted(portraits(slots: 3, starts: march(1, "09:10"))), joined("ann"))
+  seniors = Details { ..portraits(slots: 3, starts: march(1, "09:50")), title: "Seniors" }
+  second = pat.send(Server.sessions.post(seniors))
+  book(ann, first, "Rex")
+  book(ann, second, "Pip")
+  make_move(pat, first, :lock)
+  make_move(pat, second, :lock)
+  Morning { pat, ann, first, second }
+}
+
+test "a second shoot waits for the first, so nobody is on with two dogs at once" {
+  play(() => {
+    Morning { pat, ann, first, second } = morning()
+    make_move(pat, first, :next)
+    reason = "“Portraits” is still under way. Its photographer or a coordinator can finish it."
+    expect make_move(pat, second, :next) fails e and e.message == reason
+    (camera, phone) = (pat.open_tab("/sessions/{second}"), ann.open_tab("/"))
+    expect camera.is_disabled("Start the shoot") and camera.is_visible(reason)
+    expect phone.texts(css(".cue h2")) == ["You're on, with Rex"]
+
+    make_move(pat, first, :next)
+    wait(5s)
+    camera.click("Start the shoot")
+    wait(5s)
+    expect phone.texts(css(".cue h2")) == ["You're on, with Pip"]
+    expect make_move(pat, first, :back) fails e and e.message.starts_with("“Seniors” is still")
+  })
+}
+
+test "a shoot can't start early in time that belongs to the session before it" {
+  play(() => {
+    Morning { pat, first, second, .. } = morning()
+    if each(false, true) { make_move(pat, first, :unlock) }
+    wait(39m)
+    expect make_move(pat, second, :next) fails e
+      and e.message.starts_with("“Portraits” comes first")
+    if each(false, true) { make_move(pat, first, :cancel) } else { wait(1m) }
+    make_move(pat, second, :next)
+  })
+}
+
+test "nobody is sent for the next session's first dog while a shoot runs late" {
+  play(() => {
+    Morning { pat, ann, first, .. } = morning()
+    wait(45m)
+    make_move(pat, first, :next)
+    phone = ann.open_tab("/")
+    expect cue(phone) == "You're on, with Rex / This is your last dog in this session."
+    make_move(pat, first, :next)
+    wait(5s)
+    expect cue(phone) == "Fetch Pip now / The portrait is next, at about 9:50 AM."
+  })
+}
+
+test "when two shoots race to start, only one does" {
+  play(() => {
+    Morning { pat, first, second, .. } = morning()
+    wait(45m)
+    starts = [making(pat, first, :next), making(pat, second, :next)]
+    simulate(only: [], () => {
+      replies = tasks.map_index(2, i => pat.post_call(starts[i]))
+      expect replies.map(reply => reply.status()).sorted() == [200, 400]
+      expect [first, second].count(id => sheet_of(pat, id).status is :under_way) == 1
+    })
+  })
+}
