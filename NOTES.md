@@ -11,6 +11,7 @@
 - No handler has two slots in a row.
 - Every dog that's booked has exactly one slot.
 - The order has the fewest empty slots possible.
+- Dogs go in the order they were booked, except where that would give a handler two slots in a row, or cost an extra empty slot. Each slot goes to the earliest booking that can have it. A locked order is worked out afresh by this rule, so before changing the rule, save the orders that are locked.
 - A dog is accepted only if everyone already booked still fits. Nobody is bumped, by another dog or by a session being shortened.
 - Handlers can't alter a locked session. Its dogs and its planned times stay as they are until its photographer unlocks it.
 - A shoot starts only once its order is locked. One that's under way or finished can't go straight to open or canceled.
@@ -26,7 +27,7 @@
 - Only photographers and coordinators see email addresses, and can invite or disable a handler.
 
 ## Other rules that a user would notice
-- Dogs go in the order they were booked, except where that would give a handler two slots in a row, or cost an extra empty slot. Free slots after the last dog don't count as empty.
+- Free slots after the last dog don't count as empty.
 - A dog's fetch time is one slot before its portrait, so the first is fetched before the session starts.
 - A session has 1 to 48 slots of 2 to 30 minutes, and starts within the next year. One handler can bring a dog for every other slot.
 - A session can't have two dogs with the same name and kennel, whatever their case.

@@ -36,6 +36,9 @@ pub fn running_order(dogs: [Dog]) -> List<Slot> {
   claim is_order_of(result, dogs)
   claim result.size <= slots_needed(dogs)
 
+  // A locked order isn't saved, so a release that changed this claim would reshuffle it.
+  claim result == by_booking(dogs, none, slots_needed(dogs))
+
   var waiting: List<Dog> = dogs, order = List<Slot>(), slots_left = slots_needed(dogs)
   var resting: Text? = none
   while not waiting.is_empty() {
@@ -44,8 +47,12 @@ pub fn running_order(dogs: [Dog]) -> List<Slot> {
     invariant alternates(order)
     invariant if order.last() is some(some(last)) { resting == last.handler_id }
     invariant is_permutation(dogs_in(order) + waiting, dogs)
+    invariant order + by_booking(waiting, resting, slots_left)
+      == by_booking(dogs, none, slots_needed(dogs))
 
-    if choose_next(waiting, resting, slots_left) is some(at) {
+    next = choose_next(waiting, resting, slots_left)
+    prove next == first_that_may_go(waiting, resting, slots_left)
+    if next is some(at) {
       dog = waiting.remove(at)
       resting = dog.handler_id
       order.push(dog)
@@ -65,11 +72,11 @@ pub fn running_order(dogs: [Dog]) -> List<Slot> {
 fn choose_next(waiting: [Dog], resting: Text?, slots_left: Int) -> Size? {
   proved require can_finish(waiting, resting, slots_left) and not waiting.is_empty()
   claim match result {
-    some(at) => at < waiting.size
-      and resting != waiting[at].handler_id
-      and can_finish(waiting[..at] + waiting[at + 1..], waiting[at].handler_id, slots_left - 1)
+    some(at) => may_go(waiting, at, resting, slots_left)
     none => can_finish(waiting, none, slots_left - 1)
   }
+
+  claim every at in 0..(result else waiting.size) { not may_go(waiting, at, resting, slots_left) }
 
   urgent = waiting.find_where(dog => 2 * count_for(waiting, dog.handler_id) > slots_left)
   if urgent is not none { return urgent }
@@ -83,6 +90,30 @@ spec fn can_finish(waiting: [Dog], resting: Text?, slots_left: Int) -> Bool {
   waiting.size <= slots_left and every handler_id: Text {
     2 * waiting.count(dog => dog.handler_id == handler_id) - Int(resting != handler_id)
       <= slots_left
+  }
+}
+
+// A dog may have the next slot if its handler isn't resting, and the others still fit after it.
+spec fn may_go(waiting: [Dog], at: Int, resting: Text?, slots_left: Int) -> Bool {
+  0 <= at < waiting.size
+    and resting != waiting[at].handler_id
+    and can_finish(waiting[..at] + waiting[at + 1..], waiting[at].handler_id, slots_left - 1)
+}
+
+spec fn first_that_may_go(waiting: [Dog], resting: Text?, slots_left: Int) -> Size? {
+  claim if result is some(at) { may_go(waiting, at, resting, slots_left) }
+  claim every at in 0..(result else waiting.size) { not may_go(waiting, at, resting, slots_left) }
+
+  range_list(0, waiting.size).find_where(at => may_go(waiting, at, resting, slots_left))
+}
+
+// Each slot goes to the earliest booking that may have it, and is empty if there's none.
+spec fn by_booking(waiting: [Dog], resting: Text?, slots_left: Int) -> [Slot] {
+  if waiting.is_empty() or slots_left <= 0 { return [] }
+  match first_that_may_go(waiting, resting, slots_left) {
+    some(at) => [some(waiting[at])]
+      + by_booking(waiting[..at] + waiting[at + 1..], waiting[at].handler_id, slots_left - 1)
+    none => [none] + by_booking(waiting, none, slots_left - 1)
   }
 }
 

@@ -42,7 +42,7 @@ fn can_be_placed(handlers: [Text], previous: Str, slots: Int) -> Bool {
   can_be_placed(handlers, "", slots - 1)
 }
 
-type Handler = a | b | c | d
+pub type Handler = a | b | c | d
 
 test "a search of every order finds none that's shorter" (booked: List<Handler>) {
   names = booked[..min(booked.size, 7)].map(handler => "{handler.name}").join(" ")
@@ -52,4 +52,43 @@ test "a search of every order finds none that's shorter" (booked: List<Handler>)
   if length > 0 {
     expect not can_be_placed(handlers, "", length - 1) and not fits(dogs(names), length - 1)
   }
+}
+
+// Of the shortest orders, the one that gives each slot to the earliest booking that it can.
+pub fn searched_order(booked: [Dog]) -> List<Slot> {
+  var slots = booked.size
+  while not can_be_placed(booked.map(dog => dog.handler_id), "", slots) { slots += 1 }
+
+  var waiting: List<Dog> = booked, found = List<Slot>(), previous = ""
+  for slots_after in reverse 0..slots {
+    if first_to_place(waiting.map(dog => dog.handler_id), previous, slots_after) is some(at) {
+      previous = waiting[at].handler_id
+      found.push(waiting.remove(at))
+    } else {
+      previous = ""
+      found.push(none)
+    }
+  }
+
+  found
+}
+
+fn first_to_place(handlers: [Text], previous: Str, slots_after: Int) -> Int? {
+  for at, handler in handlers {
+    others = handlers[..at] + handlers[at + 1..]
+    if handler != previous and can_be_placed(others, handler, slots_after) { return at }
+  }
+
+  none
+}
+
+pub type Bookings = List<Handler> where it.size <= 8
+
+// Gives each dog a name of its own, as in a0, b1 and a2.
+pub fn dogs_of(booked: [Handler]) -> List<Dog> {
+  dogs(List.filled_by(booked.size, at => "{booked[at].name}{at}").join(" "))
+}
+
+test "a search that favors earlier bookings finds the same order" (booked: Bookings) {
+  expect running_order(dogs_of(booked)) == searched_order(dogs_of(booked))
 }
