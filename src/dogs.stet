@@ -18,18 +18,38 @@ export mutation reserve(
   starts: Seen<Moment>,
   profile: Profile,
 ) -> Text {
+  spec found = (old db).sessions.row(session_id)
+
+  // The rules would all hold if every dog were refused, so this says exactly when one is accepted.
+  claim succeeds
+    == (found is some(was)
+      and was.stage is :open
+      and old tx.now < was.details.starts
+      and starts.value == was.details.starts
+      and not was.dogs.any(other => identity(other.profile) == identity(profile))
+      and order.room_for(was.dogs, user.id, was.details.slot_count) > 0)
+
+  // It's then the session's latest booking, and nothing else changes.
+  claim if succeeds and found is some(was) {
+    has_only_dogs_changed(
+      old db,
+      db,
+      session_id,
+      was.dogs + [Dog { id: result, handler_id: user.id, profile }],
+    )
+  }
+
   saved = access.session(db, user, session_id)
   access.enforce(access.booking_refusal(saved, tx.now))
   starts.check_unchanged(saved.details.starts, "This session has moved. Check the new time first.")
 
   dog = Dog { id: tx.new_id(), handler_id: user.id, profile }
-  check_not_booked(saved, dog)
+  check_not_booked(saved.dogs, profile)
   db.save(session_id, with_dog(saved, dog))
   dog.id
 }
 
 fn with_dog(saved: Session, dog: Dog) -> Session {
-  // The rules would all hold if every dog were refused, so this says exactly when one is accepted.
   claim succeeds == order.fits(saved.dogs + [dog], saved.details.slot_count)
   claim if succeeds { result.dogs == saved.dogs + [dog] }
 
@@ -43,16 +63,16 @@ fn with_dog(saved: Session, dog: Dog) -> Session {
 }
 
 // Two handlers may both think of the same dog. Two dogs may share a name, but not a kennel as well.
-fn check_not_booked(saved: Session, dog: Dog) {
-  if saved.dogs.any(other => other.id != dog.id and identity(other) == identity(dog)) {
+fn check_not_booked(others: [Dog], profile: Profile) {
+  if others.any(other => identity(other.profile) == identity(profile)) {
     fail calls.invalid(
       "That dog is already booked. If this is another with the same name, give its kennel."
     )
   }
 }
 
-fn identity(dog: Dog) -> (Text, Text) {
-  (unicode.name_key(dog.profile.name), unicode.name_key(dog.profile.kennel))
+fn identity(profile: Profile) -> (Text, Text) {
+  (unicode.name_key(profile.name), unicode.name_key(profile.kennel))
 }
 
 // The dog keeps its place, so this also swaps it for another dog.
@@ -64,13 +84,23 @@ export mutation change(
   dog_id: Text,
   profile: Edit<Profile>,
 ) -> Profile {
+  claim if succeeds and (old db).sessions.row(session_id) is some(was) {
+    was.dogs.find_where(dog => dog.id == dog_id) is some(place)
+      and has_only_dogs_changed(
+        old db,
+        db,
+        session_id,
+        was.dogs[..place] + [Dog { ..was.dogs[place], profile: result }] + was.dogs[place + 1..],
+      )
+  }
+
   saved = access.session(db, user, session_id)
   at = position_of(saved, dog_id)
   access.enforce(access.change_refusal(user, saved, saved.dogs[at], tx.now))
 
   var dogs = saved.dogs
   dogs[at].profile = profile.over(dogs[at].profile)
-  check_not_booked(saved, dogs[at])
+  check_not_booked(dogs[..at] + dogs[at + 1..], dogs[at].profile)
   db.save(session_id, Session { ..saved, dogs })
   dogs[at].profile
 }
@@ -83,6 +113,11 @@ export mutation remove(
   dog_id: Text,
   profile: Seen<Profile>,
 ) {
+  claim if succeeds and (old db).sessions.row(session_id) is some(was) {
+    was.dogs.find_where(dog => dog.id == dog_id) is some(place)
+      and has_only_dogs_changed(old db, db, session_id, was.dogs[..place] + was.dogs[place + 1..])
+  }
+
   saved = access.session(db, user, session_id)
   at = position_of(saved, dog_id)
   access.enforce(access.removal_refusal(user, saved, saved.dogs[at], tx.now))
@@ -99,4 +134,15 @@ export mutation remove(
 fn position_of(saved: Session, dog_id: Str) -> Size {
   saved.dogs.find_where(dog => dog.id == dog_id)
     else fail calls.not_found("That dog is no longer in this session.")
+}
+
+// The session now has just these dogs, and a new revision, which stops a lock from an older screen.
+spec fn has_only_dogs_changed(before: State, after: State, id: Text, dogs: [Dog]) -> Bool {
+  before.sessions.row(id) is some(was)
+    and after.sessions.row(id) is some(now)
+    and now.dogs == dogs
+    and now.revision > was.revision
+    and now.details == was.details
+    and now.stage == was.stage
+    and after.sessions.differs_only_at(before.sessions, id)
 }

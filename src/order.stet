@@ -165,6 +165,13 @@ pub proof fn room_is_real(dogs: [Dog], dog: Dog, slot_count: SlotCount) {
   claim (room_for(dogs, dog.handler_id, slot_count) > 0) == fits(dogs + [dog], slot_count)
 }
 
+// The number that a handler is told is exact: that many more of their dogs fit, and no more do.
+pub proof fn room_is_exact(dogs: [Dog], more: [Dog], handler_id: Text, slot_count: SlotCount) {
+  require fits(dogs, slot_count) and more.all(dog => dog.handler_id == handler_id)
+  require dogs.size + more.size <= Size.max_items()
+  claim (more.size <= room_for(dogs, handler_id, slot_count)) == fits(dogs + more, slot_count)
+}
+
 proof fn every_other_slot_at_most(order: [Slot], handler_id: Text) {
   require alternates(order)
   claim 2 * dogs_in(order).count(dog => dog.handler_id == handler_id)
