@@ -5,6 +5,7 @@ import server/backend { Tx, User }
 import ./access
 import ./news
 import ./order
+import ./rules
 import ./session { Dog, Profile, Session }
 import ./state { State }
 
@@ -99,7 +100,9 @@ export mutation change(
   access.enforce(access.change_refusal(user, saved, saved.dogs[at], tx.now))
 
   var dogs = saved.dogs
+  proof rules.own_dog_is_left_out(dogs, at, user.id)
   dogs[at].profile = profile.over(dogs[at].profile)
+  proof rules.own_dog_is_left_out(dogs, at, user.id)
   check_not_booked(dogs[..at] + dogs[at + 1..], dogs[at].profile)
   db.save(session_id, Session { ..saved, dogs })
   dogs[at].profile
@@ -124,6 +127,7 @@ export mutation remove(
   profile.check_unchanged(saved.dogs[at].profile)
 
   var dogs = saved.dogs
+  proof rules.own_dog_is_left_out(dogs, at, user.id)
   removed = dogs.remove(at)
   db.save(session_id, Session { ..saved, dogs })
   if removed.handler_id != user.id {

@@ -2,7 +2,7 @@
 // share no code with access.stet, so that one slip can't change both.
 import server/saved_state { Tx }
 import ./roles { Role }
-import ./session { Details, Session }
+import ./session { Details, Dog, Session }
 
 // A new session is the poster's own, and begins open and with no dogs.
 pub fn is_posted_properly(tx: Tx, was: Session?, now: Session) -> Bool {
@@ -14,11 +14,27 @@ pub fn is_posted_properly(tx: Tx, was: Session?, now: Session) -> Bool {
 }
 
 pub fn adds_only_own_dogs(tx: Tx, was: Session, now: Session) -> Bool {
-  now.dogs.all(dog => dog.handler_id == tx.user_id or was.dogs.has(dog))
+  now.dogs.all(dog => dog.handler_id == tx.user_id or places_of(now, dog) <= places_of(was, dog))
 }
 
+fn places_of(session: Session, dog: Dog) -> Size { session.dogs.count(other => other == dog) }
+
 pub fn bumps_nobody(tx: Tx, was: Session, now: Session) -> Bool {
-  is_in_charge(tx, was) or was.dogs.all(dog => dog.handler_id == tx.user_id or now.dogs.has(dog))
+  is_in_charge(tx, was) or of_others(now.dogs, tx.user_id) == of_others(was.dogs, tx.user_id)
+}
+
+fn of_others(dogs: [Dog], user_id: Str) -> List<Dog> {
+  dogs.filter(dog => dog.handler_id != user_id)
+}
+
+// This lets a mutation show that editing or removing the caller's own dog bumps nobody.
+pub proof fn own_dog_is_left_out(dogs: [Dog], at: Size, user_id: Str) {
+  require at < dogs.size
+  claim if dogs[at].handler_id == user_id {
+    of_others(dogs, user_id) == of_others(dogs[..at], user_id) + of_others(dogs[at + 1..], user_id)
+  }
+
+  prove dogs == dogs[..at] + [dogs[at]] + dogs[at + 1..]
 }
 
 pub fn respects_lock(was: Session, now: Session) -> Bool {

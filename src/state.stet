@@ -128,7 +128,7 @@ pub State is saved_state.Stored {
     proved require kept_own_dogs
 
     kept_places = tx.keeps_rule(
-      "only its handler or the photographer takes a dog out",
+      "a handler can't take out or reorder other people's dogs",
       all_edits(before, after, (was, now) => rules.bumps_nobody(tx, was, now)),
     )
     proved require kept_places

@@ -62,6 +62,16 @@ test "nobody books or changes a dog in someone else's name" {
   expect not is_allowed(each("bo", "pat", "cal"), current => set_dogs(edit current, dogs))
 }
 
+test "nobody books a second place for someone else's dog" {
+  dogs: List<Dog> = [dog_of("ann", "Rex"), dog_of("bo", "Moss"), dog_of("ann", "Rex")]
+  expect not is_allowed(each("bo", "pat", "cal"), current => set_dogs(edit current, dogs))
+}
+
+test "a handler can't reorder other people's dogs" {
+  dogs: List<Dog> = [dog_of("bo", "Moss"), dog_of("ann", "Rex")]
+  expect not is_allowed(each("cy", "quinn"), current => set_dogs(edit current, dogs))
+}
+
 test "only its handler or the photographer takes a dog out" {
   dogs: List<Dog> = [dog_of("ann", "Rex")]
   expect is_allowed(each("bo", "pat", "cal"), current => set_dogs(edit current, dogs))
