@@ -8,6 +8,8 @@ import ./state { State }
 
 // Everyone who is signed in may see every session. These are in order of their start.
 pub fn sessions_from(db: State, _user: User, earliest: Moment) -> List<(Text, Session)> {
+  claim every found in result { db.sessions.row(found.0) == found.1 }
+
   db.sessions.all_by(it => it.starts).from(earliest).map(row => (row.key(), row.value()))
 }
 

@@ -9,7 +9,7 @@ import server/jobs
 import server/mail
 import ./mail_settings { Mailer }
 import ./order
-import ./session { Session }
+import ./session { Profile, Session }
 import ./state { database }
 
 pub type News = locked | moved | canceled | taken_out(dog: Text)
@@ -91,12 +91,31 @@ fn body(notice: Notice, saved: Session, local: Zone) -> Text {
 
 fn fetch_times(saved: Session, handler_id: Str, local: Zone) -> Text {
   var lines = ""
-  for slot, booked in order.running_order(saved.dogs) {
-    dog = booked else continue
-    if dog.handler_id != handler_id { continue }
-    kennel = if dog.profile.kennel.is_blank() { "" } else { " from kennel {dog.profile.kennel}" }
-    lines.add("{local.format("%H:%M", saved.fetch_time(slot))}  Fetch {dog.profile.name}{kennel}\n")
+  for (fetch_at, dog) in fetches(saved, handler_id) {
+    kennel = if dog.kennel.is_blank() { "" } else { " from kennel {dog.kennel}" }
+    lines.add("{local.format("%H:%M", fetch_at)}  Fetch {dog.name}{kennel}\n")
   }
 
   lines
+}
+
+// This handler's dogs and no others, in running order, each with its slot's fetch time.
+fn fetches(saved: Session, handler_id: Str) -> List<(Moment, Profile)> {
+  spec slots = range_list(0, order.running_order(saved.dogs).size)
+  claim result == slots.filter_map(slot => fetch_in(saved, handler_id, slot))
+
+  var found = List<(Moment, Profile)>()
+  for slot, booked in order.running_order(saved.dogs) {
+    invariant found == slots[..slot].filter_map(done => fetch_in(saved, handler_id, done))
+
+    dog = booked else continue
+    if dog.handler_id == handler_id { found.push((saved.fetch_time(slot), dog.profile)) }
+  }
+
+  found
+}
+
+spec fn fetch_in(saved: Session, handler_id: Str, slot: Int) -> (Moment, Profile)? {
+  some(some(dog)) = order.running_order(saved.dogs).get(slot) else return none
+  if dog.handler_id == handler_id { (saved.fetch_time(slot), dog.profile) } else { none }
 }

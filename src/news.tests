@@ -8,7 +8,7 @@ import ./stages { make_move }
 
 with scenarios
 
-fn mails_to(name: Str, since: Checkpoint) -> List<Text> {
+pub fn mails_to(name: Str, since: Checkpoint) -> List<Text> {
   wait(1m)
   since.outgoing_calls("MAIL {name}@example.com").map(call => Text(call.body.replace("\r", "")))
 }

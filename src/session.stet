@@ -99,15 +99,17 @@ pub fn Session.is_over(self, now: Moment) -> Bool { @stage is :finished or @has_
 
 pub const overrun: Duration = 3h
 
-// The harm that the order is there to prevent: by the planned times, nobody is due at the kennels
-// before their earlier dog's portrait has ended.
+// The harm that the order is there to prevent: nobody is due at the kennels before their earlier
+// dog's portrait has ended. During a shoot, this is about the slots from the latest call on.
 pub proof fn nobody_fetches_while_posing(session: Session, earlier: SlotNumber, later: SlotNumber) {
   spec slots = order.running_order(session.dogs)
 
-  require earlier < later < slots.size and session.stage is not :shooting(_)
+  require earlier < later < slots.size
+  require if session.stage is :shooting(call) { call.slot <= earlier }
 
   // Sums of times are clamped some 18,000 years away, and a start has to be within a year.
   require time.min_millis <= session.details.starts.ms() <= time.max_millis
+  require if session.stage is :shooting(call) { time.min_millis <= call.at.ms() <= time.max_millis }
 
   claim if slots[earlier] is some(first)
       and slots[later] is some(second)

@@ -13,6 +13,10 @@ import ./state { State }
 
 // A canceled session stays on the list for those who had dogs in it, so that they don't turn up.
 export query upcoming(user: User, db: State, now: Now) -> List<Sheet> {
+  claim succeeds and every shown in result {
+    db.sessions.row(shown.id) is some(saved) and sheet.is_true_to(shown, saved, user.id)
+  }
+
   access.sessions_from(db, user, now - longest_session - overrun)
     .filter(((_, saved)) => not saved.is_over(now))
     .map(((id, saved)) => sheet.of(db, user, now, id, saved))
@@ -50,6 +54,11 @@ export query past(user: User, db: State, now: Now) -> List<PastSession> {
 }
 
 export query get(user: User, db: State, now: Now, id: Text) -> Sheet {
+  claim succeeds == (db.sessions.row(id) is not none)
+  claim if succeeds and db.sessions.row(id) is some(saved) {
+    sheet.is_true_to(result, saved, user.id)
+  }
+
   sheet.of(db, user, now, id, access.session(db, user, id))
 }
 

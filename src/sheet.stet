@@ -45,9 +45,13 @@ pub data Booking {
 }
 
 pub fn of(db: State, user: User, now: Moment, id: Str, saved: Session) -> Sheet {
+  claim result.id == id and is_true_to(result, saved, user.id)
+
   is_backdrop_free = db.other_shoot(id, now) is none
   var rows = List<Row>()
   for slot, dog in order.running_order(saved.dogs) {
+    invariant rows.size == slot and every at, row in rows { shows_slot(row, at, saved, user.id) }
+
     starts = saved.slot_start(slot)
     booking = dog.map(it => booking_of(db, user, now, saved, it))
     fetch_at = saved.fetch_time(slot)
@@ -120,4 +124,29 @@ fn booking_of(db: State, user: User, now: Moment, saved: Session, dog: Dog) -> B
     may_change: access.change_refusal(user, saved, dog, now) is none,
     may_remove: access.removal_refusal(user, saved, dog, now) is none,
   }
+}
+
+// ## What's proved
+
+// The sheet has a row for each slot of the running order, and says how much room its reader has.
+pub spec fn is_true_to(sheet: Sheet, saved: Session, reader_id: Text) -> Bool {
+  opaque
+
+  sheet.details == saved.details
+    and sheet.my_room == order.room_for(saved.dogs, reader_id, saved.details.slot_count)
+    and sheet.rows.size == order.running_order(saved.dogs).size
+    and every slot, row in sheet.rows { shows_slot(row, slot, saved, reader_id) }
+}
+
+spec fn shows_slot(row: Row, slot: Size, saved: Session, reader_id: Text) -> Bool {
+  row.slot == slot
+    and row.starts == saved.slot_start(slot)
+    and row.fetch_at == saved.fetch_time(slot)
+    and match order.running_order(saved.dogs).get(slot) {
+      some(some(dog)) => row.booking is some(booking)
+        and booking.dog_id == dog.id
+        and booking.profile == dog.profile
+        and booking.is_mine == (dog.handler_id == reader_id)
+      else => row.booking is none
+    }
 }
