@@ -1,13 +1,14 @@
 // Sessions whose planned times are apart, but whose shoots start early or run late.
 import tasks
 import test_tabs { css }
-import server/scenarios { TestClient, wait }
+import server/scenarios { TestClient, checkpoint, move_clock, wait }
 import ../account { joined }
 import ../dogs { book }
 import ../main { play }
 import ../session { Details }
 import ../sessions { march, portraits, posted, sheet_of }
-import ../stages { make_move, making }
+import ../sheet { Sheet }
+import ../stages { Move, make_move, making }
 import ./shooting { cue }
 
 with scenarios, test_tabs
@@ -81,4 +82,68 @@ test "when two shoots race to start, only one does" {
       expect [first, second].count(id => sheet_of(pat, id).status is :under_way) == 1
     })
   })
+}
+
+type Minutes = Int where 0 <= it <= 120
+
+// Calls have cases of their own, so that they're drawn often enough to get through a shoot.
+type Step = call_first | call_second | make(is_first: Bool, move: Move) | pause(Minutes)
+type Steps = List<Step> where it.size <= 24
+
+test "however the shoots are run, times follow the calls and nobody has two cues" (steps: Steps) {
+  set_time_limit(5m)
+  play(() => {
+    Morning { pat, ann, first, second } = morning()
+    ids = [first, second]
+    for id in ids {
+      make_move(pat, id, :unlock)
+      book(ann, id, "Ivy")
+      make_move(pat, id, :lock)
+    }
+
+    // For each session, when each call was made that hasn't been undone.
+    var calls_made = [List<Moment>(), List<Moment>()]
+    for step in steps {
+      match step {
+        :call_first => try_move(pat, ids[0], :next, edit calls_made[0])
+        :call_second => try_move(pat, ids[1], :next, edit calls_made[1])
+        :make(true, move) => try_move(pat, ids[0], move, edit calls_made[0])
+        :make(false, move) => try_move(pat, ids[1], move, edit calls_made[1])
+        :pause(minutes) => move_clock(1m * minutes)
+      }
+
+      sheets = ids.map(id => sheet_of(ann, id))
+      expect sheets.count(shown => shown.status is :under_way) <= 1
+      rows = sheets.flat_map(shown => shown.rows)
+      expect rows.count(row => row.booking is not none and row.turn is :current | :next) <= 1
+      for at, shown in sheets { expect_times(shown, calls_made[at]) }
+    }
+  })
+}
+
+// A move is accepted exactly when the sheet offers it.
+fn try_move(pat: TestClient, id: Str, move: Move, edit calls_made: List<Moment>) {
+  if not sheet_of(pat, id).moves.has(move) {
+    expect make_move(pat, id, move) fails e and e.kind is :invalid
+    return
+  }
+
+  sent = checkpoint().at
+  make_move(pat, id, move)
+  if move is :back { _ = calls_made.pop() }
+  if move is not :next { return }
+  if sheet_of(pat, id).stage is :shooting(call) {
+    expect sent <= call.at.ms() <= checkpoint().at
+    calls_made.push(call.at)
+  } else {
+    calls_made.push(Moment.epoch())  // The call that finishes a shoot sets no times.
+  }
+}
+
+fn expect_times(shown: Sheet, calls_made: [Moment]) {
+  expect (shown.stage is :finished) == (calls_made.size == 4)
+  (current, from) = (max(calls_made.size - 1, 0), calls_made.last() else shown.details.starts)
+  for later, row in shown.rows[current..] {
+    expect row.starts == from + 10m * later and row.fetch_at == row.starts - 10m
+  }
 }
