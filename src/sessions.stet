@@ -17,7 +17,9 @@ export query upcoming(user: User, db: State, now: Now) -> List<Sheet> {
     db.sessions.row(shown.id) is some(saved) and sheet.is_true_to(shown, saved, user.id)
   }
 
-  access.sessions_from(db, user, now - longest_session - overrun)
+  // A shoot that runs late can outlast the longest plan.
+  shoot_starts = db.other_shoot("", now)?.starts else now
+  access.sessions_from(db, user, min(shoot_starts, now - longest_session - overrun))
     .filter(((_, saved)) => not saved.is_over(now))
     .map(((id, saved)) => sheet.of(db, user, now, id, saved))
     .filter(it => it.status is not :canceled or it.rows.any(row => row.booking?.is_mine == true))

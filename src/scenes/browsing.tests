@@ -93,3 +93,20 @@ test "a session that runs past midnight says so" {
     expect pat.open_tab("/").is_visible("11:30 PM – 12:30 AM the next day")
   })
 }
+
+test "a shoot stays listed for as long as it's under way, however late it runs" {
+  play(() => {
+    all_day = Details { ..portraits(slots: 48, starts: march(1, "10:00")), slot_minutes: 30 }
+    (pat, id) = posted(all_day)
+    book(joined("ann"), id, "Rex")
+    make_move(pat, id, :lock)
+    wait(3h)
+    make_move(pat, id, :next)
+    wait(26h + 59m)
+    expect pat.send(Server.sessions.upcoming()).map(it => it.status.name) == ["under_way"]
+    expect pat.send(Server.sessions.past()).is_empty()
+    wait(2m)
+    expect pat.send(Server.sessions.upcoming()).is_empty()
+    expect pat.send(Server.sessions.past()).map(it => it.id) == [id]
+  })
+}
