@@ -1,7 +1,8 @@
-import server/scenarios { Checkpoint, checkpoint, kill, start, wait }
+import server/scenarios { Checkpoint, checkpoint, kill, set_peer, start, wait }
 import ./account { joined }
 import ./dogs { book, remove_dog, reserving }
 import ./main { play }
+import ./people { invited }
 import ./session { Details }
 import ./sessions { change_to, march, portraits, posted }
 import ./stages { make_move }
@@ -80,5 +81,34 @@ test "a new place or slot length counts as a move" {
       ),
     )
     expect mails_to("ann", since).map(it => it.contains("has a new time or place")) == [true]
+  })
+}
+
+test "fetch times that were held up by the relay are sent later, unless the order was unlocked" {
+  play(() => {
+    (pat, id) = posted()
+    book(joined("ann"), id, "Rex")
+    since = checkpoint()
+    set_peer("smtp", :down)
+    make_move(pat, id, :lock)
+    wait(1m)
+    is_unlocked = each(false, true)
+    if is_unlocked { make_move(pat, id, :unlock) }
+    set_peer("smtp", :ok)
+    wait(30m)
+    mails = mails_to("ann", since)
+    expect mails.size == Int(not is_unlocked) and mails.all(it => it.contains("09:50  Fetch Rex"))
+  })
+}
+
+test "a handler who has been disabled gets no mail" {
+  play(() => {
+    ((pat, id), (ann, ann_id)) = (posted(), invited("ann"))
+    book(ann, id, "Rex")
+    book(joined("bo"), id, "Moss")
+    pat.send(Server.people.set_disabled(ann_id, true))
+    since = checkpoint()
+    make_move(pat, id, :lock)
+    expect mails_to("bo", since).size == 1 and mails_to("ann", since).is_empty()
   })
 }

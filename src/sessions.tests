@@ -1,5 +1,5 @@
 import time
-import server/scenarios { TestClient, anonymous }
+import server/scenarios { TestClient, anonymous, wait }
 import ./account { joined, signed_in }
 import ./dogs { book, reserving }
 import ./main { play }
@@ -50,6 +50,7 @@ test "a session can't start in the past, or years from now" with scenarios {
       and e.message == "That time has already passed."
     expect pat.send(Server.sessions.post(portraits(starts: march(1, "10:00") + 24h * 400))) fails e
       and e.message == "Choose a day within a year."
+    _ = pat.send(Server.sessions.post(portraits(starts: march(1, "10:00") + 24h * 365)))
   })
 }
 
@@ -108,5 +109,14 @@ test "there's always a slot between one session's end and the next one's start" 
     _ = pat.send(Server.sessions.post(all_day))
     expect pat.send(Server.sessions.post(Details { ..all_day, starts: march(9, "10:29") })) fails _
     _ = pat.send(Server.sessions.post(Details { ..all_day, starts: march(9, "10:30") }))
+  })
+}
+
+test "a session whose start has passed can be changed without moving it" with scenarios {
+  play(() => {
+    (pat, id) = posted(portraits(starts: march(1, "09:05")))
+    wait(10m)
+    change_to(pat, id, portraits(slots: 9, starts: march(1, "09:05")))
+    expect sheet_of(pat, id).details.slot_count == 9
   })
 }

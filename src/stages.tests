@@ -212,3 +212,12 @@ test "a shoot that was saved without its earlier calls can still go back" {
   expect after_move(saved, :back, march(6, "10:25")).stage
     == :shooting(Call { slot: 1, at: march(6, "10:25") })
 }
+
+test "a session can be started from an hour before it, and locked until three hours after" {
+  open = Session { photographer_id: "pat", details: portraits(), dogs: order.dogs("a1") }
+  locked = Session { ..open, stage: :locked }
+  expect refusal(State {}, "s", locked, :next, march(6, "08:59")) is not none
+  expect refusal(State {}, "s", locked, :next, march(6, "09:00")) is none
+  expect refusal(State {}, "s", open, :lock, march(6, "14:00")) is none
+  expect refusal(State {}, "s", open, :lock, march(6, "14:01")) == "This session is over."
+}

@@ -15,11 +15,12 @@ fn is_allowed(
   user_id: Str,
   now: Moment = march(1, "09:00"),
   stage: Stage = :open,
+  photographer_id: Str = "pat",
   make_edit: fn(edit State),
 ) -> Bool {
   var before = State {}
   dogs = [dog_of("ann", "Rex"), dog_of("bo", "Moss")]
-  before.sessions.put("s", Session { photographer_id: "pat", details: portraits(), dogs, stage })
+  before.sessions.put("s", Session { photographer_id, details: portraits(), dogs, stage })
   var after = copy before, tx = saved_state.fake_tx(user_id, now, role_of(user_id).rank())
   make_edit(edit after)
   saved_state.run_rules(before, after, edit tx)
@@ -54,6 +55,14 @@ test "only a photographer posts a session, and it stays theirs" {
   expect is_allowed("pat", current => post_for(edit current, "pat"))
   expect not is_allowed("ann", current => post_for(edit current, "ann"))
   expect not is_allowed("quinn", current => post_for(edit current, "pat"))
+}
+
+test "a new session is open, and has no dogs" {
+  fresh = Session { photographer_id: "pat", details: portraits(starts: march(7, "10:00")) }
+  hurried =
+    each(Session { ..fresh, stage: :locked }, Session { ..fresh, dogs: [dog_of("pat", "Ash")] })
+  expect is_allowed("pat", current => current.sessions.put("new", fresh))
+  expect not is_allowed("pat", current => current.sessions.put("new", hurried))
 }
 
 test "nobody books or changes a dog in someone else's name" {
@@ -97,6 +106,10 @@ test "only its photographer or a coordinator runs a session" {
   expect not is_allowed("ann", stage: :locked, unlock)
   expect is_allowed("pat", stage: :finished, add_call)
   expect not is_allowed("ann", stage: :finished, add_call)
+}
+
+test "someone who is no longer a photographer doesn't run their old session" {
+  expect not is_allowed("ann", photographer_id: "ann", lengthen)
 }
 
 fn add_call(edit current: State) {

@@ -100,6 +100,7 @@ test "a session whose order reaches its end isn't full while it has an empty slo
   play(() => {
     ((_, id), ann) = (posted(portraits(slots: 3)), joined("ann"))
     book(ann, id, "Rex Pip")
+    expect ann.open_tab("/").texts(css(".badge")) == ["Open"]
     expect ann.open_tab("/sessions/{id}").has_text(css(".reserve"), "are for other handlers")
     expect joined("bo").open_tab("/sessions/{id}").is_visible("You can bring up to 1 more dog.")
   })
