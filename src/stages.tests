@@ -206,6 +206,29 @@ test "going back is refused if the times that it restored would end the shoot" {
   })
 }
 
+test "a shoot that ran hours late can go back after it's finished, until its own time is up" {
+  play(() => {
+    (pat, id) = posted(portraits(starts: march(1, "10:00")))
+    book(joined("ann"), id, "Rex Pip")
+    make_move(pat, id, :lock)
+
+    // By the plan it's over at 14:00. The last dog is called at 14:10, which makes that 17:50.
+    wait(4h + 50m)
+    for _ in 0..4 {
+      make_move(pat, id, :next)
+      wait(10m)
+    }
+
+    make_move(pat, id, :back)
+    expect turns_of(pat, id) == "done done current"
+    make_move(pat, id, :next)
+    wait(3h + 19m)
+    expect_moves(pat, id, [:back])
+    wait(2m)
+    expect_moves(pat, id, [])
+  })
+}
+
 test "a shoot that was saved without its earlier calls can still go back" {
   stage = Stage.shooting(Call { slot: 2, at: march(6, "10:20") })
   saved = Session { photographer_id: "pat", details: portraits(), dogs: order.dogs("a1 a2"), stage }
