@@ -121,3 +121,12 @@ pub proof fn going_back_undoes_a_call(saved: Session, called_at: Moment, undone_
 
   claim after_move(after_move(saved, :next, called_at), :back, undone_at) == saved
 }
+
+// However late the shoot is running, a stray call can be undone at once, unless another session
+// needs the backdrop.
+pub proof fn a_call_can_be_taken_back(db: State, id: Str, saved: Session, now: Moment) {
+  require refusal(db, id, saved, :next, now) is none and not saved.dogs.is_empty()
+  require if saved.stage is :shooting(call) { call.slot < order.slots_needed(saved.dogs) }
+  require backdrop_refusal(db, id, saved, now) is none
+  claim refusal(db, id, after_move(saved, :next, now), :back, now) is none
+}
