@@ -37,6 +37,6 @@
 - A shoot can start from an hour before its time, but can't start or resume while an earlier session that's open or locked still has time left. A locked session's first dog is cued by the clock, unless another shoot is under way.
 - Each call restarts the clock for the slots that follow. Going back undoes a call and restores the times from before it, and going back from the first slot returns to the locked order. Going back to an earlier call is refused if, by its times, the session would be over.
 - A session can be canceled until its shoot starts, and that can't be undone. It then stays on the first screen only for those who had dogs in it. No session is deleted.
-- A session is over when it's finished, or three hours after it was due to end. After those three hours it can't be locked, started or resumed.
+- A session is over when it's finished, or three hours after it was due to end. Once a slot has been called, that end counts from the latest call, even after the shoot is finished. After those three hours it can't be locked, started or resumed.
 - Handlers are mailed when their session is locked or canceled, when its start, slot length or place changes, and when someone else takes out their dog. A disabled handler isn't. Fetch times that were held up aren't sent once the order is unlocked, or the shoot has started.
 - A coordinator can demote or disable any other coordinator.

@@ -77,18 +77,27 @@ pub fn Session.handler_ids(self) -> List<Text> {
 
 // Shoots seldom keep to time, so once one is under way its slots count from the latest call.
 pub fn Session.slot_start(self, slot: Int) -> Moment {
-  if @stage is :shooting(call) and slot >= call.slot {
-    return call.at + @details.slot_length() * (slot - call.slot)
-  }
-
+  if @stage is :shooting(call) and slot >= call.slot { return @start_after(call, slot) }
   @details.starts + @details.slot_length() * slot
+}
+
+fn Session.start_after(self, call: Call, slot: Int) -> Moment {
+  call.at + @details.slot_length() * (slot - call.slot)
 }
 
 // It takes a slot to walk to the kennels and back.
 pub fn Session.fetch_time(self, slot: Int) -> Moment { @slot_start(slot) - @details.slot_length() }
 
 // A photographer may forget to finish, or work from a printout, so time ends a session too.
-pub fn Session.lapses(self) -> Moment { @slot_start(@details.slot_count) + overrun }
+pub fn Session.lapses(self) -> Moment {
+  // A finished shoot can be resumed for as long as it could have gone on.
+  if @stage is :finished and @earlier_calls.last() is some(call) {
+    return @start_after(call, @details.slot_count) + overrun
+  }
+
+  @slot_start(@details.slot_count) + overrun
+}
+
 pub fn Session.has_lapsed(self, now: Moment) -> Bool { now > @lapses() }
 
 pub fn Session.is_under_way(self, now: Moment) -> Bool {
