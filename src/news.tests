@@ -5,7 +5,7 @@ import ./main { play }
 import ./people { invited }
 import ./session { Details }
 import ./sessions { change_to, march, portraits, posted }
-import ./stages { make_move }
+import ./stages { Move, make_move }
 
 with scenarios
 
@@ -98,6 +98,39 @@ test "fetch times that were held up by the relay are sent later, unless the orde
     wait(30m)
     mails = mails_to("ann", since)
     expect mails.size == Int(not is_unlocked) and mails.all(it => it.contains("09:50  Fetch Rex"))
+  })
+}
+
+test "a mail that was held up doesn't call in a handler whose only dog has been taken out" {
+  play(() => {
+    ((pat, id), ann) = (posted(), joined("ann"))
+    book(ann, id, "Rex")
+    book(joined("bo"), id, "Moss")
+    since = checkpoint()
+    set_peer("smtp", :down)
+    change_to(pat, id, portraits(starts: march(7, "11:00")))
+    for move in [Move.lock, :unlock] { make_move(pat, id, move) }
+    remove_dog(pat, id, "Rex")
+    make_move(pat, id, :lock)
+    set_peer("smtp", :ok)
+    wait(30m)
+    expect mails_to("ann", since).map(it => it.lines()[0])
+      == ["Rex has been taken out of Portraits, on Sunday 7 March, 11:00 UTC."]
+  })
+}
+
+test "a mail that was held up doesn't call anyone to a session that's over" {
+  play(() => {
+    (pat, id) = posted()
+    book(joined("ann"), id, "Rex")
+    since = checkpoint()
+    set_peer("smtp", :down)
+    change_to(pat, id, portraits(starts: march(1, "10:00")))
+    make_move(pat, id, :lock)
+    wait(5h)
+    set_peer("smtp", :ok)
+    wait(30m)
+    expect mails_to("ann", since).is_empty()
   })
 }
 
