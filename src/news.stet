@@ -44,7 +44,7 @@ pub fn send_queued() {
 fn send(mailer: Mailer, site_url: Href, notice: Notice) {
   member = database.members().get(notice.handler_id) else return
   saved = database.state().sessions.get(notice.session_id) else return
-  if member.disabled or is_outdated(notice.news, saved) { return }
+  if member.disabled or is_outdated(notice, saved, Clock.now()) { return }
 
   address =
     smtp.Address.parse_international(member.name) else fail jobs.give_up(error.other("bad address"))
@@ -59,11 +59,16 @@ fn send(mailer: Mailer, site_url: Href, notice: Notice) {
   with mail.Transport = mailer.relay { jobs.require_sent(mail.try_send("", message)) }
 }
 
-fn is_outdated(news: News, saved: Session) -> Bool {
-  match news {
-    :locked => saved.stage is not :locked
-    :moved => saved.stage is :canceled
-    else => false
+// A mail that says when or where to come is only for someone who still has a dog to bring.
+fn is_outdated(notice: Notice, saved: Session, now: Moment) -> Bool {
+  is_expected = saved.handler_ids().has(notice.handler_id)
+    and saved.stage is not :canceled
+    and not saved.is_over(now)
+
+  match notice.news {
+    :locked => not is_expected or saved.stage is not :locked
+    :moved => not is_expected
+    :canceled | :taken_out(_) => false
   }
 }
 

@@ -62,9 +62,11 @@ test "a handler hears of a move, a dog that's taken out and a cancellation, and 
 }
 
 test "a mail that was held up isn't sent once it's no longer true" {
-  unlocked = Session { photographer_id: "pat", details: portraits() }
-  expect is_outdated(:locked, unlocked) and not is_outdated(:moved, unlocked)
-  expect is_outdated(:moved, Session { ..unlocked, stage: :canceled })
+  unlocked = Session { photographer_id: "pat", details: portraits(), dogs: order.dogs("a1") }
+  (moved, now) = (Notice { handler_id: "a", session_id: "s", news: :moved }, march(1, "09:00"))
+  expect is_outdated(Notice { ..moved, news: :locked }, unlocked, now)
+  expect not is_outdated(moved, unlocked, now)
+  expect is_outdated(moved, Session { ..unlocked, stage: :canceled }, now)
 }
 
 test "a new place or slot length counts as a move" {
