@@ -71,6 +71,18 @@ test "nobody is sent for the next session's first dog while a shoot runs late" {
   })
 }
 
+test "if a late shoot outlasts the next one's first cue, its photographer is told whom to ask" {
+  play(() => {
+    Morning { pat, ann, first, second } = morning()
+    make_move(pat, first, :next)
+    wait(61m)
+    make_move(pat, first, :next)
+    expect cue(ann.open_tab("/")) == ""
+    expect pat.open_tab("/sessions/{second}").texts(css(".panel hgroup p"))
+      == ["Start when Pip is in front of you. You may have to ask ann, who isn't being cued now."]
+  })
+}
+
 test "when two shoots race to start, only one does" {
   play(() => {
     Morning { pat, first, second, .. } = morning()
