@@ -159,3 +159,21 @@ fn expect_times(shown: Sheet, calls_made: [Moment]) {
     expect row.starts == from + 10m * later and row.fetch_at == row.starts - 10m
   }
 }
+
+test "when a shoot may start, its first handler is cued or its photographer is told to ask" (
+  delay: Minutes,
+  length: Minutes,
+) {
+  set_time_limit(5m)
+  play(() => {
+    Morning { pat, ann, first, second } = morning()
+    move_clock(1m * delay)
+    make_move(pat, first, :next)
+    move_clock(1m * length)
+    make_move(pat, first, :next)
+
+    (camera, phone) = (pat.open_tab("/sessions/{second}"), ann.open_tab("/"))
+    expect not camera.is_disabled("Start the shoot")
+    expect cue(phone).starts_with("Fetch Pip now") != camera.has_text(css(".panel"), "ask ann")
+  })
+}
