@@ -34,7 +34,7 @@
 - Editing a dog keeps its place, so a handler can swap one dog for another.
 - A photographer can bring dogs too. Someone who stops being a photographer stops being in charge of their sessions, and a disabled handler's dogs keep their places until they're taken out.
 - A session with no dogs can't be locked. A lock is refused if the session has changed since the photographer saw it, and a booking is refused if its start time has.
-- A shoot can start from an hour before its time, but can't start or resume while an earlier session that's open or locked still has time left. A locked session's first dog is cued by the clock, unless another shoot is under way.
+- A shoot can start from an hour before its time, but can't start or resume while an earlier session that's open or locked still has time left. A locked session's first dog is cued by the clock, from its fetch time to the end of its slot, unless another shoot is under way. If the shoot may start at any other time, its photographer is told which handler to ask.
 - Each call restarts the clock for the slots that follow. Going back undoes a call and restores the times from before it, and going back from the first slot returns to the locked order. Going back to an earlier call is refused if, by its times, the session would be over.
 - A session can be canceled until its shoot starts, and that can't be undone. It then stays on the first screen only for those who had dogs in it. No session is deleted.
 - A session is over when it's finished, or three hours after it was due to end. Once a slot has been called, that end counts from the latest call, even after the shoot is finished. After those three hours it can't be locked, started or resumed.

@@ -2,7 +2,7 @@
 import calls
 import icons { Icon }
 import widgets/dialog
-import ../../src/sheet { Sheet }
+import ../../src/sheet { Row, Sheet }
 import ../../src/stages
 
 pub view PhotographerPanel(sheet: Sheet) {
@@ -68,8 +68,16 @@ fn advice(sheet: Sheet) -> Text {
     return "This session is over. To hold it after all, give it a new time."
   }
 
-  if sheet.moves.has(:next) { return "Start when the first dog is in front of you." }
+  if sheet.moves.has(:next) { return advice_to_start(sheet.rows[0]) }
   if sheet.why_not_start is some(reason) { return reason }
   if sheet.dog_count == 0 { return "Once a dog is booked, you can lock the order." }
   "Lock the order before you start, and each handler is mailed their fetch times."
+}
+
+// The first dog is cued by the clock, so a shoot that starts early or late has no cue.
+fn advice_to_start(first: Row) -> Text {
+  booking = first.booking else panic("an order begins with a dog")
+  start = "Start when {booking.profile.name} is in front of you."
+  if first.turn is :next { return start }
+  "{start} You may have to ask {booking.handler}, who isn't being cued now."
 }
