@@ -61,6 +61,16 @@ test "a dog isn't booked twice, but two dogs may share a name" with scenarios {
   })
 }
 
+test "a dog isn't booked twice under a name that only differs in how it was typed" with scenarios {
+  play(() => {
+    ((_, id), ann, bo) = (posted(), joined("ann"), joined("bo"))
+    _ = ann.send(reserving(ann, id, "Big O'Malley", "B4"))
+    for name in ["Big  O'Malley", "Big\u{a0}O'Malley", "Big O'Malley\u{200b}", "Big O’Malley"] {
+      expect bo.send(reserving(bo, id, name, "B4")) fails e and e.message.contains("already booked")
+    }
+  })
+}
+
 test "the sheet offers each person just what the server allows them" with scenarios {
   play(() => {
     ((pat, id), ann) = (posted(), joined("ann"))
