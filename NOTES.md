@@ -30,7 +30,7 @@
 - Free slots after the last dog don't count as empty.
 - A dog's fetch time is one slot before its portrait, so the first is fetched before the session starts.
 - A session has 1 to 48 slots of 2 to 30 minutes, and starts within the next year. One handler can bring a dog for every other slot.
-- A session can't have two dogs with the same name and kennel, whatever their case.
+- A session can't have two dogs with the same name and kennel, whatever their case, extra spaces, invisible characters or style of apostrophe.
 - Editing a dog keeps its place, so a handler can swap one dog for another.
 - A photographer can bring dogs too. Someone who stops being a photographer stops being in charge of their sessions, and a disabled handler's dogs keep their places until they're taken out.
 - A session with no dogs can't be locked. A lock is refused if the session has changed since the photographer saw it, and a booking is refused if its start time has.

@@ -72,8 +72,13 @@ fn check_not_booked(others: [Dog], profile: Profile) {
   }
 }
 
-fn identity(profile: Profile) -> (Text, Text) {
-  (unicode.name_key(profile.name), unicode.name_key(profile.kennel))
+fn identity(profile: Profile) -> (Text, Text) { (as_read(profile.name), as_read(profile.kennel)) }
+
+// Leaves out what a reader wouldn't notice: case, extra spaces, invisible characters, and the curl
+// that a phone gives an apostrophe.
+fn as_read(typed: Str) -> Text {
+  visible = unicode.split_where(typed, unicode.is_default_ignorable).join("")
+  unicode.name_key(unicode.words(visible).join(" ").replace("’", "'"))
 }
 
 // The dog keeps its place, so this also swaps it for another dog.
