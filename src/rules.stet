@@ -41,6 +41,17 @@ pub fn respects_lock(was: Session, now: Session) -> Bool {
   was.stage is :open or (now.dogs == was.dogs and now.details == was.details)
 }
 
+// The photographer may take a dog out, but only on purpose. Shortening a session bumps nobody, and
+// the order that's locked is the one that was shown.
+pub fn changes_dogs_alone(was: Session, now: Session) -> Bool {
+  now.dogs == was.dogs or (now.details == was.details and now.stage == was.stage)
+}
+
+// This is what stops a lock or a call from a screen that's out of date.
+pub fn raises_revision(was: Session, now: Session) -> Bool {
+  now == was or now.revision > was.revision
+}
+
 pub fn locks_before_starting(was: Session, now: Session) -> Bool {
   was.stage is not :open or now.stage is :open | :locked | :canceled
 }

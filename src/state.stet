@@ -137,6 +137,18 @@ pub State is saved_state.Stored {
       tx.keeps_rule("nobody alters a locked session", all_edits(before, after, rules.respects_lock))
     proved require kept_lock
 
+    kept_dogs = tx.keeps_rule(
+      "a change to a session's details or stage leaves its dogs as they were",
+      all_edits(before, after, rules.changes_dogs_alone),
+    )
+    proved require kept_dogs
+
+    kept_revision = tx.keeps_rule(
+      "every change to a session gives it a new revision",
+      all_edits(before, after, rules.raises_revision),
+    )
+    proved require kept_revision
+
     kept_start = tx.keeps_rule(
       "a shoot starts only once its order is locked",
       all_edits(before, after, rules.locks_before_starting),

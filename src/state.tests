@@ -34,7 +34,7 @@ fn dog_of(handler_id: Str, name: Str) -> Dog {
 fn saved_in(current: State) -> Session { current.sessions.get("s") else panic("no session") }
 
 fn set_dogs(edit current: State, dogs: List<Dog>) {
-  current.sessions.put("s", Session { ..saved_in(current), dogs })
+  current.save("s", Session { ..saved_in(current), dogs })
 }
 
 test "only staff can set someone else's name" {
@@ -49,7 +49,7 @@ fn post_for(edit current: State, photographer_id: Str, starts: Moment = march(7,
 
 test "only a photographer posts a session, and it stays theirs" {
   expect not is_allowed("quinn", current => {
-    current.sessions.put("s", Session { ..saved_in(current), photographer_id: "quinn" })
+    current.save("s", Session { ..saved_in(current), photographer_id: "quinn" })
   })
 
   expect is_allowed("pat", current => post_for(edit current, "pat"))
@@ -96,7 +96,7 @@ test "handlers can't alter a session after its start time" {
 }
 
 fn lengthen(edit current: State) {
-  current.sessions.put("s", Session { ..saved_in(current), details: portraits(slots: 9) })
+  current.save("s", Session { ..saved_in(current), details: portraits(slots: 9) })
 }
 
 test "only its photographer or a coordinator runs a session" {
@@ -114,11 +114,11 @@ test "someone who is no longer a photographer doesn't run their old session" {
 
 fn add_call(edit current: State) {
   call = Call { slot: 0, at: march(6, "10:00") }
-  current.sessions.put("s", Session { ..saved_in(current), earlier_calls: [call] })
+  current.save("s", Session { ..saved_in(current), earlier_calls: [call] })
 }
 
 fn unlock(edit current: State) {
-  current.sessions.put("s", Session { ..saved_in(current), stage: :open })
+  current.save("s", Session { ..saved_in(current), stage: :open })
 }
 
 fn under_way() -> Stage { :shooting(Call { slot: 0, at: march(6, "10:00") }) }
@@ -144,6 +144,24 @@ test "nobody alters a session that's locked, under way, finished or canceled" {
   }
 }
 
+test "a change to a session's details or stage leaves its dogs as they were" {
+  (details, stage) = each((portraits(slots: 2), Stage.open), (portraits(), Stage.locked))
+  (rex, moss) = (dog_of("ann", "Rex"), dog_of("bo", "Moss"))
+  outcomes: List<(List<Dog>, Bool)> = [([rex, moss], true), ([rex], false), ([moss, rex], false)]
+  for (dogs, is_kept) in outcomes {
+    expect is_kept == is_allowed("pat", current => {
+      current.save("s", Session { ..saved_in(current), details, stage, dogs })
+    })
+  }
+}
+
+test "every change to a session gives it a new revision" {
+  revision = each(-1, 0, 1)
+  expect (revision > 0) == is_allowed("pat", current => {
+    current.sessions.put("s", Session { ..saved_in(current), stage: :locked, revision })
+  })
+}
+
 test "sessions don't overlap" {
   expect not is_allowed("pat", current => post_for(edit current, "pat", march(6, "11:00")))
   for (clock, is_apart) in [("08:50", true), ("08:51", false), ("11:09", false), ("11:10", true)] {
@@ -162,7 +180,7 @@ test "only a canceled session gives up its time" {
 
 fn start_shoot(edit current: State) {
   stage = Stage.shooting(Call { slot: 0, at: march(6, "10:00") })
-  current.sessions.put("s", Session { ..saved_in(current), stage })
+  current.save("s", Session { ..saved_in(current), stage })
 }
 
 test "a shoot starts only once its order is locked" {
@@ -174,7 +192,7 @@ test "a shoot starts only once its order is locked" {
 fn refused_after(stage: Stage) -> List<Stage> {
   [Stage.open, :locked, under_way(), :finished, :canceled].filter(next => {
     not is_allowed("cal", stage: stage, current => {
-      current.sessions.put("s", Session { ..saved_in(current), stage: next })
+      current.save("s", Session { ..saved_in(current), stage: next })
     })
   })
 }
@@ -200,7 +218,7 @@ fn may_shoot_next(stage: Stage, now: Moment) -> Bool {
   before.sessions.put("first", first)
   before.sessions.put("second", second)
   var after = copy before, tx = saved_state.fake_tx("quinn", now, Role.photographer.rank())
-  after.sessions.put("second", Session { ..second, stage: :shooting(Call { slot: 0, at: now }) })
+  after.save("second", Session { ..second, stage: :shooting(Call { slot: 0, at: now }) })
   saved_state.run_rules(before, after, edit tx)
   tx.broken_rule is none
 }
