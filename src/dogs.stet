@@ -90,8 +90,22 @@ export mutation change(
   dog_id: Text,
   profile: Edit<Profile>,
 ) -> Profile {
-  claim if succeeds and (old db).sessions.row(session_id) is some(was) {
+  spec found = (old db).sessions.row(session_id)
+
+  claim succeeds
+    == (found is some(was)
+      and was.dogs.find_where(dog => dog.id == dog_id) is some(place)
+      and was.dogs[place].handler_id == user.id
+      and was.stage is :open
+      and old tx.now < was.details.starts
+      and typed_over(profile, was.dogs[place].profile) is some(typed)
+      and not (was.dogs[..place] + was.dogs[place + 1..]).any(
+        other => identity(other.profile) == identity(typed)
+      ))
+
+  claim if succeeds and found is some(was) {
     was.dogs.find_where(dog => dog.id == dog_id) is some(place)
+      and typed_over(profile, was.dogs[place].profile) == result
       and has_only_dogs_changed(
         old db,
         db,
@@ -121,7 +135,17 @@ export mutation remove(
   dog_id: Text,
   profile: Seen<Profile>,
 ) {
-  claim if succeeds and (old db).sessions.row(session_id) is some(was) {
+  spec found = (old db).sessions.row(session_id)
+
+  claim succeeds
+    == (found is some(was)
+      and was.dogs.find_where(dog => dog.id == dog_id) is some(place)
+      and was.stage is :open
+      and profile.value == was.dogs[place].profile
+      and (access.is_in_charge(user, was)
+        or (was.dogs[place].handler_id == user.id and old tx.now < was.details.starts)))
+
+  claim if succeeds and found is some(was) {
     was.dogs.find_where(dog => dog.id == dog_id) is some(place)
       and has_only_dogs_changed(old db, db, session_id, was.dogs[..place] + was.dogs[place + 1..])
   }
@@ -154,4 +178,9 @@ spec fn has_only_dogs_changed(before: State, after: State, id: Text, dogs: [Dog]
     and now.details == was.details
     and now.stage == was.stage
     and after.sessions.differs_only_at(before.sessions, id)
+}
+
+// What the handler typed, or none if the dog has changed since they saw it.
+spec fn typed_over(profile: Edit<Profile>, saved: Profile) -> Profile? {
+  profile.over(saved) catch _ { return none }
 }

@@ -126,3 +126,19 @@ pub proof fn nobody_fetches_while_posing(session: Session, earlier: SlotNumber, 
     session.slot_start(earlier + 1) <= session.fetch_time(later)
   }
 }
+
+// The claims about the screens and the mail take their times from `slot_start` and `fetch_time`, so
+// this says what those are: whole slots from the latest call, or else from the session's start.
+pub proof fn times_go_by_whole_slots(session: Session, slot: SlotNumber) {
+  spec from = match session.stage {
+    :shooting(call) if call.slot <= slot => call
+    else => Call { slot: 0, at: session.details.starts }
+  }
+
+  spec slot_micros = session.details.slot_minutes * 60_000_000
+
+  require time.min_millis <= from.at.ms() <= time.max_millis
+
+  claim session.slot_start(slot).micros() == from.at.micros() + (slot - from.slot) * slot_micros
+  claim session.fetch_time(slot).micros() == session.slot_start(slot).micros() - slot_micros
+}
