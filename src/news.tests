@@ -136,6 +136,24 @@ test "a mail that was held up doesn't call anyone to a session that's over" {
   })
 }
 
+test "fetch times that were held up still come if the shoot is started and then taken back" {
+  play(() => {
+    (pat, id) = posted(portraits(starts: march(1, "10:00")))
+    book(joined("ann"), id, "Rex")
+    since = checkpoint()
+    set_peer("smtp", :down)
+    make_move(pat, id, :lock)
+    calls_made = each(1, 2)  // The second finishes the shoot.
+    for _ in 0..calls_made { make_move(pat, id, :next) }
+    set_peer("smtp", :ok)
+    wait(15m)
+    expect mails_to("ann", since).is_empty()
+    for _ in 0..calls_made { make_move(pat, id, :back) }
+    wait(10m)
+    expect mails_to("ann", since).map(it => it.contains("09:50  Fetch Rex")) == [true]
+  })
+}
+
 test "a handler who has been disabled gets no mail" {
   play(() => {
     ((pat, id), (ann, ann_id)) = (posted(), invited("ann"))
