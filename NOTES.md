@@ -38,5 +38,5 @@
 - Each call restarts the clock for the slots that follow. Going back undoes a call and restores the times from before it, and going back from the first slot returns to the locked order. Going back to an earlier call is refused if, by its times, the session would be over.
 - A session can be canceled until its shoot starts, and that can't be undone. It then stays on the first screen only for those who had dogs in it. No session is deleted.
 - A session is over when it's finished, or three hours after it was due to end. Once a slot has been called, that end counts from the latest call, even after the shoot is finished. After those three hours it can't be locked, started or resumed.
-- Handlers are mailed when their session is locked or canceled, when its start, slot length or place changes, and when someone else takes out their dog. A disabled handler isn't. If mail is held up, fetch times and news of a move go only to a handler who still has a dog in the session, and not once it's over or canceled. Nor are fetch times sent once the order is unlocked, or the shoot has started.
+- Handlers are mailed when their session is locked or canceled, when its start, slot length or place changes, and when someone else takes out their dog. A disabled handler isn't. If mail is held up, fetch times and news of a move go only to a handler who still has a dog in the session, and not once it's over or canceled. Nor are fetch times sent once the order is unlocked, or the shoot has started, unless the photographer goes back to the locked order.
 - A coordinator can demote or disable any other coordinator.

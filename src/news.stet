@@ -44,7 +44,9 @@ pub fn send_queued() {
 fn send(mailer: Mailer, site_url: Href, notice: Notice) {
   member = database.members().get(notice.handler_id) else return
   saved = database.state().sessions.get(notice.session_id) else return
-  if member.disabled or is_outdated(notice, saved, Clock.now()) { return }
+  fate = fate_of(notice, saved, Clock.now())
+  if member.disabled or fate is :drop { return }
+  if fate is :hold { fail jobs.again_in(5m) }
 
   address =
     smtp.Address.parse_international(member.name) else fail jobs.give_up(error.other("bad address"))
@@ -59,16 +61,18 @@ fn send(mailer: Mailer, site_url: Href, notice: Notice) {
   with mail.Transport = mailer.relay { jobs.require_sent(mail.try_send("", message)) }
 }
 
-// A mail that says when or where to come is only for someone who still has a dog to bring.
-fn is_outdated(notice: Notice, saved: Session, now: Moment) -> Bool {
-  is_expected = saved.handler_ids().has(notice.handler_id)
-    and saved.stage is not :canceled
-    and not saved.is_over(now)
+type Fate = send | hold | drop
 
-  match notice.news {
-    :locked => not is_expected or saved.stage is not :locked
-    :moved => not is_expected
-    :canceled | :taken_out(_) => false
+// A mail that says when or where to come is only for someone who still has a dog to bring.
+fn fate_of(notice: Notice, saved: Session, now: Moment) -> Fate {
+  if notice.news is :canceled | :taken_out(_) { return :send }
+  if not saved.handler_ids().has(notice.handler_id) or saved.has_lapsed(now) { return :drop }
+  match (notice.news, saved.stage) {
+    (_, :canceled) | (:locked, :open) => :drop
+
+    // The photographer may yet go back.
+    (_, :finished) | (:locked, :shooting(_)) => :hold
+    else => :send
   }
 }
 

@@ -64,9 +64,9 @@ test "a handler hears of a move, a dog that's taken out and a cancellation, and 
 test "a mail that was held up isn't sent once it's no longer true" {
   unlocked = Session { photographer_id: "pat", details: portraits(), dogs: order.dogs("a1") }
   (moved, now) = (Notice { handler_id: "a", session_id: "s", news: :moved }, march(1, "09:00"))
-  expect is_outdated(Notice { ..moved, news: :locked }, unlocked, now)
-  expect not is_outdated(moved, unlocked, now)
-  expect is_outdated(moved, Session { ..unlocked, stage: :canceled }, now)
+  expect fate_of(Notice { ..moved, news: :locked }, unlocked, now) is :drop
+  expect fate_of(moved, unlocked, now) is :send
+  expect fate_of(moved, Session { ..unlocked, stage: :canceled }, now) is :drop
 }
 
 test "a new place or slot length counts as a move" {
