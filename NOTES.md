@@ -1,9 +1,13 @@
 # Notes
 
 ## Open questions
+- **Should a call that comes too soon be refused?** We assume the photographer can see who's ready. They can skip an empty slot with two quick presses, and its handler then has two dogs in a row with no time to fetch. The alternative is to ask first, or to refuse until the slot's time is up.
+- **Should unlocking mail the handlers?** It doesn't. The fetch times that they were mailed can then be wrong until the order is locked again, which mails new ones. If it never is, and the shoot is run from a printout, only the page has the right times.
+- **Should the first handler be cued when a shoot starts early or late?** The first dog's cue goes by the planned time, and outside that the photographer is told whom to ask. While an earlier shoot runs late, the next session still shows its planned fetch times, even to a handler who is posing. A "Fetch the first dog" button would cue them at any time, for one more press.
 - **Can two sessions run at once?** The brief has one photographer, so we assume one shelter with one backdrop, and keep sessions apart. That also stops a handler from having the last slot of one session and the first of the next. A shelter with two studios would need this rule to be about each handler instead.
-- **May a photographer end someone else's forgotten shoot?** We assume not. A shoot that nobody finishes holds up the next one until its own photographer or a coordinator finishes it, or it's three hours overdue. The refusal says so.
-- **Should strangers be able to join?** Anyone who can reach the site can, and then sees the volunteers' names and when they're at the shelter. share/joining.stet makes it invitation only.
+- **May a photographer end someone else's forgotten shoot?** We assume not. A shoot that nobody finishes holds up the next one until its own photographer or a coordinator finishes it, or it's three hours overdue. The refusal says so. Finishing takes a press for each slot that's left, and each press cues a handler. The alternative is a button that ends a shoot at once.
+- **Should strangers be able to join?** Anyone who can reach the site can, and then sees the volunteers' names and when they're at the shelter. Two strangers can fill every session, and disabling them doesn't take their dogs out. share/joining.stet makes it invitation only.
+- **Should a session that was run from a printout be kept as it was?** The app can't tell it from one that never happened. So even after it's over, whoever is in charge can cancel it, which mails its handlers, or unlock it and give it a new time, which takes it off the past sessions.
 
 ## Rules that must always hold
 
