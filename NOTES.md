@@ -3,11 +3,7 @@
 ## Open questions
 - **Should a call that comes too soon be refused?** We assume the photographer can see who's ready. They can skip an empty slot with two quick presses, and its handler then has two dogs in a row with no time to fetch. The alternative is to ask first, or to refuse until the slot's time is up.
 - **Should unlocking mail the handlers?** It doesn't. The fetch times that they were mailed can then be wrong until the order is locked again, which mails new ones. If it never is, and the shoot is run from a printout, only the page has the right times.
-- **Should the first handler be cued when a shoot starts early or late?** The first dog's cue goes by the planned time, and outside that the photographer is told whom to ask. While an earlier shoot runs late, the next session still shows its planned fetch times, even to a handler who is posing. A "Fetch the first dog" button would cue them at any time, for one more press.
-- **Can two sessions run at once?** The brief has one photographer, so we assume one shelter with one backdrop, and keep sessions apart. That also stops a handler from having the last slot of one session and the first of the next. A shelter with two studios would need this rule to be about each handler instead.
 - **May a photographer end someone else's forgotten shoot?** We assume not. A shoot that nobody finishes holds up the next one until its own photographer or a coordinator finishes it, or it's three hours overdue. The refusal says so. Finishing takes a press for each slot that's left, and each press cues a handler. The alternative is a button that ends a shoot at once.
-- **Should strangers be able to join?** Anyone who can reach the site can, and then sees the volunteers' names and when they're at the shelter. Two strangers can fill every session, and disabling them doesn't take their dogs out. share/joining.stet makes it invitation only.
-- **Should a session that was run from a printout be kept as it was?** The app can't tell it from one that never happened. So even after it's over, whoever is in charge can cancel it, which mails its handlers, or unlock it and give it a new time, which takes it off the past sessions.
 
 ## Rules that must always hold
 
@@ -16,16 +12,17 @@
 - Every dog that's booked has exactly one slot.
 - The order has the fewest empty slots possible.
 - Dogs go in the order they were booked, except where that would give a handler two slots in a row, or cost an extra empty slot. Each slot goes to the earliest booking that can have it. A locked order is worked out afresh by this rule, so before changing the rule, save the orders that are locked.
+- No handler can move their booking ahead of an earlier one, even in a session that they're in charge of. A new booking comes last.
 - A dog is accepted only if everyone already booked still fits. Nobody is bumped, by another dog or by a session being shortened.
 - Handlers can't alter a locked session. Its dogs and its planned times stay as they are until its photographer unlocks it.
 - A shoot starts only once its order is locked. One that's under way or finished can't go straight to open or canceled.
 - A canceled session stays canceled.
-- Sessions don't overlap, counting the slot before each in which its first dog is fetched.
+- There's one backdrop, so sessions don't overlap, counting the slot before each in which its first dog is fetched.
 - Only one shoot is under way at a time, however early or late they run. Nobody is cued for two dogs at once.
 
 ### Who may see and do what
-- **A visitor** sees only the sign-in form.
-- **A handler** is anyone who has joined. They see every session, with its dogs, kennels, notes and handlers' names. They reserve, change and withdraw only their own dogs, and only until the session is locked or its start time comes.
+- **A visitor** sees only the sign-in form, which says to ask the shelter for an invitation. Nobody can create their own account.
+- **A handler** is anyone with an account, whether they were invited or joined by themselves while that was open. They see every session, with its dogs, kennels, notes and handlers' names. They reserve, change and withdraw only their own dogs, and only until the session is locked or its start time comes.
 - **A photographer** can also post sessions. Only a session's own photographer, or a coordinator, can change, lock, unlock, run or cancel it, or take out someone else's dog. Nobody can book or change a dog in someone else's name.
 - **A coordinator** can also run any session, and gives out the roles.
 - Only photographers and coordinators see email addresses, and can invite or disable a handler.
@@ -38,9 +35,11 @@
 - Editing a dog keeps its place, so a handler can swap one dog for another.
 - A photographer can bring dogs too. Someone who stops being a photographer stops being in charge of their sessions, and a disabled handler's dogs keep their places until they're taken out.
 - A session with no dogs can't be locked. A lock is refused if the session has changed since the photographer saw it, and a booking is refused if its start time has.
-- A shoot can start from an hour before its time, but can't start or resume while an earlier session that's open or locked still has time left. A locked session's first dog is cued by the clock, from its fetch time to the end of its slot, unless another shoot is under way. If the shoot may start at any other time, its photographer is told which handler to ask.
+- A shoot can start from an hour before its time, but can't start or resume while an earlier session that's open or locked still has time left. A locked session's first dog is cued by the clock, from its fetch time to the end of its slot, unless another shoot is under way.
+- There's no "Fetch the first dog" button. If a shoot may start while its first dog isn't being cued, its photographer is told whom to ask.
 - Each call restarts the clock for the slots that follow. Going back undoes a call and restores the times from before it, and going back from the first slot returns to the locked order. Going back to an earlier call is refused if, by its times, the session would be over.
 - A session can be canceled until its shoot starts, and that can't be undone. It then stays on the first screen only for those who had dogs in it. No session is deleted.
 - A session is over when it's finished, or three hours after it was due to end. Once a slot has been called, that end counts from the latest call, even after the shoot is finished. After those three hours it can't be locked, started or resumed.
+- A session that's over, and was never started in the app, can still be canceled or given a new time. A locked one has to be unlocked before it's moved.
 - Handlers are mailed when their session is locked or canceled, when its start, slot length or place changes, and when someone else takes out their dog. A disabled handler isn't. If mail is held up, fetch times and news of a move go only to a handler who still has a dog in the session, and not once it's over or canceled. Nor are fetch times sent once the order is unlocked, or the shoot has started, unless the photographer goes back to the locked order.
 - A coordinator can demote or disable any other coordinator.
