@@ -1,8 +1,9 @@
 // How a saved session may change, whichever mutation changes it. `State.rules` applies these. They
 // share no code with access.stet, so that one slip can't change both.
 import server/saved_state { Tx }
+import ./order
 import ./roles { Role }
-import ./session { Details, Dog, Session }
+import ./session { Call, Details, Dog, Session }
 
 // A new session is the poster's own, and begins open and with no dogs.
 pub fn is_posted_properly(tx: Tx, was: Session?, now: Session) -> Bool {
@@ -63,6 +64,24 @@ pub fn stays_canceled(was: Session, now: Session) -> Bool {
 // To reopen or cancel a shoot, its photographer first has to go back to the locked order.
 pub fn respects_shoot(was: Session, now: Session) -> Bool {
   was.stage is not :shooting(_) | :finished or now.stage is not :open | :canceled
+}
+
+// An empty slot is a handler's time to fetch their next dog. Nothing may jump over it either, so a
+// shoot starts at its first slot, moves on by one, and resumes no later than where it stopped.
+pub fn respects_empty_slots(tx: Tx, was: Session, now: Session) -> Bool {
+  :shooting(call) = now.stage else return true
+  match was.stage {
+    :shooting(current) if call.slot <= current.slot => true
+    :shooting(current) => call.slot == current.slot + 1
+      and (call.is_confirmed or not is_empty_slot_running(tx, was, current))
+    :finished => call.slot <= (was.earlier_calls.last()?.slot else call.slot)
+    else => call.slot == 0
+  }
+}
+
+fn is_empty_slot_running(tx: Tx, session: Session, current: Call) -> Bool {
+  order.running_order(session.dogs).get(current.slot) is some(none)
+    and tx.now < current.at + 1m * session.details.slot_minutes
 }
 
 pub fn is_in_time(tx: Tx, was: Session, now: Session) -> Bool {

@@ -50,8 +50,9 @@ pub data Profile { name: DogName, kennel: Kennel = "", note: Note = "" }
 
 pub data Dog { key id: Text, handler_id: Text, profile: Profile }
 
-// The slot that the photographer last called, counting from 0, and when they did.
-pub data Call { slot: SlotNumber, at: Moment }
+// The slot that the photographer last called, counting from 0, and when they did. A call has to be
+// confirmed if it cuts an empty slot short.
+pub data Call { slot: SlotNumber, at: Moment, is_confirmed: Bool = false }
 
 pub type Stage = open | locked | shooting(Call) | finished | canceled
 

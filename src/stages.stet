@@ -86,7 +86,8 @@ fn after_move(saved: Session, move: Move, now: Moment) -> Session {
 fn after_call(saved: Session, now: Moment) -> Session {
   var earlier_calls = saved.earlier_calls
   if saved.stage is :shooting(call) { earlier_calls.push(call) }
-  Session { ..saved, stage: stage_at(saved, current_slot(saved) + 1, now), earlier_calls }
+  stage = stage_at(saved, current_slot(saved) + 1, now, is_confirmed: false)
+  Session { ..saved, stage, earlier_calls }
 }
 
 fn before_last_call(saved: Session, now: Moment) -> Session {
@@ -94,8 +95,9 @@ fn before_last_call(saved: Session, now: Moment) -> Session {
   var earlier_calls = saved.earlier_calls
 
   // A shoot that was saved before calls were kept has no time to restore.
-  called_at = earlier_calls.pop()?.at else now
-  Session { ..saved, stage: stage_at(saved, current_slot(saved) - 1, called_at), earlier_calls }
+  call = earlier_calls.pop()
+  stage = stage_at(saved, current_slot(saved) - 1, call?.at else now, call?.is_confirmed else false)
+  Session { ..saved, stage, earlier_calls }
 }
 
 fn current_slot(saved: Session) -> Int {
@@ -106,9 +108,9 @@ fn current_slot(saved: Session) -> Int {
   }
 }
 
-fn stage_at(saved: Session, slot: Int, called_at: Moment) -> Stage {
+fn stage_at(saved: Session, slot: Int, called_at: Moment, is_confirmed: Bool) -> Stage {
   if slot >= order.slots_needed(saved.dogs) { return :finished }
-  :shooting(Call { slot, at: called_at })
+  :shooting(Call { slot, at: called_at, is_confirmed })
 }
 
 // However much later the photographer goes back, the session is as it was before the call.

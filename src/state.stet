@@ -167,6 +167,12 @@ pub State is saved_state.Stored {
     )
     proved require kept_shoot
 
+    kept_empty_slots = tx.keeps_rule(
+      "an empty slot is only cut short by a call that's confirmed",
+      all_edits(before, after, (was, now) => rules.respects_empty_slots(tx, was, now)),
+    )
+    proved require kept_empty_slots
+
     kept_deadline = tx.keeps_rule(
       "handlers can't alter a session after its start time",
       all_edits(before, after, (was, now) => rules.is_in_time(tx, was, now)),

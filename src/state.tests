@@ -227,3 +227,41 @@ test "a shoot isn't started or resumed while another is under way" {
   stage = each(Stage.locked, :finished)
   expect not may_shoot_next(stage, march(6, "14:00")) and may_shoot_next(stage, march(6, "14:01"))
 }
+
+// The order is Rex, an empty slot, Pip, an empty slot and Ivy.
+fn anns_shoot(stage: Stage, earlier_calls: List<Call> = []) -> Session {
+  dogs = ["Rex", "Pip", "Ivy"].map(name => dog_of("ann", name))
+  Session { photographer_id: "pat", details: portraits(), dogs, stage, earlier_calls }
+}
+
+fn may_save(user_id: Str, now: Moment, was: Session, changed: Session) -> Bool {
+  var before = State {}
+  before.sessions.put("s", was)
+  var after = copy before, tx = saved_state.fake_tx(user_id, now, role_of(user_id).rank())
+  after.save("s", changed)
+  saved_state.run_rules(before, after, edit tx)
+  tx.broken_rule is none
+}
+
+fn may_call(user_id: Str, was: Session, call: Call) -> Bool {
+  may_save(user_id, call.at, was, Session { ..was, stage: :shooting(call) })
+}
+
+test "an empty slot is only cut short by a call that whoever is in charge has confirmed" {
+  empty = anns_shoot(:shooting(Call { slot: 1, at: march(6, "10:10") }))
+  early = Call { slot: 2, at: march(6, "10:20") - 1ms }
+  expect not may_call(each("pat", "cal"), empty, early)
+  for (user_id, is_in_charge) in [("pat", true), ("cal", true), ("quinn", false), ("ann", false)] {
+    expect may_call(user_id, empty, Call { ..early, is_confirmed: true }) == is_in_charge
+  }
+
+  expect may_call("pat", empty, Call { slot: 2, at: march(6, "10:20") })
+  expect may_call("pat", anns_shoot(under_way()), Call { slot: 1, at: march(6, "10:01") })
+}
+
+test "an empty slot isn't jumped by starting, calling or resuming further on" {
+  stopped = anns_shoot(:finished, earlier_calls: [Call { slot: 0, at: march(6, "10:00") }])
+  was = each(anns_shoot(:locked), anns_shoot(under_way()), stopped)
+  expect may_call("pat", was, Call { slot: 0, at: march(6, "10:01") })
+  expect not may_call("pat", was, Call { slot: 2, at: march(6, "10:01") })
+}
