@@ -1,7 +1,6 @@
 # Notes
 
 ## Open questions
-- **Should a call that comes too soon be refused?** We assume the photographer can see who's ready. They can skip an empty slot with two quick presses, and its handler then has two dogs in a row with no time to fetch. The alternative is to ask first, or to refuse until the slot's time is up.
 - **Should unlocking mail the handlers?** It doesn't. The fetch times that they were mailed can then be wrong until the order is locked again, which mails new ones. If it never is, and the shoot is run from a printout, only the page has the right times.
 - **May a photographer end someone else's forgotten shoot?** We assume not. A shoot that nobody finishes holds up the next one until its own photographer or a coordinator finishes it, or it's three hours overdue. The refusal says so. Finishing takes a press for each slot that's left, and each press cues a handler. The alternative is a button that ends a shoot at once.
 
@@ -16,6 +15,7 @@
 - A dog is accepted only if everyone already booked still fits. Nobody is bumped, by another dog or by a session being shortened.
 - Handlers can't alter a locked session. Its dogs and its planned times stay as they are until its photographer unlocks it.
 - A shoot starts only once its order is locked. One that's under way or finished can't go straight to open or canceled.
+- An empty slot is never cut short by a call unless whoever is in charge confirms it.
 - A canceled session stays canceled.
 - There's one backdrop, so sessions don't overlap, counting the slot before each in which its first dog is fetched.
 - Only one shoot is under way at a time, however early or late they run. Nobody is cued for two dogs at once.
@@ -38,6 +38,7 @@
 - A shoot can start from an hour before its time, but can't start or resume while an earlier session that's open or locked still has time left. A locked session's first dog is cued by the clock, from its fetch time to the end of its slot, unless another shoot is under way.
 - There's no "Fetch the first dog" button. If a shoot may start while its first dog isn't being cued, its photographer is told whom to ask.
 - Each call restarts the clock for the slots that follow. Going back undoes a call and restores the times from before it, and going back from the first slot returns to the locked order. Going back to an earlier call is refused if, by its times, the session would be over.
+- A call that would end an empty slot before its full length asks first. It names the handler, the dog and the time that's left, to the nearest minute, or in seconds in the last one. Declining changes nothing. Ending a dog's slot early asks nothing.
 - A session can be canceled until its shoot starts, and that can't be undone. It then stays on the first screen only for those who had dogs in it. No session is deleted.
 - A session is over when it's finished, or three hours after it was due to end. Once a slot has been called, that end counts from the latest call, even after the shoot is finished. After those three hours it can't be locked, started or resumed.
 - A session that's over, and was never started in the app, can still be canceled or given a new time. A locked one has to be unlocked before it's moved.

@@ -3,7 +3,7 @@
 import server/saved_state { Tx }
 import ./order
 import ./roles { Role }
-import ./session { Call, Details, Dog, Session }
+import ./session { Details, Dog, Session }
 
 // A new session is the poster's own, and begins open and with no dogs.
 pub fn is_posted_properly(tx: Tx, was: Session?, now: Session) -> Bool {
@@ -72,16 +72,18 @@ pub fn respects_empty_slots(tx: Tx, was: Session, now: Session) -> Bool {
   :shooting(call) = now.stage else return true
   match was.stage {
     :shooting(current) if call.slot <= current.slot => true
-    :shooting(current) => call.slot == current.slot + 1
-      and (call.is_confirmed or not is_empty_slot_running(tx, was, current))
+    :shooting(current) =>
+      call.slot == current.slot + 1 and (call.is_confirmed or not is_in_empty_slot(was, tx.now))
     :finished => call.slot <= (was.earlier_calls.last()?.slot else call.slot)
     else => call.slot == 0
   }
 }
 
-fn is_empty_slot_running(tx: Tx, session: Session, current: Call) -> Bool {
-  order.running_order(session.dogs).get(current.slot) is some(none)
-    and tx.now < current.at + 1m * session.details.slot_minutes
+// The latest call was for an empty slot, whose full length hasn't passed.
+pub fn is_in_empty_slot(session: Session, at: Moment) -> Bool {
+  session.stage is :shooting(current)
+    and order.running_order(session.dogs).get(current.slot) is some(none)
+    and at < current.at + 1m * session.details.slot_minutes
 }
 
 pub fn is_in_time(tx: Tx, was: Session, now: Session) -> Bool {

@@ -2,8 +2,10 @@
 import calls { Seen }
 import server/backend { Tx, User }
 import ./access
+import ./account
 import ./news
 import ./order
+import ./rules
 import ./session { Call, Session, Stage }
 import ./state { State }
 
@@ -14,13 +16,30 @@ pub type Move = lock | unlock | next | back | cancel
 pub data Version { id: Text, revision: Int }
 
 // Nobody locks an order that they haven't seen, and a move that arrives late can't undo a newer
-// one.
-export mutation make(user: User, edit db: State, edit tx: Tx, seen: Seen<Version>, move: Move) {
+// one. A call that would cut an empty slot short is refused with the code "unconfirmed", so that
+// the page can ask, and send it again.
+export mutation make(
+  user: User,
+  edit db: State,
+  edit tx: Tx,
+  seen: Seen<Version>,
+  move: Move,
+  is_confirmed: Bool = false,
+) {
+  // The rule about empty slots goes by what's saved, and this goes by what the caller said.
+  claim if succeeds and move is :next and (old db).sessions.row(seen.value.id) is some(was) {
+    is_confirmed or not rules.is_in_empty_slot(was, old tx.now)
+  }
+
   id = seen.value.id
   saved = access.session_to_run(db, user, id)
   seen.check_unchanged(Version { id, revision: saved.revision })
   if refusal(db, id, saved, move, tx.now) is some(reason) { fail calls.invalid(reason) }
-  db.save(id, after_move(saved, move, tx.now))
+  if move is :next and not is_confirmed and haste_warning(db, saved, tx.now) is some(warning) {
+    fail calls.invalid(warning).with_code("unconfirmed")
+  }
+
+  db.save(id, after_move(saved, move, tx.now, is_confirmed))
   if move is :lock { news.tell(edit tx, saved.handler_ids(), id, :locked) }
   if move is :cancel { news.tell(edit tx, saved.handler_ids(), id, :canceled) }
 }
@@ -60,6 +79,24 @@ fn backdrop_refusal(db: State, id: Str, saved: Session, now: Moment) -> Text? {
   "“{earlier.title}” comes first. You can start once it's finished, or its time is up."
 }
 
+// Says who would be hurried if the next slot were called now.
+fn haste_warning(db: State, saved: Session, now: Moment) -> Text? {
+  claim (result is not none) == rules.is_in_empty_slot(saved, now)
+
+  :shooting(call) = saved.stage else return none
+  (slots, due) = (order.running_order(saved.dogs), saved.slot_start(call.slot + 1))
+  if slots.get(call.slot) is not some(none) or now >= due { return none }
+  dog = slots[call.slot + 1] else panic("an empty slot is followed by a dog")
+  handler = account.name_of(db, dog.handler_id)
+  "{handler} still has {in_words(due - now)} to fetch {dog.profile.name}."
+}
+
+fn in_words(left: Duration) -> Text {
+  seconds = left.ms().ceil_div(1000)
+  if seconds < 60 { return seconds.with_noun("second", "seconds") }
+  ((seconds + 30) / 60).with_noun("minute", "minutes")
+}
+
 table stage_refusal(stage: Stage, move: Move) -> Str? {
   :canceled    | _                => "This session has been canceled."
   :open        | :lock or :cancel => none
@@ -73,20 +110,20 @@ table stage_refusal(stage: Stage, move: Move) -> Str? {
   :finished    | _                => "This session has finished."
 }
 
-fn after_move(saved: Session, move: Move, now: Moment) -> Session {
+fn after_move(saved: Session, move: Move, now: Moment, is_confirmed: Bool = false) -> Session {
   match move {
     :lock => Session { ..saved, stage: :locked }
     :unlock => Session { ..saved, stage: :open }
-    :next => after_call(saved, now)
+    :next => after_call(saved, now, is_confirmed)
     :back => before_last_call(saved, now)
     :cancel => Session { ..saved, stage: :canceled }
   }
 }
 
-fn after_call(saved: Session, now: Moment) -> Session {
+fn after_call(saved: Session, now: Moment, is_confirmed: Bool) -> Session {
   var earlier_calls = saved.earlier_calls
   if saved.stage is :shooting(call) { earlier_calls.push(call) }
-  stage = stage_at(saved, current_slot(saved) + 1, now, is_confirmed: false)
+  stage = stage_at(saved, current_slot(saved) + 1, now, is_confirmed)
   Session { ..saved, stage, earlier_calls }
 }
 
@@ -103,6 +140,7 @@ fn before_last_call(saved: Session, now: Moment) -> Session {
 fn current_slot(saved: Session) -> Int {
   match saved.stage {
     :shooting(call) => call.slot
+    :finished if saved.earlier_calls.last() is some(call) => call.slot + 1
     :finished => order.slots_needed(saved.dogs)
     else => -1
   }
@@ -114,21 +152,32 @@ fn stage_at(saved: Session, slot: Int, called_at: Moment, is_confirmed: Bool) ->
 }
 
 // However much later the photographer goes back, the session is as it was before the call.
-pub proof fn going_back_undoes_a_call(saved: Session, called_at: Moment, undone_at: Moment) {
+pub proof fn going_back_undoes_a_call(
+  saved: Session,
+  called_at: Moment,
+  is_confirmed: Bool,
+  undone_at: Moment,
+) {
   require match saved.stage {
     :locked => not saved.dogs.is_empty()
     :shooting(call) => call.slot < order.slots_needed(saved.dogs)
     else => false
   }
 
-  claim after_move(after_move(saved, :next, called_at), :back, undone_at) == saved
+  claim after_move(after_move(saved, :next, called_at, is_confirmed), :back, undone_at) == saved
 }
 
 // However late the shoot is running, a stray call can be undone at once, unless another session
 // needs the backdrop.
-pub proof fn a_call_can_be_taken_back(db: State, id: Str, saved: Session, now: Moment) {
+pub proof fn a_call_can_be_taken_back(
+  db: State,
+  id: Str,
+  saved: Session,
+  now: Moment,
+  is_confirmed: Bool,
+) {
   require refusal(db, id, saved, :next, now) is none and not saved.dogs.is_empty()
   require if saved.stage is :shooting(call) { call.slot < order.slots_needed(saved.dogs) }
   require backdrop_refusal(db, id, saved, now) is none
-  claim refusal(db, id, after_move(saved, :next, now), :back, now) is none
+  claim refusal(db, id, after_move(saved, :next, now, is_confirmed), :back, now) is none
 }

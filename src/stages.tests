@@ -1,6 +1,6 @@
 import calls { ExportCall }
 import tasks
-import server/scenarios { TestClient, kill, start, wait }
+import server/scenarios { TestClient, checkpoint, kill, start, wait }
 import ./account { joined, signed_in }
 import ./dogs { book, remove_dog, rename_dog, reserving }
 import ./main { play }
@@ -10,11 +10,23 @@ import ./sheet { Sheet }
 
 with scenarios
 
-pub fn making(person: TestClient, id: Str, move: Move) -> ExportCall<()> {
-  Server.stages.make(Seen.of(sheet_of(person, id).version), move)
+pub fn making(
+  person: TestClient,
+  id: Str,
+  move: Move,
+  is_confirmed: Bool = false,
+) -> ExportCall<()> {
+  Server.stages.make(Seen.of(sheet_of(person, id).version), move, is_confirmed)
 }
 
 pub fn make_move(person: TestClient, id: Str, move: Move) { person.send(making(person, id, move)) }
+
+// Calls the next slot, even if that cuts an empty one short.
+pub fn hurry(person: TestClient, id: Str) {
+  person.send(making(person, id, :next, is_confirmed: true))
+}
+
+pub fn wait_until(at: Moment) { wait(Duration.from_ms(at.ms() - checkpoint().at)) }
 
 test "nobody alters a locked session, even after a restart, until it's unlocked" {
   play(() => {
@@ -107,7 +119,7 @@ test "a shoot goes through every slot, can go back, and is never unlocked or can
     expect_moves(pat, id, [:unlock, :next, :cancel])
 
     for turns in ["current next later", "done current next", "done done current"] {
-      make_move(pat, id, :next)
+      hurry(pat, id)
       expect turns_of(ann, id) == turns
       expect_moves(pat, id, [:next, :back])
       expect remove_dog(ann, id, "Pip") fails e and e.message.contains("locked")
@@ -145,7 +157,7 @@ test "a session can't be started or resumed long after its time" {
     book(joined("ann"), id, "Rex Pip")
     make_move(pat, id, :lock)
     calls_made = each(0, 1, 4)
-    for _ in 0..calls_made { make_move(pat, id, :next) }
+    for _ in 0..calls_made { hurry(pat, id) }
     wait(5h)
     expect_moves(pat, id, if calls_made == 0 { [:unlock, :cancel] } else { [] })
     expect sheet_of(pat, id).rows.all(row => row.turn is :done | :later)
@@ -178,7 +190,7 @@ test "going back undoes each call, with its times, even after a restart" {
     for _ in 0..3 {
       wait(8m)
       shown.push(sheet_of(ann, id))
-      make_move(pat, id, :next)
+      hurry(pat, id)
     }
 
     expect sheet_of(ann, id).stage is :finished
@@ -243,4 +255,23 @@ test "a session can be started from an hour before it, and locked until three ho
   expect refusal(State {}, "s", locked, :next, march(6, "09:00")) is none
   expect refusal(State {}, "s", open, :lock, march(6, "14:00")) is none
   expect refusal(State {}, "s", open, :lock, march(6, "14:01")) == "This session is over."
+}
+
+test "an empty slot is protected until the very end of its length" {
+  var db = State {}
+  db.names.put("a", "Ann")
+  stage = Stage.shooting(Call { slot: 1, at: march(6, "10:10") })
+  saved = Session { photographer_id: "pat", details: portraits(), dogs: order.dogs("a1 a2"), stage }
+  for (left, words) in [
+    (10m, "10 minutes"),
+    (90s, "2 minutes"),
+    (89s, "1 minute"),
+    (59s, "59 seconds"),
+    (1ms, "1 second"),
+  ] {
+    expect haste_warning(db, saved, march(6, "10:20") - left)
+      == "Ann still has {words} to fetch a2."
+  }
+
+  expect haste_warning(db, saved, march(6, "10:20")) is none
 }

@@ -2,6 +2,7 @@
 // what to do now.
 import calls { Seen }
 import icons { Icon }
+import widgets/dialog
 import ../../src/sheet { Row, Sheet }
 import ../../src/stages
 import ./my_dogs
@@ -13,7 +14,20 @@ pub view Controls(sheet: Sheet, current: Row) {
 
   fn make(move: stages.Move) {
     // allow(unchecked-edit): The slot is meant to change as they watch, and the server still checks.
-    await Server.stages.make(Seen.of(sheet.version), move)
+    seen = Seen.of(sheet.version)
+
+    // The server says when to ask, since this device's clock may be wrong.
+    await Server.stages.make(seen, move) catch error {
+      if error.code != "unconfirmed" { fail error }
+      if await dialog.confirm(
+        "Cut the empty slot short?",
+        error.message,
+        accept: "Call now",
+        decline: "Wait",
+      ) {
+        await Server.stages.make(seen, move, true)
+      }
+    }
   }
 
   <section class="card controls">

@@ -1,11 +1,12 @@
 // An empty slot is a handler's time to fetch their next dog.
-import test_tabs
+import test_tabs { css }
 import server/scenarios { TestClient, wait }
-import ../account { joined }
+import ../account { joined, signed_in }
 import ../dogs { book }
 import ../main { play }
-import ../sessions { march, portraits, posted }
-import ../stages { make_move }
+import ../sessions { march, portraits, posted, sheet_of }
+import ../stages { Move, hurry, make_move, wait_until }
+import ./booking { lines }
 import ./shooting { cue }
 
 with scenarios, test_tabs
@@ -28,5 +29,86 @@ test "two quick presses don't give a handler two dogs in a row" {
     camera.click("Next dog, please")
     wait(3s)
     expect cue(phone).starts_with("Fetch Pip now")
+  })
+}
+
+// Pat starts at 10:00, and calls the empty slot at 10:10.
+fn in_empty_slot() -> (TestClient, TestClient, Text) {
+  (pat, ann, id) = rex_and_pip()
+  for clock in ["10:00", "10:10"] {
+    wait_until(march(1, clock))
+    make_move(pat, id, :next)
+  }
+
+  (pat, ann, id)
+}
+
+test "cutting an empty slot short asks first, naming the handler, the dog and the time left" {
+  play(() => {
+    (pat, ann, id) = in_empty_slot()
+    wait_until(march(1, "10:13"))
+    (camera, phone) = (pat.open_tab("/sessions/{id}"), ann.open_tab("/"))
+    shown = sheet_of(pat, id)
+    camera.click("Next dog, please")
+    expect camera.has_text(css("dialog"), "ann still has 7 minutes to fetch Pip.")
+    camera.click("Wait")
+    wait(3s)
+    expect sheet_of(pat, id) == shown
+    expect cue(phone) == "Fetch Pip now / The portrait is next, at about 10:20 AM."
+
+    camera.click("Next dog, please")
+    camera.click("Call now")
+    wait(3s)
+    expect cue(phone).starts_with("You're on, with Pip")
+    expect march(1, "10:13") <= sheet_of(pat, id).rows[2].starts < march(1, "10:14")
+  })
+}
+
+test "an unconfirmed call is refused until the empty slot's time is up" {
+  play(() => {
+    (pat, _, id) = in_empty_slot()
+    due = sheet_of(pat, id).rows[2].starts
+    wait_until(due - 1s)
+    expect make_move(pat, id, :next) fails e and e.code == "unconfirmed"
+    wait_until(due)
+    make_move(pat, id, :next)
+    expect sheet_of(pat, id).rows[2].turn is :current
+  })
+}
+
+test "going back to an empty slot protects what's left of it again" {
+  play(() => {
+    (pat, _, id) = in_empty_slot()
+    hurry(pat, id)
+    wait(4m)
+    make_move(pat, id, :back)
+    expect make_move(pat, id, :next) fails e and e.message.contains("6 minutes")
+  })
+}
+
+test "a confirmation doesn't count for a slot that someone else has called meanwhile" {
+  play(() => {
+    (pat, _, id) = in_empty_slot()
+    camera = pat.open_tab("/sessions/{id}")
+    camera.click("Next dog, please")
+    hurry(signed_in("admin"), id)
+    wait(3s)
+    camera.click("Call now")
+    wait(3s)
+    expect sheet_of(pat, id).rows[2].turn is :current
+  })
+}
+
+test "ending a dog's slot early asks nothing" {
+  play(() => {
+    (pat, id) = posted(portraits(starts: march(1, "10:00")))
+    book(joined("ann"), id, "Rex")
+    book(joined("bo"), id, "Moss")
+    wait_until(march(1, "10:00"))
+    for move in [Move.lock, :next] { make_move(pat, id, move) }
+    wait(3m)
+    camera = pat.open_tab("/sessions/{id}")
+    camera.click("Next dog, please")
+    expect lines(camera) == ["Done Rex", "Now Moss"] and not camera.is_visible("Call now")
   })
 }

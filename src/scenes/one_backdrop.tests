@@ -141,7 +141,7 @@ fn try_move(pat: TestClient, id: Str, move: Move, edit calls_made: List<Moment>)
   }
 
   sent = checkpoint().at
-  make_move(pat, id, move)
+  pat.send(making(pat, id, move, is_confirmed: true))
   if move is :back { _ = calls_made.pop() }
   if move is not :next { return }
   if sheet_of(pat, id).stage is :shooting(call) {

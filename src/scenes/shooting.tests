@@ -55,6 +55,7 @@ test "each handler is told when to fetch, as a shoot that runs late goes on" {
     call(camera, "Start the empty slot")
     expect camera.is_visible("while ann fetches Ivy") and cue(anns).starts_with("Fetch Ivy now")
     call(camera, "Next dog, please")
+    call(camera, "Call now")
     call(camera, "Finish the shoot")
     expect anns.is_visible("This session has finished.") and cue(anns) == ""
     call(camera, "Back to the last dog")
