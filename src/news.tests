@@ -165,3 +165,33 @@ test "a handler who has been disabled gets no mail" {
     expect mails_to("bo", since).size == 1 and mails_to("ann", since).is_empty()
   })
 }
+
+test "unlocking tells each handler that their times no longer hold, and locking gives new ones" {
+  play(() => {
+    ((pat, id), ann) = (posted(), joined("ann"))
+    book(ann, id, "Rex")
+    book(joined("bo"), id, "Moss")
+    var since = checkpoint()
+    make_move(pat, id, :lock)
+    expect mails_to("bo", since).map(it => it.contains("10:00  Fetch Moss")) == [true]
+
+    since = checkpoint()
+    make_move(pat, id, :unlock)
+    for name in ["ann", "bo"] {
+      expect mails_to(name, since).map(it => it.lines()) == [
+        [
+          "The order is unlocked for Portraits, on Saturday 6 March, 10:00 UTC.",
+          "Your fetch times no longer hold. Until the next lock, this page has the latest:",
+          "",
+          "https://app.example/sessions/{id}",
+        ],
+      ]
+    }
+
+    since = checkpoint()
+    remove_dog(ann, id, "Rex")
+    make_move(pat, id, :lock)
+    expect mails_to("bo", since).map(it => it.contains("09:50  Fetch Moss")) == [true]
+    expect mails_to("ann", since).is_empty()
+  })
+}
