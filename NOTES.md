@@ -1,7 +1,6 @@
 # Notes
 
 ## Open questions
-- **Should unlocking mail the handlers?** It doesn't. The fetch times that they were mailed can then be wrong until the order is locked again, which mails new ones. If it never is, and the shoot is run from a printout, only the page has the right times.
 - **May a photographer end someone else's forgotten shoot?** We assume not. A shoot that nobody finishes holds up the next one until its own photographer or a coordinator finishes it, or it's three hours overdue. The refusal says so. Finishing takes a press for each slot that's left, and each press cues a handler. The alternative is a button that ends a shoot at once.
 
 ## Rules that must always hold
@@ -42,5 +41,6 @@
 - A session can be canceled until its shoot starts, and that can't be undone. It then stays on the first screen only for those who had dogs in it. No session is deleted.
 - A session is over when it's finished, or three hours after it was due to end. Once a slot has been called, that end counts from the latest call, even after the shoot is finished. After those three hours it can't be locked, started or resumed.
 - A session that's over, and was never started in the app, can still be canceled or given a new time. A locked one has to be unlocked before it's moved.
-- Handlers are mailed when their session is locked or canceled, when its start, slot length or place changes, and when someone else takes out their dog. A disabled handler isn't. If mail is held up, fetch times and news of a move go only to a handler who still has a dog in the session, and not once it's over or canceled. Nor are fetch times sent once the order is unlocked, or the shoot has started, unless the photographer goes back to the locked order.
+- Handlers are mailed when their session is locked, unlocked or canceled, when its start, slot length or place changes, and when someone else takes out their dog. A disabled handler isn't. If mail is held up, fetch times and news of a move go only to a handler who still has a dog in the session, and not once it's over or canceled. Nor are fetch times sent once the order is unlocked, or the shoot has started, unless the photographer goes back to the locked order.
+- The mail about an unlocking says that the fetch times no longer hold, and that the page has the latest until the next lock. It goes only while the order is unlocked, the session isn't over and the handler still has a dog in it. So unlocking a session that's already over mails nobody.
 - A coordinator can demote or disable any other coordinator.

@@ -12,7 +12,7 @@ import ./order
 import ./session { Profile, Session }
 import ./state { database }
 
-pub type News = locked | moved | canceled | taken_out(dog: Text)
+pub type News = locked | unlocked | moved | canceled | taken_out(dog: Text)
 
 News is Json { is_saved = true }
 
@@ -70,6 +70,9 @@ fn fate_of(notice: Notice, saved: Session, now: Moment) -> Fate {
   match (notice.news, saved.stage) {
     (_, :canceled) | (:locked, :open) => :drop
 
+    // Locking it again queued a mail with new times, which this one mustn't take back.
+    (:unlocked, :locked | :shooting(_) | :finished) => :drop
+
     // The photographer may yet go back.
     (_, :finished) | (:locked, :shooting(_)) => :hold
     else => :send
@@ -81,6 +84,7 @@ fn shelter_zone() -> Zone { tzdata.load(Env.get("TZ") else "UTC") else Zone.new_
 
 table headline(news: News) -> Str {
   :locked       => "When to fetch your dogs"
+  :unlocked     => "Your fetch times no longer hold"
   :moved        => "A portrait session has moved"
   :canceled     => "A portrait session is canceled"
   :taken_out(_) => "One of your dogs has been taken out of a session"
@@ -92,6 +96,8 @@ fn body(notice: Notice, saved: Session, local: Zone) -> Text {
   match notice.news {
     :locked => "The order is locked for {title}.\n{when}, {saved.details.place}\n\n"
       + fetch_times(saved, notice.handler_id, local)
+    :unlocked => "The order is unlocked for {title}, on {when}.\n"
+      + "Your fetch times no longer hold. Until the next lock, this page has the latest:\n"
     :moved => "{title} has a new time or place.\n{when}, {saved.details.place}\n"
     :canceled => "{title}, on {when}, is canceled.\n"
     :taken_out(dog) => "{dog} has been taken out of {title}, on {when}.\n"

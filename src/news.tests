@@ -3,7 +3,7 @@ import ./account { joined }
 import ./dogs { book, remove_dog, reserving }
 import ./main { play }
 import ./people { invited }
-import ./session { Details }
+import ./session { Call, Details, Stage }
 import ./sessions { change_to, march, portraits, posted }
 import ./stages { Move, make_move }
 
@@ -99,7 +99,8 @@ test "fetch times that were held up by the relay are sent later, unless the orde
     set_peer("smtp", :ok)
     wait(30m)
     mails = mails_to("ann", since)
-    expect mails.size == Int(not is_unlocked) and mails.all(it => it.contains("09:50  Fetch Rex"))
+    expect mails.map(it => (it.contains("09:50  Fetch Rex"), it.contains("no longer hold")))
+      == [(not is_unlocked, is_unlocked)]
   })
 }
 
@@ -163,6 +164,8 @@ test "a handler who has been disabled gets no mail" {
     since = checkpoint()
     make_move(pat, id, :lock)
     expect mails_to("bo", since).size == 1 and mails_to("ann", since).is_empty()
+    make_move(pat, id, :unlock)
+    expect mails_to("bo", since).size == 2 and mails_to("ann", since).is_empty()
   })
 }
 
@@ -194,4 +197,31 @@ test "unlocking tells each handler that their times no longer hold, and locking 
     expect mails_to("bo", since).map(it => it.contains("09:50  Fetch Moss")) == [true]
     expect mails_to("ann", since).is_empty()
   })
+}
+
+test "news of an unlocking that was held up is dropped once the order is locked again" {
+  play(() => {
+    (pat, id) = posted()
+    book(joined("ann"), id, "Rex")
+    book(joined("bo"), id, "Moss")
+    make_move(pat, id, :lock)
+    wait(1m)
+    since = checkpoint()
+    set_peer("smtp", :down)
+    for move in [Move.unlock, :lock] { make_move(pat, id, move) }
+    set_peer("smtp", :ok)
+    wait(30m)
+    expect mails_to("bo", since).map(it => it.contains("10:00  Fetch Moss")) == [true]
+  })
+}
+
+test "news of an unlocking only goes while the order is open, not over, and has the handler's dog" {
+  open = Session { photographer_id: "pat", details: portraits(), dogs: order.dogs("a1") }
+  (notice, now) = (Notice { handler_id: "a", session_id: "s", news: :unlocked }, march(6, "14:00"))
+  expect fate_of(notice, open, now) is :send
+  expect fate_of(notice, open, now + 1ms) is :drop
+  expect fate_of(notice, Session { ..open, dogs: order.dogs("b1") }, now) is :drop
+  for stage in [Stage.locked, :shooting(Call { slot: 0, at: now }), :finished, :canceled] {
+    expect fate_of(notice, Session { ..open, stage }, now) is :drop
+  }
 }

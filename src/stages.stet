@@ -41,6 +41,7 @@ export mutation make(
 
   db.save(id, after_move(saved, move, tx.now, is_confirmed))
   if move is :lock { news.tell(edit tx, saved.handler_ids(), id, :locked) }
+  if move is :unlock { news.tell(edit tx, saved.handler_ids(), id, :unlocked) }
   if move is :cancel { news.tell(edit tx, saved.handler_ids(), id, :canceled) }
 }
 

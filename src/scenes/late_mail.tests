@@ -27,10 +27,12 @@ test "after an outage, a handler is called in exactly if they still have a dog t
     book(joined("bo"), id, "Moss")
     since = checkpoint()
     set_peer("smtp", :down)
-    var has_moved = false
+    var has_moved = false, was_unlocked = false
     for step in steps {
       had_dog = order_of(ann, id).contains("Rex")
-      if try_step(pat, ann, id, step) and step is :relocate and had_dog { has_moved = true }
+      if not try_step(pat, ann, id, step) or not had_dog { continue }
+      if step is :relocate { has_moved = true }
+      if step is :make(:unlock) { was_unlocked = true }
     }
 
     set_peer("smtp", :ok)
@@ -39,6 +41,8 @@ test "after an outage, a handler is called in exactly if they still have a dog t
     is_expected = order_of(ann, id).contains("Rex") and status is not :over | :canceled
     expect mails.any(it => it.contains("order is locked")) == (is_expected and status is :locked)
     expect mails.any(it => it.contains("new time or place")) == (is_expected and has_moved)
+    expect mails.any(it => it.contains("no longer hold"))
+      == (is_expected and was_unlocked and sheet_of(ann, id).stage is :open)
   })
 }
 
