@@ -1,13 +1,14 @@
 // Ending a shoot in one step, by whoever is in charge or by a photographer who finds it forgotten.
 import test_tabs { css }
-import server/scenarios { TestClient, wait }
+import server/scenarios { TestClient, checkpoint, move_clock, wait }
 import ../account { joined }
 import ../dogs { book }
 import ../main { play }
 import ../people { invited }
 import ../session { Details }
 import ../sessions { march, portraits, posted, sheet_of }
-import ../stages { make_move, wait_until }
+import ../sheet { Turn }
+import ../stages { Move, make_move, wait_until }
 import ./shooting { cue }
 
 with scenarios, test_tabs
@@ -57,4 +58,50 @@ test "a photographer who is held up by a forgotten shoot is led to it, ends it, 
     camera.click("Start the shoot")
     expect sheet_of(quin, noon).status is :under_way
   })
+}
+
+type Minutes = Int where 0 <= it <= 45
+type Step = call | make(Move) | pause(Minutes)
+type Steps = List<Step> where it.size <= 8
+
+test "wherever a shoot is left, another photographer can end it just when its dogs' time is up" (
+  steps: Steps,
+  left_for: Minutes,
+) {
+  set_time_limit(5m)
+  play(() => {
+    Day { pat, quin, bo, id, .. } = started()
+    for step in steps + [:pause(left_for)] {
+      match step {
+        :call => make_if_offered(pat, id, :next)
+        :make(move) => make_if_offered(pat, id, move)
+
+        // The extra second keeps a test that takes a moment clear of a slot's very end.
+        :pause(minutes) => move_clock(1m * minutes + 1s)
+      }
+    }
+
+    left = sheet_of(bo, id)
+    is_forgotten = left.status is :under_way
+      and left.stage is :shooting(call)
+      and checkpoint().at >= (call.at + 10m * (3 - call.slot)).ms()
+    offered = sheet_of(quin, id).moves
+    expect offered.size == Int(is_forgotten)
+    for move in Move.all {
+      expect make_move(bo, id, move) fails e and e.kind is :forbidden
+      if not offered.has(move) { expect make_move(quin, id, move) fails _ }
+    }
+
+    expect sheet_of(bo, id).version == left.version
+    move = offered.first() else return
+    make_move(quin, id, move)
+    ended = sheet_of(bo, id)
+    expect ended.stage is :finished and sheet_of(quin, id).moves == []
+    expect ended.rows.map(row => row.turn)
+      == left.rows.map(row => if row.turn is :done | :current { Turn.done } else { :later })
+  })
+}
+
+fn make_if_offered(person: TestClient, id: Str, move: Move) {
+  if sheet_of(person, id).moves.has(move) { make_move(person, id, move) }
 }
