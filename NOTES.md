@@ -38,6 +38,7 @@
 - There's no "Fetch the first dog" button. If a shoot may start while its first dog isn't being cued, its photographer is told whom to ask.
 - Each call restarts the clock for the slots that follow. Going back undoes a call and restores the times from before it, and going back from the first slot returns to the locked order. Going back to an earlier call is refused if, by its times, the session would be over.
 - A call that would end an empty slot before its full length asks first. It names the handler, the dog and the time that's left, to the nearest minute, or in seconds in the last one. Declining changes nothing. Ending a dog's slot early asks nothing.
+- "End the shoot now" asks first, and then finishes a shoot from any slot, cueing nobody. Slots that were never called say so, and aren't shown as done. Going back resumes the shoot at the slot that it was on, with its times. It isn't offered once the session is over.
 - A session can be canceled until its shoot starts, and that can't be undone. It then stays on the first screen only for those who had dogs in it. No session is deleted.
 - A session is over when it's finished, or three hours after it was due to end. Once a slot has been called, that end counts from the latest call, even after the shoot is finished. After those three hours it can't be locked, started or resumed.
 - A session that's over, and was never started in the app, can still be canceled or given a new time. A locked one has to be unlocked before it's moved.

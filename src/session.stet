@@ -89,6 +89,12 @@ fn Session.start_after(self, call: Call, slot: Int) -> Moment {
 // It takes a slot to walk to the kennels and back.
 pub fn Session.fetch_time(self, slot: Int) -> Moment { @slot_start(slot) - @details.slot_length() }
 
+// How far a finished shoot got. One that was saved before calls were kept went through every slot.
+pub fn Session.slots_shot(self) -> Int {
+  last = @earlier_calls.last() else return order.slots_needed(@dogs)
+  last.slot + 1
+}
+
 // A photographer may forget to finish, or work from a printout, so time ends a session too.
 pub fn Session.lapses(self) -> Moment {
   // A finished shoot can be resumed for as long as it could have gone on.

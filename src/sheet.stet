@@ -108,7 +108,7 @@ fn turn_of(slot: Int, saved: Session, now: Moment, is_backdrop_free: Bool) -> Tu
     :shooting(call) if slot < call.slot => :done
     :shooting(call) if slot == call.slot => :current
     :shooting(call) if slot == call.slot + 1 => :next
-    :finished => :done
+    :finished if slot < saved.slots_shot() => :done
     else => :later
   }
 }

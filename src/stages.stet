@@ -9,8 +9,9 @@ import ./rules
 import ./session { Call, Session, Stage }
 import ./state { State }
 
-// `next` starts the shoot, calls each slot and then finishes, and `back` undoes any of those.
-pub type Move = lock | unlock | next | back | cancel
+// `next` starts the shoot, calls each slot and then finishes. `end` finishes it from any slot, and
+// `back` undoes any of those.
+pub type Move = lock | unlock | next | back | end | cancel
 
 // Names a session as it was shown. Its revision goes up with every change.
 pub data Version { id: Text, revision: Int }
@@ -53,7 +54,10 @@ pub fn refusal(db: State, id: Str, saved: Session, move: Move, now: Moment) -> T
   if move is :lock and saved.dogs.is_empty() { return "There are no dogs to put in order yet." }
 
   // A stray press days before or after the session would send handlers to the kennels.
-  if move is :lock | :next | :back and saved.has_lapsed(now) { return "This session is over." }
+  if move is :lock | :next | :back | :end and saved.has_lapsed(now) {
+    return "This session is over."
+  }
+
   if move is :next and saved.stage is :locked and now < saved.details.starts - 1h {
     return "You can start from an hour before the first portrait."
   }
@@ -99,16 +103,16 @@ fn in_words(left: Duration) -> Text {
 }
 
 table stage_refusal(stage: Stage, move: Move) -> Str? {
-  :canceled    | _                => "This session has been canceled."
-  :open        | :lock or :cancel => none
-  :open        | _                => "The order isn't locked yet."
-  :locked      | :lock            => "The order is already locked."
-  :locked      | :back            => "The shoot hasn't started."
-  :locked      | _                => none
-  :shooting(_) | :next or :back   => none
-  :shooting(_) | _                => "The shoot has started."
-  :finished    | :back            => none
-  :finished    | _                => "This session has finished."
+  :canceled    | _                      => "This session has been canceled."
+  :open        | :lock or :cancel       => none
+  :open        | _                      => "The order isn't locked yet."
+  :locked      | :lock                  => "The order is already locked."
+  :locked      | :back or :end          => "The shoot hasn't started."
+  :locked      | _                      => none
+  :shooting(_) | :next or :back or :end => none
+  :shooting(_) | _                      => "The shoot has started."
+  :finished    | :back                  => none
+  :finished    | _                      => "This session has finished."
 }
 
 fn after_move(saved: Session, move: Move, now: Moment, is_confirmed: Bool = false) -> Session {
@@ -117,15 +121,19 @@ fn after_move(saved: Session, move: Move, now: Moment, is_confirmed: Bool = fals
     :unlock => Session { ..saved, stage: :open }
     :next => after_call(saved, now, is_confirmed)
     :back => before_last_call(saved, now)
+    :end => Session { ..saved, stage: :finished, earlier_calls: calls_made(saved) }
     :cancel => Session { ..saved, stage: :canceled }
   }
 }
 
 fn after_call(saved: Session, now: Moment, is_confirmed: Bool) -> Session {
-  var earlier_calls = saved.earlier_calls
-  if saved.stage is :shooting(call) { earlier_calls.push(call) }
   stage = stage_at(saved, current_slot(saved) + 1, now, is_confirmed)
-  Session { ..saved, stage, earlier_calls }
+  Session { ..saved, stage, earlier_calls: calls_made(saved) }
+}
+
+fn calls_made(saved: Session) -> List<Call> {
+  :shooting(call) = saved.stage else return saved.earlier_calls
+  saved.earlier_calls + [call]
 }
 
 fn before_last_call(saved: Session, now: Moment) -> Session {
@@ -141,8 +149,7 @@ fn before_last_call(saved: Session, now: Moment) -> Session {
 fn current_slot(saved: Session) -> Int {
   match saved.stage {
     :shooting(call) => call.slot
-    :finished if saved.earlier_calls.last() is some(call) => call.slot + 1
-    :finished => order.slots_needed(saved.dogs)
+    :finished => saved.slots_shot()
     else => -1
   }
 }
@@ -181,4 +188,24 @@ pub proof fn a_call_can_be_taken_back(
   require if saved.stage is :shooting(call) { call.slot < order.slots_needed(saved.dogs) }
   require backdrop_refusal(db, id, saved, now) is none
   claim refusal(db, id, after_move(saved, :next, now, is_confirmed), :back, now) is none
+}
+
+// A shoot that's ended can be resumed at once, unless another session needs the backdrop. However
+// much later that's done, it's on the same slot, with the same times.
+pub proof fn an_end_can_be_taken_back(
+  db: State,
+  id: Str,
+  saved: Session,
+  now: Moment,
+  later: Moment,
+) {
+  spec ended = after_move(saved, :end, now)
+
+  require saved.stage is :shooting(call) and call.slot < order.slots_needed(saved.dogs)
+
+  claim ended.stage is :finished and after_move(ended, :back, later) == saved
+  claim if refusal(db, id, saved, :end, now) is none
+      and backdrop_refusal(db, id, saved, now) is none {
+    refusal(db, id, ended, :back, now) is none
+  }
 }

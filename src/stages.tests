@@ -121,7 +121,7 @@ test "a shoot goes through every slot, can go back, and is never unlocked or can
     for turns in ["current next later", "done current next", "done done current"] {
       hurry(pat, id)
       expect turns_of(ann, id) == turns
-      expect_moves(pat, id, [:next, :back])
+      expect_moves(pat, id, [:next, :back, :end])
       expect remove_dog(ann, id, "Pip") fails e and e.message.contains("locked")
     }
 
@@ -212,9 +212,9 @@ test "going back is refused if the times that it restored would end the shoot" {
     for move in [Move.lock, :next] { make_move(pat, id, move) }
     wait(3h + 59m)
     make_move(pat, id, :next)
-    expect_moves(pat, id, [:next, :back])
+    expect_moves(pat, id, [:next, :back, :end])
     wait(2m)
-    expect_moves(pat, id, [:next])
+    expect_moves(pat, id, [:next, :end])
   })
 }
 
@@ -274,4 +274,17 @@ test "an empty slot is protected until the very end of its length" {
   }
 
   expect haste_warning(db, saved, march(6, "10:20")) is none
+}
+
+test "a shoot that was finished without its earlier calls went through every slot" {
+  saved = Session {
+    photographer_id: "pat",
+    details: portraits(),
+    dogs: order.dogs("a1 a2"),
+    stage: :finished,
+  }
+
+  expect saved.slots_shot() == 3
+  expect after_move(saved, :back, march(6, "10:25")).stage
+    == :shooting(Call { slot: 2, at: march(6, "10:25") })
 }

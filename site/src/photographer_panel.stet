@@ -36,7 +36,11 @@ pub view PhotographerPanel(sheet: Sheet) {
       }
       if sheet.moves.has(:back) {
         <button on.click={await Server.stages.make(@decision.seen, :back)}>
-          "Back to the last dog"
+          if sheet.rows.all(row => row.turn is :done) {
+            "Back to the last dog"
+          } else {
+            "Go back to the shoot"
+          }
         </button>
       }
       if sheet.moves.has(:cancel) {

@@ -18,7 +18,7 @@ pub view RunningOrder(sheet: Sheet) {
         <DogLine sheet={sheet} row={row} booking={booking}/>
       } else {
         <li class="gap turn-{row.turn.name}">
-          <When row={row}/>
+          <When sheet={sheet} row={row}/>
           <p class="what">"Empty slot, while {fetching_during(sheet, row)}"</p>
         </li>
       }
@@ -35,11 +35,12 @@ pub fn fetching_during(sheet: Sheet, row: Row) -> Text {
   "{next.handler} fetches {next.profile.name}"
 }
 
-view When(row: Row) {
+view When(sheet: Sheet, row: Row) {
   <span class="when">
     match row.turn {
       :done => "Done"
       :current => "Now"
+      _ if sheet.stage is :finished => "Not called"
       else => "{words.clock(row.starts)}"
     }
   </span>
@@ -53,7 +54,7 @@ view DogLine(sheet: Sheet, row: Row, booking: Booking) {
     class.mine={booking.is_mine}
     tabindex="-1"
   >
-    <When row={row}/>
+    <When sheet={sheet} row={row}/>
     <div class="what">
       <h3>{booking.profile.name}</h3>
       <p class="facts">

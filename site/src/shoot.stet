@@ -53,8 +53,28 @@ pub view Controls(sheet: Sheet, current: Row) {
           <p class="up-next muted end">"Next: {next.profile.name}, with {next.handler}"</p>
         }
       </div>
+      <EndButton sheet={sheet}/>
     </div>
   </section>
+}
+
+view EndButton(sheet: Sheet) {
+  fn end_shoot() {
+    // allow(unchecked-edit): The server refuses this if a slot is called while they're being asked.
+    seen = Seen.of(sheet.version)
+    detail = "Nobody else will be cued, and any dog that hasn't been called misses its portrait."
+    if await dialog.confirm(
+      "End {sheet.details.title} now?",
+      detail,
+      accept: "End it",
+      decline: "Keep going",
+      is_destructive: true,
+    ) {
+      await Server.stages.make(seen, :end)
+    }
+  }
+
+  <button class="small" on.click={await end_shoot()}>"End the shoot now"</button>
 }
 
 fn call_for(following: Row?) -> Str {

@@ -79,7 +79,7 @@ test "an unconfirmed call is refused until the empty slot's time is up" {
 test "going back to an empty slot protects what's left of it again" {
   play(() => {
     (pat, _, id) = in_empty_slot()
-    hurry(pat, id)
+    if each(false, true) { hurry(pat, id) } else { make_move(pat, id, :end) }
     wait(4m)
     make_move(pat, id, :back)
     expect make_move(pat, id, :next) fails e and e.message.contains("6 minutes")

@@ -9,6 +9,7 @@ import ../session { Details }
 import ../sessions { march, portraits, posted, sheet_of }
 import ../sheet { Turn }
 import ../stages { Move, make_move, wait_until }
+import ./booking { lines }
 import ./shooting { cue }
 
 with scenarios, test_tabs
@@ -38,6 +39,33 @@ fn started() -> Day {
   wait_until(march(1, "10:00"))
   make_move(pat, id, :next)
   Day { pat, quin, ann, bo, id, noon }
+}
+
+test "whoever is in charge ends a shoot in one step, and can go back to where it was" {
+  play(() => {
+    Day { pat, ann, bo, id, .. } = started()
+    wait_until(march(1, "10:12"))
+    make_move(pat, id, :next)
+    wait_until(march(1, "10:14"))
+    address = "/sessions/{id}"
+    (camera, anns, bos) = (pat.open_tab(address), ann.open_tab(address), bo.open_tab(address))
+    shown = sheet_of(pat, id)
+    camera.click("End the shoot now")
+    camera.click("Keep going")
+    expect sheet_of(pat, id) == shown
+
+    camera.click("End the shoot now")
+    camera.click("End it")
+    wait(3s)
+    expect anns.is_visible("This session has finished.") and cue(anns) == "" and cue(bos) == ""
+    expect lines(anns) == ["Done Rex", "Done Moss", "Not called Pip"]
+
+    wait_until(march(1, "10:15"))
+    camera.click("Go back to the shoot")
+    wait(3s)
+    expect lines(anns) == ["Done Rex", "Now Moss", "10:22 AM Pip"]
+    expect sheet_of(pat, id).rows == shown.rows
+  })
 }
 
 test "a photographer who is held up by a forgotten shoot is led to it, ends it, and starts" {

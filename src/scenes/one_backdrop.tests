@@ -143,8 +143,10 @@ fn try_move(pat: TestClient, id: Str, move: Move, edit calls_made: List<Moment>)
   sent = checkpoint().at
   pat.send(making(pat, id, move, is_confirmed: true))
   if move is :back { _ = calls_made.pop() }
-  if move is not :next { return }
-  if sheet_of(pat, id).stage is :shooting(call) {
+  if move is not :next | :end { return }
+  stage = sheet_of(pat, id).stage
+  expect (stage is :finished) == (move is :end or calls_made.size == 3)
+  if stage is :shooting(call) {
     expect sent <= call.at.ms() <= checkpoint().at
     calls_made.push(call.at)
   } else {
@@ -153,7 +155,8 @@ fn try_move(pat: TestClient, id: Str, move: Move, edit calls_made: List<Moment>)
 }
 
 fn expect_times(shown: Sheet, calls_made: [Moment]) {
-  expect (shown.stage is :finished) == (calls_made.size == 4)
+  expect (shown.stage is :finished) == (calls_made.last() == Moment.epoch())
+  if shown.stage is :finished { return }
   (current, from) = (max(calls_made.size - 1, 0), calls_made.last() else shown.details.starts)
   for later, row in shown.rows[current..] {
     expect row.starts == from + 10m * later and row.fetch_at == row.starts - 10m
