@@ -1,7 +1,6 @@
 # Notes
 
 ## Open questions
-- **May a photographer end someone else's forgotten shoot?** We assume not. A shoot that nobody finishes holds up the next one until its own photographer or a coordinator finishes it, or it's three hours overdue. The refusal says so. Finishing takes a press for each slot that's left, and each press cues a handler. The alternative is a button that ends a shoot at once.
 
 ## Rules that must always hold
 
@@ -23,6 +22,7 @@
 - **A visitor** sees only the sign-in form, which says to ask the shelter for an invitation. Nobody can create their own account.
 - **A handler** is anyone with an account, whether they were invited or joined by themselves while that was open. They see every session, with its dogs, kennels, notes and handlers' names. They reserve, change and withdraw only their own dogs, and only until the session is locked or its start time comes.
 - **A photographer** can also post sessions. Only a session's own photographer, or a coordinator, can change, lock, unlock, run or cancel it, or take out someone else's dog. Nobody can book or change a dog in someone else's name.
+- A photographer who isn't in charge of a shoot can't change its course, except to end it once its last dog's slot is over, counting from the latest call.
 - **A coordinator** can also run any session, and gives out the roles.
 - Only photographers and coordinators see email addresses, and can invite or disable a handler.
 
@@ -39,6 +39,7 @@
 - Each call restarts the clock for the slots that follow. Going back undoes a call and restores the times from before it, and going back from the first slot returns to the locked order. Going back to an earlier call is refused if, by its times, the session would be over.
 - A call that would end an empty slot before its full length asks first. It names the handler, the dog and the time that's left, to the nearest minute, or in seconds in the last one. Declining changes nothing. Ending a dog's slot early asks nothing.
 - "End the shoot now" asks first, and then finishes a shoot from any slot, cueing nobody. Slots that were never called say so, and aren't shown as done. Going back resumes the shoot at the slot that it was on, with its times. It isn't offered once the session is over.
+- A photographer whose shoot can't start because another is under way is told when they can end that one, and given a link to it.
 - A session can be canceled until its shoot starts, and that can't be undone. It then stays on the first screen only for those who had dogs in it. No session is deleted.
 - A session is over when it's finished, or three hours after it was due to end. Once a slot has been called, that end counts from the latest call, even after the shoot is finished. After those three hours it can't be locked, started or resumed.
 - A session that's over, and was never started in the app, can still be canceled or given a new time. A locked one has to be unlocked before it's moved.

@@ -32,6 +32,22 @@ pub fn session_to_run(db: State, user: User, id: Str) -> Session {
   saved
 }
 
+// A forgotten shoot holds up the next one, so any photographer may end it.
+pub fn may_end(user: User, saved: Session, now: Moment) -> Bool {
+  is_in_charge(user, saved) or (user.role >= Role.photographer.rank() and saved.is_overdue(now))
+}
+
+pub fn session_to_end(db: State, user: User, id: Str, now: Moment) -> Session {
+  saved = session(db, user, id)
+  if not may_end(user, saved, now) {
+    fail calls.forbidden(
+      "Only this session's photographer can end it, or another once its last dog's slot is over."
+    )
+  }
+
+  saved
+}
+
 // ## Changing a session
 // Each `refusal` says why something isn't allowed, or is none if it is. The queries ask these too,
 // so the page offers only what the server would accept.

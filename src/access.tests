@@ -78,5 +78,5 @@ fn plan_session(photographer: TestClient, handler: TestClient, starts: Moment) {
 fn start_session(photographer: TestClient, handler: TestClient, starts: Moment) {
   id = photographer.send(Server.sessions.post(portraits(slots: 1, starts: starts)))
   book(handler, id, "Moss")
-  for move in [Move.lock, :next, :back, :unlock] { make_move(photographer, id, move) }
+  for move in [Move.lock, :next, :end, :back, :back, :unlock] { make_move(photographer, id, move) }
 }

@@ -87,14 +87,29 @@ pub fn is_in_empty_slot(session: Session, at: Moment) -> Bool {
 }
 
 pub fn is_in_time(tx: Tx, was: Session, now: Session) -> Bool {
-  is_in_charge(tx, was) or tx.now < was.details.starts or now == was
+  is_in_charge(tx, was)
+    or tx.now < was.details.starts
+    or now == was
+    or ends_overdue_shoot(tx, was, now)
 }
 
 pub fn is_run_by_its_photographer(tx: Tx, was: Session, now: Session) -> Bool {
   is_in_charge(tx, was)
+    or ends_overdue_shoot(tx, was, now)
     or (now.details == was.details
       and now.stage == was.stage
       and now.earlier_calls == was.earlier_calls)
+}
+
+// The one step that another photographer may take. It keeps the latest call, so that whoever is in
+// charge can go back to it, and changes nothing else.
+fn ends_overdue_shoot(tx: Tx, was: Session, now: Session) -> Bool {
+  :shooting(call) = was.stage else return false
+  slots_left = order.slots_needed(was.dogs) - call.slot
+  earlier_calls = was.earlier_calls + [call]
+  tx.role >= Role.photographer.rank()
+    and tx.now >= call.at + 1m * was.details.slot_minutes * slots_left
+    and now == Session { ..was, stage: :finished, earlier_calls, revision: now.revision }
 }
 
 // This shares nothing with `State.clash` either, which is the search that the mutations use.

@@ -111,6 +111,11 @@ pub fn Session.is_under_way(self, now: Moment) -> Bool {
   @stage is :shooting(_) and not @has_lapsed(now)
 }
 
+// By the latest call, the last dog's slot is over, but the shoot hasn't been finished.
+pub fn Session.is_overdue(self, now: Moment) -> Bool {
+  @stage is :shooting(call) and now >= @start_after(call, order.slots_needed(@dogs))
+}
+
 pub fn Session.is_over(self, now: Moment) -> Bool { @stage is :finished or @has_lapsed(now) }
 
 pub const overrun: Duration = 3h

@@ -23,7 +23,8 @@ pub data Sheet {
   why_closed: Text?,
   is_in_charge: Bool,
   moves: List<Move>,
-  why_not_start: Text?,  // if the order is locked, but its shoot has to wait
+  why_not_start: Text?,     // if the order is locked, but its shoot has to wait
+  shoot_in_the_way: Text?,  // the id of the session that `why_not_start` says is under way
 }
 
 // A session's stage as a reader would put it, which also depends on the time and on the bookings.
@@ -73,14 +74,16 @@ pub fn of(db: State, user: User, now: Moment, id: Str, saved: Session) -> Sheet 
     my_room: order.room_for(saved.dogs, user.id, saved.details.slot_count),
     why_closed: access.booking_refusal(saved, now).map(reason => Text(reason)),
     is_in_charge,
-    moves: Move.all.filter(
-      move => is_in_charge and stages.refusal(db, id, saved, move, now) is none
-    ),
+    moves: Move.all.filter(move => {
+      is_theirs = if move is :end { access.may_end(user, saved, now) } else { is_in_charge }
+      is_theirs and stages.refusal(db, id, saved, move, now) is none
+    }),
     why_not_start: if saved.stage is :locked {
       stages.refusal(db, id, saved, :next, now)
     } else {
       none
     },
+    shoot_in_the_way: stages.shoot_in_the_way(db, id, saved, now),
   }
 }
 

@@ -5,6 +5,7 @@ import ./access
 import ./account
 import ./news
 import ./order
+import ./roles { Role }
 import ./rules
 import ./session { Call, Session, Stage }
 import ./state { State }
@@ -27,13 +28,29 @@ export mutation make(
   move: Move,
   is_confirmed: Bool = false,
 ) {
+  spec found = (old db).sessions.row(seen.value.id)
+
   // The rule about empty slots goes by what's saved, and this goes by what the caller said.
-  claim if succeeds and move is :next and (old db).sessions.row(seen.value.id) is some(was) {
+  claim if succeeds and move is :next and found is some(was) {
     is_confirmed or not rules.is_in_empty_slot(was, old tx.now)
   }
 
+  // The rules would all hold if no shoot could be ended, so this says exactly when one can.
+  claim if move is :end and found is some(was) {
+    succeeds
+      == (seen.value.revision == was.revision
+        and was.is_under_way(old tx.now)
+        and (access.is_in_charge(user, was)
+          or (user.role >= Role.photographer.rank() and was.is_overdue(old tx.now))))
+  }
+
   id = seen.value.id
-  saved = access.session_to_run(db, user, id)
+  saved = if move is :end {
+    access.session_to_end(db, user, id, tx.now)
+  } else {
+    access.session_to_run(db, user, id)
+  }
+
   seen.check_unchanged(Version { id, revision: saved.revision })
   if refusal(db, id, saved, move, tx.now) is some(reason) { fail calls.invalid(reason) }
   if move is :next and not is_confirmed and haste_warning(db, saved, tx.now) is some(warning) {
@@ -50,6 +67,22 @@ pub fn refusal(db: State, id: Str, saved: Session, move: Move, now: Moment) -> T
   // The photographer locks the running order before starting.
   claim if saved.stage is :open and move is :next { result is not none }
 
+  if own_refusal(saved, move, now) is some(reason) { return reason }
+  if (saved.stage, move) is (:locked, :next) | (:finished, :back) {
+    return backdrop_refusal(db, id, saved, now)
+  }
+
+  none
+}
+
+// The id of the shoot that's under way, if that's why a locked session's own can't start.
+pub fn shoot_in_the_way(db: State, id: Str, saved: Session, now: Moment) -> Text? {
+  if saved.stage is not :locked or own_refusal(saved, :next, now) is not none { return none }
+  db.other_shoot(id, now)?.0
+}
+
+// What would stop a move even if there were no other session.
+fn own_refusal(saved: Session, move: Move, now: Moment) -> Text? {
   if stage_refusal(saved.stage, move) is some(reason) { return reason }
   if move is :lock and saved.dogs.is_empty() { return "There are no dogs to put in order yet." }
 
@@ -67,17 +100,18 @@ pub fn refusal(db: State, id: Str, saved: Session, move: Move, now: Moment) -> T
     return "That call was too long ago to go back to."
   }
 
-  if (saved.stage, move) is (:locked, :next) | (:finished, :back) {
-    return backdrop_refusal(db, id, saved, now)
-  }
-
   none
 }
 
 // Shoots start early and run late, so keeping their planned times apart isn't enough.
 fn backdrop_refusal(db: State, id: Str, saved: Session, now: Moment) -> Text? {
-  if db.other_shoot(id, now) is some(other) {
-    return "“{other.title}” is still under way. Its photographer or a coordinator can finish it."
+  if db.other_shoot(id, now) is some((_, other)) {
+    busy = "“{other.details.title}” is still under way"
+    if other.is_overdue(now) {
+      return "{busy}, but its last dog's slot is over, so you can end it."
+    }
+
+    return "{busy}. Its photographer or a coordinator can finish it. Once its last dog's slot is over, you can end it."
   }
 
   earlier = try db.due_before(saved.details, now)

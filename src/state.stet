@@ -63,13 +63,14 @@ pub fn State.clash(self, id: Str, details: Details) -> Details? {
 }
 
 // Finds another session whose shoot has the backdrop now, whatever time it was planned for.
-pub fn State.other_shoot(self, id: Str, now: Moment) -> Details? {
+// Returns it with its id.
+pub fn State.other_shoot(self, id: Str, now: Moment) -> (Text, Session)? {
   claim (result is none) == every other_id: Text {
     if other_id != id and @sessions.row(other_id) is some(other) { not other.is_under_way(now) }
   }
 
   for row in @sessions.all_by(it => it.shoot_lapses).from(now) {
-    if row.key() != id { return row.value().details }
+    if row.key() != id { return (row.key(), row.value()) }
   }
 
   none
@@ -180,7 +181,7 @@ pub State is saved_state.Stored {
     proved require kept_deadline
 
     kept_charge = tx.keeps_rule(
-      "only its photographer or a coordinator runs a session",
+      "only its photographer or a coordinator runs a session, though another may end an overdue shoot",
       all_edits(before, after, (was, now) => rules.is_run_by_its_photographer(tx, was, now)),
     )
     proved require kept_charge

@@ -265,3 +265,21 @@ test "an empty slot isn't jumped by starting, calling or resuming further on" {
   expect may_call("pat", was, Call { slot: 0, at: march(6, "10:01") })
   expect not may_call("pat", was, Call { slot: 2, at: march(6, "10:01") })
 }
+
+test "another photographer can only end a shoot, and only once its last dog's slot is over" {
+  (first, call) = (Call { slot: 0, at: march(6, "10:00") }, Call { slot: 1, at: march(6, "10:30") })
+  (was, ended) = (anns_shoot(:shooting(call), [first]), anns_shoot(:finished, [first, call]))
+  over_at = march(6, "11:10")
+  expect may_save("quinn", over_at, was, ended) and may_save("pat", call.at, was, ended)
+  expect not may_save("quinn", over_at - 1ms, was, ended)
+  expect not may_save(each("ann", "bo"), over_at, was, ended)
+  expect not may_save("quinn", over_at, ended, was)
+  for other in [
+    anns_shoot(:finished, [first]),
+    anns_shoot(:shooting(first)),
+    anns_shoot(:shooting(Call { slot: 2, at: over_at }), [first, call]),
+    anns_shoot(:locked),
+  ] {
+    expect not may_save("quinn", over_at, was, other)
+  }
+}

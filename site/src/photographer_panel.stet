@@ -28,6 +28,9 @@ pub view PhotographerPanel(sheet: Sheet) {
       </button>
     }
     <div class="row">
+      if sheet.shoot_in_the_way is some(other_id) {
+        <a class="button" href="/sessions/{other_id}">"Go to that shoot"</a>
+      }
       if sheet.stage is :open {
         <a class="button" href="/sessions/{sheet.id}/edit">"Edit details"</a>
       }

@@ -63,6 +63,7 @@ view SidePanels(sheet: Sheet) {
     if sheet.is_in_charge and sheet.stage is :open | :locked | :finished {
       <PhotographerPanel sheet={sheet}/>
     }
+    if not sheet.is_in_charge and sheet.moves.has(:end) { <shoot.OverduePanel sheet={sheet}/> }
     if not my_dogs.still_to_come(sheet).is_empty() { <my_dogs.MyDogsPanel sheet={sheet}/> }
     if sheet.stage is :open { <ReservePanel sheet={sheet}/> }
   </aside>

@@ -58,6 +58,17 @@ pub view Controls(sheet: Sheet, current: Row) {
   </section>
 }
 
+// For a photographer who isn't in charge of this shoot, but may end it.
+pub view OverduePanel(sheet: Sheet) {
+  <section class="card stack panel">
+    <hgroup>
+      <h2>"Has this shoot been left?"</h2>
+      <p>"By the latest call, its last dog's slot is over. No other can start until it ends."</p>
+    </hgroup>
+    <EndButton sheet={sheet}/>
+  </section>
+}
+
 view EndButton(sheet: Sheet) {
   fn end_shoot() {
     // allow(unchecked-edit): The server refuses this if a slot is called while they're being asked.
@@ -74,7 +85,7 @@ view EndButton(sheet: Sheet) {
     }
   }
 
-  <button class="small" on.click={await end_shoot()}>"End the shoot now"</button>
+  <button on.click={await end_shoot()}>"End the shoot now"</button>
 }
 
 fn call_for(following: Row?) -> Str {

@@ -1,4 +1,5 @@
 // Ending a shoot in one step, by whoever is in charge or by a photographer who finds it forgotten.
+import tasks
 import test_tabs { css }
 import server/scenarios { TestClient, checkpoint, move_clock, wait }
 import ../account { joined }
@@ -8,7 +9,7 @@ import ../people { invited }
 import ../session { Details }
 import ../sessions { march, portraits, posted, sheet_of }
 import ../sheet { Turn }
-import ../stages { Move, make_move, wait_until }
+import ../stages { Move, make_move, making, wait_until }
 import ./booking { lines }
 import ./shooting { cue }
 
@@ -85,6 +86,76 @@ test "a photographer who is held up by a forgotten shoot is led to it, ends it, 
     camera.visit("/sessions/{noon}")
     camera.click("Start the shoot")
     expect sheet_of(quin, noon).status is :under_way
+  })
+}
+
+test "another photographer may end a shoot once its last dog's slot is over, and do no more" {
+  play(() => {
+    Day { pat, quin, bo, id, .. } = started()
+    over_at = sheet_of(pat, id).rows[2].starts + 10m
+    expect march(1, "10:30") <= over_at < march(1, "10:30") + 1s
+    wait_until(over_at - 1s)
+    expect_only(quin, id, [])
+    wait_until(over_at)
+    expect_only(bo, id, [])
+    expect_only(quin, id, [:end])
+
+    make_move(quin, id, :end)
+    expect_only(quin, id, [])
+    make_move(pat, id, :back)
+    expect sheet_of(pat, id).rows[0].turn is :current
+  })
+}
+
+fn expect_only(person: TestClient, id: Str, offered: List<Move>) {
+  expect sheet_of(person, id).moves == offered
+  for move in Move.all.filter(it => not offered.has(it)) {
+    expect person.send(making(person, id, move, is_confirmed: true)) fails e
+      and e.kind is :forbidden
+  }
+}
+
+test "a session isn't led to another's shoot while it's too early to start anyway" {
+  play(() => {
+    Day { quin, id, noon, .. } = started()
+    expect sheet_of(quin, noon).shoot_in_the_way is none
+    wait_until(march(1, "11:00"))
+    expect sheet_of(quin, noon).shoot_in_the_way == id
+  })
+}
+
+test "a shoot isn't ended if a slot is called while the question is up" {
+  play(() => {
+    Day { pat, quin, id, .. } = started()
+    wait_until(march(1, "11:00"))
+    (camera, quins) = (pat.open_tab("/sessions/{id}"), quin.open_tab("/sessions/{id}"))
+    for tab in [copy camera, copy quins] { tab.click("End the shoot now") }
+    make_move(pat, id, :next)
+    wait(3s)
+    expect quins.has_text(css("body"), "This page changed before you could answer")
+    camera.click("End it")
+    wait(3s)
+    expect sheet_of(pat, id).rows[1].turn is :current
+  })
+}
+
+test "when a late call races with another photographer's end, only one of them happens" {
+  play(() => {
+    Day { pat, quin, id, .. } = started()
+    wait_until(march(1, "11:00"))
+    (calling, ending) = (making(pat, id, :next), making(quin, id, :end))
+    simulate(only: [], () => {
+      replies = tasks.map_index(2, i => if i == 0 {
+        pat.post_call(calling)
+      } else {
+        quin.post_call(ending)
+      })
+
+      is_ended = replies[1].status() == 200
+      expect (replies[0].status() == 200) != is_ended
+      expect sheet_of(pat, id).rows.map(row => row.turn)
+        == if is_ended { [Turn.done, :later, :later] } else { [Turn.done, :current, :next] }
+    })
   })
 }
 

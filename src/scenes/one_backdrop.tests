@@ -31,7 +31,8 @@ test "a second shoot waits for the first, so nobody is on with two dogs at once"
   play(() => {
     Morning { pat, ann, first, second } = morning()
     make_move(pat, first, :next)
-    reason = "“Portraits” is still under way. Its photographer or a coordinator can finish it."
+    reason = "“Portraits” is still under way. Its photographer or a coordinator can finish it. "
+      + "Once its last dog's slot is over, you can end it."
     expect make_move(pat, second, :next) fails e and e.message == reason
     (camera, phone) = (pat.open_tab("/sessions/{second}"), ann.open_tab("/"))
     expect camera.is_disabled("Start the shoot") and camera.is_visible(reason)
