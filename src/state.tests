@@ -283,3 +283,26 @@ test "another photographer can only end a shoot, and only once its last dog's sl
     expect not may_save("quinn", over_at, was, other)
   }
 }
+
+fn may_rebook(user_id: Str, was: List<Dog>, now: List<Dog>) -> Bool {
+  open = Session { photographer_id: "pat", details: portraits(slots: 12), dogs: was }
+  may_save(user_id, march(1, "09:00"), open, Session { ..open, dogs: now })
+}
+
+test "nobody moves their own dog ahead of an earlier booking, even if they're in charge" {
+  caller = each("cy", "pat", "cal")
+  (rex, moss, ivy) = (dog_of("ann", "Rex"), dog_of("bo", "Moss"), dog_of(caller, "Ivy"))
+  (edited, ash) = (Dog { ..ivy, profile: Profile { name: "Fig" } }, dog_of(caller, "Ash"))
+  booked: List<Dog> = [rex, moss, ivy]
+  expect not may_rebook(caller, booked, [ivy, rex, moss])
+
+  // It's no better if the dog is edited or booked afresh, or goes by an earlier one's id.
+  for ahead in [ivy, edited, ash, Dog { ..ivy, id: rex.id }, Dog { ..ivy, id: moss.id }] {
+    expect not may_rebook(caller, booked, [rex, ahead, moss])
+    expect not may_rebook(caller, booked, [ahead, rex, moss, ivy])
+  }
+
+  expect may_rebook(caller, booked, [rex, moss, edited])
+  expect may_rebook(caller, booked, [rex, moss])
+  expect may_rebook(caller, booked, [rex, moss, ivy, ash])
+}
