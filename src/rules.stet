@@ -38,6 +38,21 @@ pub proof fn own_dog_is_left_out(dogs: [Dog], at: Size, user_id: Str) {
   prove dogs == dogs[..at] + [dogs[at]] + dogs[at + 1..]
 }
 
+// Whatever is now ahead of a booking was ahead of it before. So no dog overtakes another, and a new
+// one comes last, whoever makes the change.
+pub fn keeps_booking_order(was: Session, now: Session) -> Bool {
+  (earlier, later) = (bookings_in(was), bookings_in(now))
+  earlier.all(booking => {
+    (some(was_at), some(now_at)) = (earlier.find_last_where(it => it == booking), later.find(booking)) else return true
+    later[..now_at].all(ahead => earlier[..was_at].has(ahead))
+  })
+}
+
+// A booking is still the same one after its dog has been edited.
+fn bookings_in(session: Session) -> List<(Text, Text)> {
+  session.dogs.map(dog => (dog.id, dog.handler_id))
+}
+
 pub fn respects_lock(was: Session, now: Session) -> Bool {
   was.stage is :open or (now.dogs == was.dogs and now.details == was.details)
 }

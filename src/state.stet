@@ -134,6 +134,12 @@ pub State is saved_state.Stored {
     )
     proved require kept_places
 
+    kept_order = tx.keeps_rule(
+      "dogs keep the order in which they were booked",
+      all_edits(before, after, rules.keeps_booking_order),
+    )
+    proved require kept_order
+
     kept_lock =
       tx.keeps_rule("nobody alters a locked session", all_edits(before, after, rules.respects_lock))
     proved require kept_lock

@@ -306,3 +306,19 @@ test "nobody moves their own dog ahead of an earlier booking, even if they're in
   expect may_rebook(caller, booked, [rex, moss])
   expect may_rebook(caller, booked, [rex, moss, ivy, ash])
 }
+
+// Pat is in charge, so no other rule stops a dog from being taken out. Dogs 0 to 3 are booked, in
+// that order, and 4 is new.
+test "dogs are only saved in order of booking, however they're rearranged" {
+  dogs = [(0, "ann"), (1, "pat"), (2, "bo"), (3, "pat"), (4, "pat")].map(
+    ((number, handler_id)) => dog_of(handler_id, "{number}")
+  )
+  picks = [each(0..5), each(0..5), each(0..5), each(0..5)]
+  var numbers = List<Int>()
+  for pick in picks {
+    if not numbers.has(pick) { numbers.push(pick) }
+  }
+
+  expect may_rebook("pat", dogs[..4], numbers.map(number => copy dogs[number]))
+    == (numbers == numbers.sorted())
+}
