@@ -43,7 +43,8 @@ pub proof fn own_dog_is_left_out(dogs: [Dog], at: Size, user_id: Str) {
 pub fn keeps_booking_order(was: Session, now: Session) -> Bool {
   (earlier, later) = (bookings_in(was), bookings_in(now))
   earlier.all(booking => {
-    (some(was_at), some(now_at)) = (earlier.find_last_where(it => it == booking), later.find(booking)) else return true
+    (some(was_at), some(now_at)) =
+      (earlier.find_last_where(it => it == booking), later.find(booking)) else return true
     later[..now_at].all(ahead => earlier[..was_at].has(ahead))
   })
 }

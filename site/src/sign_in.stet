@@ -50,6 +50,8 @@ view SignInForm() {
       <button on.click={@is_joining = not @is_joining}>
         if @is_joining { "Back" } else { "Create an account" }
       </button>
+    } else {
+      <p class="muted">"No account yet? Ask the shelter for an invitation."</p>
     }
   </div>
 }
