@@ -51,6 +51,7 @@ test "cutting an empty slot short asks first, naming the handler, the dog and th
     shown = sheet_of(pat, id)
     camera.click("Next dog, please")
     expect camera.has_text(css("dialog"), "ann still has 7 minutes to fetch Pip.")
+    expect camera.is_focused("Wait")  // so that one more press of Enter doesn't confirm it
     camera.click("Wait")
     wait(3s)
     expect sheet_of(pat, id) == shown
