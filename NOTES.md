@@ -1,6 +1,8 @@
 # Notes
 
 ## Open questions
+- **Should a photographer be told that someone else has ended their shoot?** They aren't, except by their screen. The last dog's slot only has to be over by a second, and once the other photographer has started, they can't go back until that shoot is finished.
+- **Should unlocking a session that's already over mail its handlers?** We assume not, since there's nothing left to fetch. If it's then given a new time, they're mailed that.
 
 ## Rules that must always hold
 
@@ -44,5 +46,5 @@
 - A session is over when it's finished, or three hours after it was due to end. Once a slot has been called, that end counts from the latest call, even after the shoot is finished. After those three hours it can't be locked, started or resumed.
 - A session that's over, and was never started in the app, can still be canceled or given a new time. A locked one has to be unlocked before it's moved.
 - Handlers are mailed when their session is locked, unlocked or canceled, when its start, slot length or place changes, and when someone else takes out their dog. A disabled handler isn't. If mail is held up, fetch times and news of a move go only to a handler who still has a dog in the session, and not once it's over or canceled. Nor are fetch times sent once the order is unlocked, or the shoot has started, unless the photographer goes back to the locked order.
-- The mail about an unlocking says that the fetch times no longer hold, and that the page has the latest until the next lock. It goes only while the order is unlocked, the session isn't over and the handler still has a dog in it. So unlocking a session that's already over mails nobody.
+- The mail about an unlocking says that the fetch times no longer hold, and that the page has the latest until the next lock. It goes only while the order is unlocked, the session isn't over and the handler still has a dog in it.
 - A coordinator can demote or disable any other coordinator.
