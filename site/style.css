@@ -115,6 +115,7 @@ fieldset[name=code] { display: contents }
 .up-next { font-size: 0.875rem }
 .countdown { text-align: center; color: var(--muted-foreground) }
 .countdown b { display: block; font-size: 2.25rem; line-height: 1.1; font-variant-numeric: tabular-nums; color: var(--foreground) }
+.countdown small { font-size: 1rem; color: inherit }
 .countdown.late b { color: var(--destructive) }
 .cue-place:empty { display: contents }
 .cue { display: flex; align-items: center; gap: 1rem; padding: 1.25rem; border-radius: var(--radius); background: var(--muted) }

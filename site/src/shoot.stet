@@ -107,7 +107,10 @@ view Countdown(until: Moment) {
   }
 
   <p class="countdown" class.late={@seconds < 0} role="timer">
-    <b>"{@seconds.abs() / 60}:{(@seconds.abs() % 60).zero_pad(2)}"</b>
+    <b>
+      "{@seconds.abs() / 60}" <small>" min "</small>
+      "{(@seconds.abs() % 60).zero_pad(2)}" <small>" sec"</small>
+    </b>
     if @seconds < 0 { " over" } else { " left" }
   </p>
 }

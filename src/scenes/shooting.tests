@@ -74,9 +74,9 @@ test "a handler further down is told how long they have, and the photographer se
     wait(30s + 500ms)
     expect cue(phone)
       == "Fetch Moss in 2 slots / That's at about 9:20 AM, if the shoot keeps to time."
-    expect camera.texts(css(".countdown")) == ["9:30 left"]
+    expect camera.texts(css(".countdown")) == ["9 min 30 sec left"]
     wait(10m + 35s)
-    expect camera.texts(css(".countdown")) == ["1:05 over"]
+    expect camera.texts(css(".countdown")) == ["1 min 05 sec over"]
     call(camera, "Go back")
     expect camera.is_visible("Start the shoot") and cue(phone) == ""
   })
