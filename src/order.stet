@@ -14,13 +14,16 @@ pub fn fits(dogs: [Dog], slot_count: Int) -> Bool {
   dogs.size <= slot_count and dogs.all(dog => 2 * count_for(dogs, dog.handler_id) - 1 <= slot_count)
 }
 
-pub fn slots_needed(dogs: [Dog]) -> Int {
-  claim fits(dogs, result)
-  claim result == dogs.size or any dog in dogs { result == 2 * count_for(dogs, dog.handler_id) - 1 }
+// A handler who is `resting` has just had a slot, so they can't have the first of these.
+pub fn slots_needed(dogs: [Dog], resting: Text? = none) -> Int {
+  claim fits(dogs, result) and can_finish(dogs, resting, result)
+  claim result == dogs.size or any dog in dogs {
+    result == 2 * count_for(dogs, dog.handler_id) - Int(resting != dog.handler_id)
+  }
 
   var needed: Int = dogs.size
   for dog in dogs {
-    needed = max(needed, 2 * count_for(dogs, dog.handler_id) - 1)
+    needed = max(needed, 2 * count_for(dogs, dog.handler_id) - Int(resting != dog.handler_id))
   }
 
   needed
@@ -32,23 +35,25 @@ pub fn room_for(dogs: [Dog], handler_id: Str, slot_count: SlotCount) -> Int {
 }
 
 // The dogs are given in the order they were booked, and keep it as far as the handlers allow.
-pub fn running_order(dogs: [Dog]) -> List<Slot> {
-  claim is_order_of(result, dogs)
-  claim result.size <= slots_needed(dogs)
+// `after` is the handler who has the slot before these, if anyone does.
+pub fn running_order(dogs: [Dog], after: Text? = none) -> List<Slot> {
+  claim is_order_of(result, dogs) and may_follow(result, after)
+  claim result.size <= slots_needed(dogs, after)
 
   // A locked order isn't saved, so a release that changed this claim would reshuffle it.
-  claim result == by_booking(dogs, none, slots_needed(dogs))
+  claim result == by_booking(dogs, after, slots_needed(dogs, after))
 
-  var waiting: List<Dog> = dogs, order = List<Slot>(), slots_left = slots_needed(dogs)
-  var resting: Text? = none
+  var waiting: List<Dog> = dogs, order = List<Slot>(), slots_left = slots_needed(dogs, after)
+  var resting = after
   while not waiting.is_empty() {
-    invariant order.size + slots_left == slots_needed(dogs)
+    invariant order.size + slots_left == slots_needed(dogs, after)
     invariant can_finish(waiting, resting, slots_left)
-    invariant alternates(order)
+    invariant alternates(order) and may_follow(order, after)
+    invariant if order.is_empty() { resting == after }
     invariant if order.last() is some(some(last)) { resting == last.handler_id }
     invariant is_permutation(dogs_in(order) + waiting, dogs)
     invariant order + by_booking(waiting, resting, slots_left)
-      == by_booking(dogs, none, slots_needed(dogs))
+      == by_booking(dogs, after, slots_needed(dogs, after))
 
     next = choose_next(waiting, resting, slots_left)
     prove next == first_that_may_go(waiting, resting, slots_left)
@@ -65,6 +70,22 @@ pub fn running_order(dogs: [Dog]) -> List<Slot> {
   }
 
   order
+}
+
+// The order of a shoot that's at slot `current`, once `present` are the dogs that aren't set aside.
+// They're given in the order they were booked.
+pub fn rearranged(order: [Slot], current: Size, present: [Dog]) -> List<Slot> {
+  kept = slots_that_stay(order, current, present)
+  waiting = present.filter(dog => not kept.has(dog))
+  kept + running_order(waiting, kept[kept.size - 1]?.handler_id)
+}
+
+// These are the slots that have been called, and the next if its dog is being fetched.
+fn slots_that_stay(order: [Slot], current: Size, present: [Dog]) -> List<Slot> {
+  var kept: List<Slot> = order[..current + 1]
+  if order[current] is some(posing) and not present.has(posing) { kept[current] = none }
+  if order.get(current + 1) is some(some(next)) and present.has(next) { kept.push(next) }
+  kept
 }
 
 // A handler who needs every other slot from here to the end has to go now. Otherwise it's the first
@@ -123,6 +144,10 @@ spec fn alternates(order: [Slot]) -> Bool {
       first.handler_id != second.handler_id
     }
   }
+}
+
+spec fn may_follow(order: [Slot], after: Text?) -> Bool {
+  if order.first() is some(some(first)) { after != first.handler_id } else { true }
 }
 
 spec fn dogs_in(order: [Slot]) -> [Dog] { order.filter_map(slot => slot) }

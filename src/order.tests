@@ -55,11 +55,11 @@ test "a search of every order finds none that's shorter" (booked: List<Handler>)
 }
 
 // Of the shortest orders, the one that gives each slot to the earliest booking that it can.
-pub fn searched_order(booked: [Dog]) -> List<Slot> {
+pub fn searched_order(booked: [Dog], after: Str = "") -> List<Slot> {
   var slots = booked.size
-  while not can_be_placed(booked.map(dog => dog.handler_id), "", slots) { slots += 1 }
+  while not can_be_placed(booked.map(dog => dog.handler_id), after, slots) { slots += 1 }
 
-  var waiting: List<Dog> = booked, found = List<Slot>(), previous = ""
+  var waiting: List<Dog> = booked, found = List<Slot>(), previous = Text(after)
   for slots_after in reverse 0..slots {
     if first_to_place(waiting.map(dog => dog.handler_id), previous, slots_after) is some(at) {
       previous = waiting[at].handler_id
@@ -91,4 +91,32 @@ pub fn dogs_of(booked: [Handler]) -> List<Dog> {
 
 test "a search that favors earlier bookings finds the same order" (booked: Bookings) {
   expect running_order(dogs_of(booked)) == searched_order(dogs_of(booked))
+}
+
+test "it finds the same order after a slot that stays" (booked: Bookings, after: Handler) {
+  expect running_order(dogs_of(booked), Text(after.name))
+    == searched_order(dogs_of(booked), after.name)
+}
+
+fn reordered(order: Str, current: Size, present: Str) -> Text {
+  slots = dogs(order).map(dog => if dog.id == "-" { none } else { some(copy dog) })
+  rearranged(slots, current, dogs(present)).map(slot => slot?.id else "-").join(" ")
+}
+
+test "the dog that's being fetched keeps its slot, even if that costs an empty one" {
+  expect reordered("c1 b1 a1 b2 a2", 0, "c1 b1 a1 a2") == "c1 b1 a1 - a2"
+  expect reordered("a1 c1", 0, "a1 b1 c1") == "a1 c1 b1"
+}
+
+test "a next slot that's empty, or whose dog is set aside, is free to change" {
+  expect reordered("a1 - a2", 0, "a1 a2 b1") == "a1 b1 a2"
+  expect reordered("a1 b1 a2 b2 c1", 0, "a1 a2 c1") == "a1 c1 a2"
+  expect reordered("a1 b1 a2", 0, "a1 a2") == "a1 - a2"
+  expect reordered("a1 - a2", 0, "a1") == "a1"
+}
+
+test "a dog that's set aside while it's on leaves its slot empty" {
+  expect reordered("a1 - a2", 0, "a2") == "- a2"
+  expect reordered("a1 - a2 - a3", 2, "a1 a3") == "a1 - - a3"
+  expect reordered("a1", 0, "") == "-"
 }
