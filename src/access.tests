@@ -2,6 +2,7 @@ import server/access_test { Customer }
 import server/scenarios { TestClient, anonymous }
 import server/two_worlds
 import ./account { joined, signed_in }
+import ./aside { take_step }
 import ./dogs { book, remove_dog, rename_dog }
 import ./main { play }
 import ./people { invited }
@@ -60,6 +61,7 @@ fn set_up_users(name: Str) -> Customer {
     staff: [copy admin, copy clerk],  // They may see every user's data.
     staff_only: [
       "/_calls/people/*", "/_calls/sessions/post", "/_calls/sessions/change", "/_calls/stages/make",
+      "/_calls/aside/make",
     ],
     refused: [(signed_out, "/_calls/account/my_name"), (clerk, only_for_admins)],
     leavers: [(leaver, admin.new_call(Server.people.set_disabled(leaver_id, true)))],
@@ -78,5 +80,7 @@ fn plan_session(photographer: TestClient, handler: TestClient, starts: Moment) {
 fn start_session(photographer: TestClient, handler: TestClient, starts: Moment) {
   id = photographer.send(Server.sessions.post(portraits(slots: 1, starts: starts)))
   book(handler, id, "Moss")
-  for move in [Move.lock, :next, :end, :back, :back, :unlock] { make_move(photographer, id, move) }
+  for move in [Move.lock, :next] { make_move(photographer, id, move) }
+  take_step(photographer, id, :set_aside, "Moss")
+  for move in [Move.end, :back, :back, :back, :unlock] { make_move(photographer, id, move) }
 }

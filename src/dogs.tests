@@ -18,7 +18,8 @@ pub fn book(handler: TestClient, id: Str, names: Str) {
 }
 
 pub fn booking_of(person: TestClient, id: Str, name: Str) -> Booking {
-  bookings = sheet_of(person, id).rows.filter_map(row => row.booking)
+  shown = sheet_of(person, id)
+  bookings = shown.rows.filter_map(row => row.booking) + shown.set_aside
   bookings.first_where(it => it.profile.name == name) else panic("not booked")
 }
 

@@ -1,7 +1,6 @@
 // How a saved session may change, whichever mutation changes it. `State.rules` applies these. They
 // share no code with access.stet, so that one slip can't change both.
 import server/saved_state { Tx }
-import ./order
 import ./roles { Role }
 import ./session { Details, Dog, Session }
 
@@ -98,7 +97,7 @@ pub fn respects_empty_slots(tx: Tx, was: Session, now: Session) -> Bool {
 // The latest call was for an empty slot, whose full length hasn't passed.
 pub fn is_in_empty_slot(session: Session, at: Moment) -> Bool {
   session.stage is :shooting(current)
-    and order.running_order(session.dogs).get(current.slot) is some(none)
+    and session.running_order().get(current.slot) is some(none)
     and at < current.at + 1m * session.details.slot_minutes
 }
 
@@ -121,7 +120,7 @@ pub fn is_run_by_its_photographer(tx: Tx, was: Session, now: Session) -> Bool {
 // charge can go back to it, and changes nothing else.
 fn ends_overdue_shoot(tx: Tx, was: Session, now: Session) -> Bool {
   :shooting(call) = was.stage else return false
-  slots_left = order.slots_needed(was.dogs) - call.slot
+  slots_left = was.slots_used() - call.slot
   earlier_calls = was.earlier_calls + [call]
   tx.role >= Role.photographer.rank()
     and tx.now >= call.at + 1m * was.details.slot_minutes * slots_left

@@ -1,6 +1,6 @@
 // A portrait session, as it's saved. A form shows the message that follows each `where`.
 import time
-import ./order
+import ./order { Slot }
 import ./rules
 
 pub type Title = Text
@@ -51,8 +51,25 @@ pub data Profile { name: DogName, kennel: Kennel = "", note: Note = "" }
 pub data Dog { key id: Text, handler_id: Text, profile: Profile }
 
 // The slot that the photographer last called, counting from 0, and when they did. A call has to be
-// confirmed if it cuts an empty slot short.
-pub data Call { slot: SlotNumber, at: Moment, is_confirmed: Bool = false }
+// confirmed if it cuts an empty slot short. Setting a dog aside or putting it back saves the same
+// slot's call again with a new order, so that going back undoes every kind of step alike.
+pub data Call {
+  slot: SlotNumber,
+  at: Moment,
+  is_confirmed: Bool = false,
+  order: SavedOrder? = none,  // none while it's still the locked order
+}
+
+// For each slot, its dog's position among the session's dogs, which can't change during a shoot.
+pub type SavedOrder = List<Size?>
+
+pub fn as_saved(slots: [Slot], dogs: [Dog]) -> SavedOrder {
+  slots.map(slot => slot.map(dog => dogs.find(dog) else panic("the dog is booked")))
+}
+
+fn as_slots(positions: SavedOrder, dogs: [Dog]) -> List<Slot> {
+  positions.map(position => position.map(at => copy dogs[at]))
+}
 
 pub type Stage = open | locked | shooting(Call) | finished | canceled
 
@@ -62,7 +79,8 @@ pub data Session {
   details: Details,
   dogs: List<Dog> = [],
   stage: Stage = :open,
-  earlier_calls: List<Call> = [],  // oldest first, so that going back can restore their times
+  // oldest first, so that going back can restore their times and order
+  earlier_calls: List<Call> = [],
   revision: Int = 0,
 } where order.fits(dogs, details.slot_count)
 
@@ -74,6 +92,35 @@ pub fn Session.handler_ids(self) -> List<Text> {
   }
 
   ids
+}
+
+// The call that a shoot is on, or was on when it finished.
+pub fn Session.latest_call(self) -> Call? {
+  match @stage {
+    :shooting(call) => call
+    :finished => @earlier_calls.last()
+    else => none
+  }
+}
+
+pub fn Session.running_order(self) -> List<Slot> { @order_at(@latest_call()) }
+
+pub fn Session.order_at(self, call: Call?) -> List<Slot> {
+  changed = call?.order else return order.running_order(@dogs)
+  as_slots(changed, @dogs)
+}
+
+// How many slots the running order takes.
+pub fn Session.slots_used(self) -> Int {
+  changed = @latest_call()?.order else return order.slots_needed(@dogs)
+  changed.size
+}
+
+// A dog is set aside just when it has no slot.
+pub fn Session.set_aside(self) -> List<Dog> {
+  changed = @latest_call()?.order else return []
+  slots = as_slots(changed, @dogs)
+  @dogs.filter(dog => not slots.has(dog))
 }
 
 // Shoots seldom keep to time, so once one is under way its slots count from the latest call.
@@ -113,7 +160,7 @@ pub fn Session.is_under_way(self, now: Moment) -> Bool {
 
 // By the latest call, the last dog's slot is over, but the shoot hasn't been finished.
 pub fn Session.is_overdue(self, now: Moment) -> Bool {
-  @stage is :shooting(call) and now >= @start_after(call, order.slots_needed(@dogs))
+  @stage is :shooting(call) and now >= @start_after(call, @slots_used())
 }
 
 pub fn Session.is_over(self, now: Moment) -> Bool { @stage is :finished or @has_lapsed(now) }
@@ -123,7 +170,7 @@ pub const overrun: Duration = 3h
 // The harm that the order is there to prevent: nobody is due at the kennels before their earlier
 // dog's portrait has ended. During a shoot, this is about the slots from the latest call on.
 pub proof fn nobody_fetches_while_posing(session: Session, earlier: SlotNumber, later: SlotNumber) {
-  spec slots = order.running_order(session.dogs)
+  spec slots = session.running_order()
 
   require earlier < later < slots.size
   require if session.stage is :shooting(call) { call.slot <= earlier }

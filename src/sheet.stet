@@ -18,8 +18,9 @@ pub data Sheet {
   photographer: Text,
   ends: Moment,
   rows: List<Row>,  // up to the last dog, and without the free slots that follow it
-  dog_count: Int,
-  my_room: Int,  // how many more dogs this person could bring
+  set_aside: List<Booking>,
+  dog_count: Int,  // including those that are set aside
+  my_room: Int,    // how many more dogs this person could bring
   why_closed: Text?,
   is_in_charge: Bool,
   moves: List<Move>,
@@ -50,7 +51,7 @@ pub fn of(db: State, user: User, now: Moment, id: Str, saved: Session) -> Sheet 
 
   is_backdrop_free = db.other_shoot(id, now) is none
   var rows = List<Row>()
-  for slot, dog in order.running_order(saved.dogs) {
+  for slot, dog in saved.running_order() {
     invariant rows.size == slot and every at, row in rows { shows_slot(row, at, saved, user.id) }
 
     starts = saved.slot_start(slot)
@@ -70,6 +71,7 @@ pub fn of(db: State, user: User, now: Moment, id: Str, saved: Session) -> Sheet 
     photographer: account.name_of(db, saved.photographer_id),
     ends: saved.details.ends(),
     rows,
+    set_aside: saved.set_aside().map(dog => booking_of(db, user, now, saved, dog)),
     dog_count: saved.dogs.size,
     my_room: order.room_for(saved.dogs, user.id, saved.details.slot_count),
     why_closed: access.booking_refusal(saved, now).map(reason => Text(reason)),
@@ -137,7 +139,7 @@ pub spec fn is_true_to(sheet: Sheet, saved: Session, reader_id: Text) -> Bool {
 
   sheet.details == saved.details
     and sheet.my_room == order.room_for(saved.dogs, reader_id, saved.details.slot_count)
-    and sheet.rows.size == order.running_order(saved.dogs).size
+    and sheet.rows.size == saved.running_order().size
     and every slot, row in sheet.rows { shows_slot(row, slot, saved, reader_id) }
 }
 
@@ -145,7 +147,7 @@ spec fn shows_slot(row: Row, slot: Size, saved: Session, reader_id: Text) -> Boo
   row.slot == slot
     and row.starts == saved.slot_start(slot)
     and row.fetch_at == saved.fetch_time(slot)
-    and match order.running_order(saved.dogs).get(slot) {
+    and match saved.running_order().get(slot) {
       some(some(dog)) => row.booking is some(booking)
         and booking.dog_id == dog.id
         and booking.profile == dog.profile

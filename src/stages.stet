@@ -4,7 +4,6 @@ import server/backend { Tx, User }
 import ./access
 import ./account
 import ./news
-import ./order
 import ./roles { Role }
 import ./rules
 import ./session { Call, Session, Stage }
@@ -96,8 +95,11 @@ fn own_refusal(saved: Session, move: Move, now: Moment) -> Text? {
   }
 
   // The shoot would be over at once, and could then never be finished.
-  if move is :back and current_slot(saved) > 0 and before_last_call(saved, now).has_lapsed(now) {
-    return "That call was too long ago to go back to."
+  if move is :back {
+    restored = before_last_step(saved, now)
+    if restored.stage is :shooting(_) and restored.has_lapsed(now) {
+      return "That call was too long ago to go back to."
+    }
   }
 
   none
@@ -123,7 +125,7 @@ fn haste_warning(db: State, saved: Session, now: Moment) -> Text? {
   claim (result is not none) == rules.is_in_empty_slot(saved, now)
 
   :shooting(call) = saved.stage else return none
-  (slots, due) = (order.running_order(saved.dogs), saved.slot_start(call.slot + 1))
+  (slots, due) = (saved.running_order(), saved.slot_start(call.slot + 1))
   if slots.get(call.slot) is not some(none) or now >= due { return none }
   dog = slots[call.slot + 1] else panic("an empty slot is followed by a dog")
   handler = account.name_of(db, dog.handler_id)
@@ -154,7 +156,7 @@ fn after_move(saved: Session, move: Move, now: Moment, is_confirmed: Bool = fals
     :lock => Session { ..saved, stage: :locked }
     :unlock => Session { ..saved, stage: :open }
     :next => after_call(saved, now, is_confirmed)
-    :back => before_last_call(saved, now)
+    :back => before_last_step(saved, now)
     :end => Session { ..saved, stage: :finished, earlier_calls: calls_made(saved) }
     :cancel => Session { ..saved, stage: :canceled }
   }
@@ -170,14 +172,16 @@ fn calls_made(saved: Session) -> List<Call> {
   saved.earlier_calls + [call]
 }
 
-fn before_last_call(saved: Session, now: Moment) -> Session {
-  if current_slot(saved) <= 0 { return Session { ..saved, stage: :locked } }
+fn before_last_step(saved: Session, now: Moment) -> Session {
   var earlier_calls = saved.earlier_calls
+  if earlier_calls.pop() is some(call) {
+    return Session { ..saved, stage: :shooting(call), earlier_calls }
+  }
+
+  if current_slot(saved) <= 0 { return Session { ..saved, stage: :locked } }
 
   // A shoot that was saved before calls were kept has no time to restore.
-  call = earlier_calls.pop()
-  stage = stage_at(saved, current_slot(saved) - 1, call?.at else now, call?.is_confirmed else false)
-  Session { ..saved, stage, earlier_calls }
+  Session { ..saved, stage: :shooting(Call { slot: current_slot(saved) - 1, at: now }) }
 }
 
 fn current_slot(saved: Session) -> Int {
@@ -189,8 +193,8 @@ fn current_slot(saved: Session) -> Int {
 }
 
 fn stage_at(saved: Session, slot: Int, called_at: Moment, is_confirmed: Bool) -> Stage {
-  if slot >= order.slots_needed(saved.dogs) { return :finished }
-  :shooting(Call { slot, at: called_at, is_confirmed })
+  if slot >= saved.slots_used() { return :finished }
+  :shooting(Call { slot, at: called_at, is_confirmed, order: saved.latest_call()?.order })
 }
 
 // However much later the photographer goes back, the session is as it was before the call.
@@ -202,7 +206,7 @@ pub proof fn going_back_undoes_a_call(
 ) {
   require match saved.stage {
     :locked => not saved.dogs.is_empty()
-    :shooting(call) => call.slot < order.slots_needed(saved.dogs)
+    :shooting(call) => call.slot < saved.slots_used()
     else => false
   }
 
@@ -219,7 +223,7 @@ pub proof fn a_call_can_be_taken_back(
   is_confirmed: Bool,
 ) {
   require refusal(db, id, saved, :next, now) is none and not saved.dogs.is_empty()
-  require if saved.stage is :shooting(call) { call.slot < order.slots_needed(saved.dogs) }
+  require if saved.stage is :shooting(call) { call.slot < saved.slots_used() }
   require backdrop_refusal(db, id, saved, now) is none
   claim refusal(db, id, after_move(saved, :next, now, is_confirmed), :back, now) is none
 }
@@ -235,7 +239,7 @@ pub proof fn an_end_can_be_taken_back(
 ) {
   spec ended = after_move(saved, :end, now)
 
-  require saved.stage is :shooting(call) and call.slot < order.slots_needed(saved.dogs)
+  require saved.stage is :shooting(call) and call.slot < saved.slots_used()
 
   claim ended.stage is :finished and after_move(ended, :back, later) == saved
   claim if refusal(db, id, saved, :end, now) is none

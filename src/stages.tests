@@ -7,6 +7,7 @@ import ./main { play }
 import ./people { invited }
 import ./sessions { change_to, march, order_of, portraits, posted, sheet_of }
 import ./sheet { Sheet }
+import ./order
 
 with scenarios
 

@@ -1,0 +1,70 @@
+// Carrying on when a dog or a handler doesn't come: setting dogs aside, and putting them back.
+import calls { Seen }
+import server/backend { Tx, User }
+import ./access
+import ./order
+import ./session { Call, Dog, Session }
+import ./stages { Version }
+import ./state { State }
+
+// Each step names a dog. `set_aside_all` is for all of its handler's dogs that aren't done.
+pub type Step = set_aside | set_aside_all | put_back
+
+export mutation make(
+  user: User,
+  edit db: State,
+  edit tx: Tx,
+  seen: Seen<Version>,
+  step: Step,
+  dog_id: Text,
+) {
+  id = seen.value.id
+  saved = access.session_to_run(db, user, id)
+  seen.check_unchanged(Version { id, revision: saved.revision })
+  if not saved.is_under_way(tx.now) { fail calls.invalid("The shoot isn't under way.") }
+  dog = saved.dogs.first_where(it => it.id == dog_id)
+    else fail calls.not_found("That dog isn't in this session.")
+  db.save(id, with_only(saved, present_after(saved, step, dog), tx.now))
+}
+
+// The dogs that have a slot once the step is taken, in the order they were booked.
+fn present_after(saved: Session, step: Step, named: Dog) -> List<Dog> {
+  slots = saved.running_order()
+  if step is :put_back {
+    if slots.has(named) { fail calls.invalid("{named.profile.name} isn't set aside.") }
+    return saved.dogs.filter(dog => slots.has(dog) or dog == named)
+  }
+
+  not_done = slots[call_in(saved).slot..]
+  leaving = saved.dogs.filter(dog => {
+    not_done.has(dog)
+      and if step is :set_aside { dog == named } else { dog.handler_id == named.handler_id }
+  })
+
+  if leaving.is_empty() {
+    already = if slots.has(named) { "done" } else { "set aside" }
+    fail calls.invalid("{named.profile.name} is already {already}.")
+  }
+
+  saved.dogs.filter(dog => slots.has(dog) and not leaving.has(dog))
+}
+
+fn with_only(saved: Session, present: [Dog], now: Moment) -> Session {
+  (call, was) = (call_in(saved), saved.running_order())
+  slots = order.rearranged(was, call.slot, present)
+  if slots.size > saved.details.slot_count {
+    fail calls.invalid(
+      "There's no room. That would take {slots.size} slots, and this session has {saved.details.slot_count}."
+    )
+  }
+
+  // If the dog that's on is set aside, its slot starts afresh as an empty one.
+  at = if slots[call.slot] == was[call.slot] { call.at } else { now }
+  stage = session.Stage.shooting(Call { ..call, at, order: session.as_saved(slots, saved.dogs) })
+  Session { ..saved, stage, earlier_calls: saved.earlier_calls + [call] }
+}
+
+fn call_in(saved: Session) -> Call {
+  :shooting(call) = saved.stage else panic("the shoot is under way")
+  call
+}
