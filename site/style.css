@@ -106,6 +106,7 @@ fieldset[name=code] { display: contents }
 .order > .turn-done .note { display: none }
 .order > .turn-current { outline: 2px solid var(--primary) }
 .order .turn-current .when, .order .fetching { font-weight: 600; color: var(--primary-text) }
+.order.set-aside > li { grid-template-columns: minmax(0, 1fr) auto }
 .eyebrow { font-size: 0.8rem; font-weight: 600; letter-spacing: 0.06em; text-transform: uppercase; color: var(--primary-text) }
 .controls { display: flex; flex-wrap: wrap; align-items: center; gap: 1rem 2rem; border: 2px solid var(--primary) }
 .controls .on-camera { flex: 1 1 9rem }
@@ -119,6 +120,7 @@ fieldset[name=code] { display: contents }
 .countdown.late b { color: var(--destructive) }
 .cue-place:empty { display: contents }
 .cue { display: flex; align-items: center; gap: 1rem; padding: 1.25rem; border-radius: var(--radius); background: var(--muted) }
+.cue + .cue { margin-block-start: 0.5rem }
 .cue svg { flex: none; width: 2.5rem; height: 2.5rem }
 .cue h2 { font-size: 1.6rem; line-height: 1.2; color: inherit }
 .cue.urgent { background: var(--primary); color: var(--primary-foreground) }

@@ -31,7 +31,7 @@ export mutation make(
 
   // The rule about empty slots goes by what's saved, and this goes by what the caller said.
   claim if succeeds and move is :next and found is some(was) {
-    is_confirmed or not rules.is_in_empty_slot(was, old tx.now)
+    is_confirmed or not rules.is_in_empty_slot(was, old tx.now) or is_in_last_slot(was)
   }
 
   // The rules would all hold if no shoot could be ended, so this says exactly when one can.
@@ -122,14 +122,19 @@ fn backdrop_refusal(db: State, id: Str, saved: Session, now: Moment) -> Text? {
 
 // Says who would be hurried if the next slot were called now.
 fn haste_warning(db: State, saved: Session, now: Moment) -> Text? {
-  claim (result is not none) == rules.is_in_empty_slot(saved, now)
+  claim (result is not none) == (rules.is_in_empty_slot(saved, now) and not is_in_last_slot(saved))
 
   :shooting(call) = saved.stage else return none
   (slots, due) = (saved.running_order(), saved.slot_start(call.slot + 1))
   if slots.get(call.slot) is not some(none) or now >= due { return none }
-  dog = slots[call.slot + 1] else panic("an empty slot is followed by a dog")
+  next = try slots.get(call.slot + 1)  // With no dog left to come, nobody is hurried.
+  dog = next else panic("any dog can follow an empty slot")
   handler = account.name_of(db, dog.handler_id)
   "{handler} still has {in_words(due - now)} to fetch {dog.profile.name}."
+}
+
+spec fn is_in_last_slot(saved: Session) -> Bool {
+  saved.stage is :shooting(call) and call.slot == saved.running_order().size - 1
 }
 
 fn in_words(left: Duration) -> Text {

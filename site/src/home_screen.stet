@@ -59,7 +59,7 @@ view SessionCard(sheet: Sheet) {
       if sheet.status is :canceled { return }
       <SlotStrip sheet={sheet}/>
       <p class="summary">
-        "{words.dogs(sheet.dog_count)} in {words.slots(sheet.details.slot_count)}."
+        "{words.booked(sheet)} in {words.slots(sheet.details.slot_count)}."
         if sheet.status is :open { " {words.room(sheet)}" }
       </p>
       if not @mine.is_empty() {

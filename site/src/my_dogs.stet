@@ -17,6 +17,10 @@ pub fn still_to_come(sheet: Sheet) -> List<(Row, Booking)> {
   in_sheet(sheet).filter(((row, _)) => row.turn is not :done)
 }
 
+pub fn names_set_aside(sheet: Sheet) -> List<Text> {
+  sheet.set_aside.filter(booking => booking.is_mine).map(booking => Text(booking.profile.name))
+}
+
 pub view MyDogsPanel(sheet: Sheet) {
   <section class="card stack my-dogs">
     <hgroup>

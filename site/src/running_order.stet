@@ -19,7 +19,13 @@ pub view RunningOrder(sheet: Sheet) {
       } else {
         <li class="gap turn-{row.turn.name}">
           <When sheet={sheet} row={row}/>
-          <p class="what">"Empty slot, while {fetching_during(sheet, row)}"</p>
+          <p class="what">
+            if fetching_during(sheet, row) is some(errand) {
+              "Empty slot, while {errand}"
+            } else {
+              "Empty slot"
+            }
+          </p>
         </li>
       }
     }
@@ -29,9 +35,20 @@ pub view RunningOrder(sheet: Sheet) {
   }
 }
 
-// An empty slot is always followed by a dog.
-pub fn fetching_during(sheet: Sheet, row: Row) -> Text {
-  next = sheet.rows[row.slot + 1].booking else panic("two empty slots in a row")
+pub view SetAside(sheet: Sheet) {
+  <h2>"Set aside"</h2>
+  <ul class="order set-aside">
+    for booking in sheet.set_aside key booking.dog_id {
+      <li class="handler-{color_of(booking)}" class.mine={booking.is_mine}>
+        <About booking={booking} row={none}/>
+      </li>
+    }
+  </ul>
+}
+
+// Once dogs have been set aside, an empty slot may have no dog after it.
+pub fn fetching_during(sheet: Sheet, row: Row) -> Text? {
+  next = try sheet.rows.get(row.slot + 1)?.booking
   "{next.handler} fetches {next.profile.name}"
 }
 
@@ -55,18 +72,25 @@ view DogLine(sheet: Sheet, row: Row, booking: Booking) {
     tabindex="-1"
   >
     <When sheet={sheet} row={row}/>
-    <div class="what">
-      <h3>{booking.profile.name}</h3>
-      <p class="facts">
-        <span class="handler">
-          if booking.is_mine { "{booking.handler} (you)" } else { {booking.handler} }
-        </span>
-        if not booking.profile.kennel.is_blank() { <span>"Kennel {booking.profile.kennel}"</span> }
-        if @is_on and row.turn is :next { <span class="fetching">"Fetch now"</span> }
-        if @is_on and row.turn is :later { <span>"Fetch at {words.clock(row.fetch_at)}"</span> }
-      </p>
-      if not booking.profile.note.is_blank() { <p class="note">{booking.profile.note}</p> }
-    </div>
+    <About booking={booking} row={if @is_on { row } else { none }}/>
     <DogButtons session_id={sheet.id} booking={booking}/>
   </li>
+}
+
+// Given a row, this also says when to fetch the dog.
+view About(booking: Booking, row: Row?) {
+  <div class="what">
+    <h3>{booking.profile.name}</h3>
+    <p class="facts">
+      <span class="handler">
+        if booking.is_mine { "{booking.handler} (you)" } else { {booking.handler} }
+      </span>
+      if not booking.profile.kennel.is_blank() { <span>"Kennel {booking.profile.kennel}"</span> }
+      if row?.turn == :next { <span class="fetching">"Fetch now"</span> }
+      if row is some(due) and due.turn is :later {
+        <span>"Fetch at {words.clock(due.fetch_at)}"</span>
+      }
+    </p>
+    if not booking.profile.note.is_blank() { <p class="note">{booking.profile.note}</p> }
+  </div>
 }

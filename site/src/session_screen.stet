@@ -6,7 +6,7 @@ import ./dog_forms { ReservePanel }
 import ./layout { Shell }
 import ./my_dogs
 import ./photographer_panel { PhotographerPanel }
-import ./running_order { RunningOrder }
+import ./running_order { RunningOrder, SetAside }
 import ./session_parts { SlotStrip, StatusBadge }
 import ./shoot
 import ./words
@@ -36,6 +36,7 @@ view SessionScreen(id: Text) at "/sessions/{id}" in Shell {
       </div>
       <SlotStrip sheet={@sheet}/>
       <RunningOrder sheet={@sheet}/>
+      if not @sheet.set_aside.is_empty() { <SetAside sheet={@sheet}/> }
     </section>
   </div>
 }
@@ -73,5 +74,5 @@ fn totals(sheet: Sheet) -> Text {
   empty = sheet.rows.count(row => row.booking is none)
   size = "{words.slots(sheet.details.slot_count)} of {sheet.details.slot_minutes} minutes"
   gaps = if empty == 0 { "" } else { ", with {empty.with_noun("empty slot", "empty slots")}" }
-  "{words.dogs(sheet.dog_count)} in {size}{gaps}"
+  "{words.booked(sheet)} in {size}{gaps}"
 }

@@ -2,6 +2,7 @@
 // what to do now.
 import calls { Seen }
 import icons { Icon }
+import locale
 import widgets/dialog
 import ../../src/sheet { Row, Sheet }
 import ../../src/stages
@@ -39,7 +40,11 @@ pub view Controls(sheet: Sheet, current: Row) {
         if not booking.profile.note.is_blank() { <p class="note muted">{booking.profile.note}</p> }
       } else {
         <h2>"Empty slot"</h2>
-        <p>"while {fetching_during(sheet, current)}"</p>
+        if fetching_during(sheet, current) is some(errand) {
+          <p>"while {errand}"</p>
+        } else {
+          <p>"with no dog left to come"</p>
+        }
       }
     </div>
     <Countdown until={current.starts + 1m * sheet.details.slot_minutes}/>
@@ -119,18 +124,32 @@ data Advice { headline: Text, detail: Text, is_urgent: Bool = false }
 
 pub view Cue(sheet: Sheet) {
   <div class="cue-place" role="status">
-    if advice_for(sheet) is some(advice) {
-      <div class="cue" class.urgent={advice.is_urgent}>
-        <Icon name={icons.paw_print}/>
-        <div><h2>{advice.headline}</h2><p>{advice.detail}</p></div>
-      </div>
-    }
+    if advice_for(sheet) is some(advice) { <Banner advice={advice}/> }
+    if advice_for_set_aside(sheet) is some(advice) { <Banner advice={advice}/> }
   </div>
+}
+
+view Banner(advice: Advice) {
+  <div class="cue" class.urgent={advice.is_urgent}>
+    <Icon name={icons.paw_print}/>
+    <div><h2>{advice.headline}</h2><p>{advice.detail}</p></div>
+  </div>
+}
+
+fn advice_for_set_aside(sheet: Sheet) -> Advice? {
+  names = my_dogs.names_set_aside(sheet)
+  if sheet.status is not :under_way or names.is_empty() { return none }
+  Advice {
+    headline: "{locale.list(names)} {if names.size == 1 { "is" } else { "are" }} set aside",
+    detail: "Tell the photographer when you're ready.",
+  }
 }
 
 fn advice_for(sheet: Sheet) -> Advice? {
   if sheet.status is :over | :canceled or my_dogs.in_sheet(sheet).is_empty() { return none }
   to_come = my_dogs.still_to_come(sheet)
+  has_set_aside = not my_dogs.names_set_aside(sheet).is_empty()
+  if to_come.is_empty() and has_set_aside { return none }
   (row, booking) = to_come.first() else return Advice {
     headline: "Your dogs are all done",
     detail: "Thank you for bringing them.",
@@ -141,6 +160,8 @@ fn advice_for(sheet: Sheet) -> Advice? {
       headline: "You're on, with {booking.profile.name}",
       detail: if to_come.get(1) is some((_, after)) {
         "Next you'll fetch {words.dog_and_kennel(after)}."
+      } else if has_set_aside {
+        "This is your last dog for now."
       } else {
         "This is your last dog in this session."
       },

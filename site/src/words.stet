@@ -8,6 +8,11 @@ pub fn day(at: Moment) -> Text { locale.moment_date(at, :full) }
 pub fn dogs(count: Int) -> Text { count.with_noun("dog", "dogs") }
 pub fn slots(count: Int) -> Text { count.with_noun("slot", "slots") }
 
+pub fn booked(sheet: Sheet) -> Text {
+  aside = if sheet.set_aside.is_empty() { "" } else { " ({sheet.set_aside.size} set aside)" }
+  "{dogs(sheet.dog_count)}{aside}"
+}
+
 pub fn hours(sheet: Sheet) -> Text {
   overnight = if day(sheet.ends) == day(sheet.details.starts) { "" } else { " the next day" }
   "{clock(sheet.details.starts)} – {clock(sheet.ends)}{overnight}"

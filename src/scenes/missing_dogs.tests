@@ -1,0 +1,102 @@
+// What everyone sees when a dog or a handler doesn't come.
+import test_tabs { BrowserTab, css }
+import server/scenarios { TestClient, wait }
+import ../aside { Shoot, call_at, started, take_step, without_bo }
+import ../main { play }
+import ../people { invited }
+import ../sessions { march, sheet_of }
+import ../stages { hurry, make_move, wait_until }
+import ./booking { lines }
+import ./shooting { cue }
+
+with scenarios, test_tabs
+
+fn listed_aside(tab: BrowserTab) -> List<Text> { tab.texts(css(".set-aside h3")) }
+
+test "every screen follows the new order, and lists the dogs that are set aside" {
+  play(() => {
+    Shoot { pat, ann, bo, cy, id } = without_bo()
+    (anns, bos, cys) = (ann.open_tab("/"), bo.open_tab("/"), cy.open_tab("/sessions/{id}"))
+    expect cue(cys) == "Fetch Ivy now / The portrait is next, at about 10:10 AM."
+    expect lines(cys) == ["Now Rex", "10:10 AM Ivy", "10:20 AM Pip"]
+    expect listed_aside(cys) == ["Moss", "Fig"]
+    expect cys.is_visible("5 dogs (2 set aside) in 6 slots of 10 minutes")
+    expect anns.texts(css(".fetches li")) == ["Rex is posing", "Fetch Pip at 10:10 AM"]
+    expect anns.texts(css(".summary")) == ["5 dogs (2 set aside) in 6 slots."]
+    told = "Moss and Fig are set aside / Tell the photographer when you're ready."
+    expect cue(bos) == told and bos.count(css(".fetches li")) == 0
+    bos.click("Portraits")
+    expect cue(bos) == told and bos.count(css(".my-dogs")) == 0
+
+    make_move(pat, id, :end)
+    wait(3s)
+    expect lines(bos) == ["Done Rex", "Not called Ivy", "Not called Pip"]
+    expect listed_aside(bos) == ["Moss", "Fig"] and cue(bos) == ""
+  })
+}
+
+test "a handler with a dog set aside is cued for the others, and is never told they're all done" {
+  play(() => {
+    Shoot { pat, bo, id, .. } = started()
+    take_step(pat, id, :set_aside, "Fig")
+    (phone, told) =
+      (bo.open_tab("/"), "Fig is set aside / Tell the photographer when you're ready.")
+    expect cue(phone) == "Fetch Moss now / The portrait is next, at about 10:10 AM. / {told}"
+    call_at(pat, id, "10:10")
+    wait(3s)
+    expect cue(phone) == "You're on, with Moss / This is your last dog for now. / {told}"
+    call_at(pat, id, "10:20")
+    wait(3s)
+    expect cue(phone) == told
+  })
+}
+
+test "a dog that is set aside straight after an empty slot leaves two in a row" {
+  play(() => {
+    Shoot { pat, id, .. } = started("Ivy Ash Ted")
+    for _ in 0..2 { hurry(pat, id) }
+    take_step(pat, id, :set_aside, "Ash")
+    expect lines(pat.open_tab("/sessions/{id}"))
+      == ["Done Ivy", "Done Empty slot", "Now Empty slot, while cy fetches Ted", "10:10 AM Ted"]
+  })
+}
+
+// The calls take a moment, so this goes by the time that was saved for the latest.
+fn expect_may_end_from(quin: TestClient, id: Str, clock: Str) {
+  over_at = sheet_of(quin, id).rows[0].starts + 10m
+  expect march(1, clock) <= over_at < march(1, clock) + 1s
+  wait_until(over_at - 1s)
+  expect make_move(quin, id, :end) fails e and e.kind is :forbidden
+  wait_until(over_at)
+  make_move(quin, id, :end)
+}
+
+test "when another photographer may end a shoot follows its new order" {
+  play(() => {
+    (quin, _) = invited("quin", :photographer)
+    Shoot { pat, id, .. } = without_bo("Rex Moss")
+    if each(true, false) {
+      expect_may_end_from(quin, id, "10:10")
+    } else {
+      wait_until(march(1, "10:05"))
+      take_step(pat, id, :set_aside, "Rex")
+      expect_may_end_from(quin, id, "10:15")
+    }
+  })
+}
+
+test "with no dog left to come, finishing asks nothing, even in an empty slot" {
+  play(() => {
+    Shoot { pat, ann, bo, id, .. } = without_bo("Rex Moss")
+    (camera, anns, bos) = (pat.open_tab("/sessions/{id}"), ann.open_tab("/"), bo.open_tab("/"))
+    expect camera.is_visible("Finish the shoot")
+    wait_until(march(1, "10:05"))
+    take_step(pat, id, :set_aside, "Rex")
+    wait_until(march(1, "10:06"))
+    expect lines(camera) == ["Now Empty slot"] and camera.is_visible("with no dog left to come")
+    expect anns.texts(css(".cue h2")) == ["Rex is set aside"]
+    expect bos.texts(css(".cue h2")) == ["Moss is set aside"]
+    camera.click("Finish the shoot")
+    expect sheet_of(pat, id).stage is :finished
+  })
+}
