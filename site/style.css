@@ -113,6 +113,7 @@ fieldset[name=code] { display: contents }
 .controls h2 { font-size: 2.5rem; line-height: 1.15 }
 .controls .calls { display: grid; flex: 0 1 20.5rem; gap: 0.5rem }
 .controls .calls > .primary { min-height: 4rem; font-size: 1.3rem }
+.controls .calls > .row:last-child > button { flex: auto }
 .up-next { font-size: 0.875rem }
 .countdown { text-align: center; color: var(--muted-foreground) }
 .countdown b { display: block; font-size: 2.25rem; line-height: 1.1; font-variant-numeric: tabular-nums; color: var(--foreground) }

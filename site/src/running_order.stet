@@ -1,6 +1,7 @@
 // The running order, with a line for each slot.
 import icons { Icon }
 import ../../src/sheet { Booking, Row, Sheet }
+import ./aside_buttons
 import ./dog_forms { DogButtons }
 import ./session_parts { color_of }
 import ./words
@@ -41,6 +42,9 @@ pub view SetAside(sheet: Sheet) {
     for booking in sheet.set_aside key booking.dog_id {
       <li class="handler-{color_of(booking)}" class.mine={booking.is_mine}>
         <About booking={booking} row={none}/>
+        if aside_buttons.are_offered(sheet) {
+          <aside_buttons.PutBackButton sheet={sheet} booking={booking}/>
+        }
       </li>
     }
   </ul>
@@ -73,7 +77,11 @@ view DogLine(sheet: Sheet, row: Row, booking: Booking) {
   >
     <When sheet={sheet} row={row}/>
     <About booking={booking} row={if @is_on { row } else { none }}/>
-    <DogButtons session_id={sheet.id} booking={booking}/>
+    if aside_buttons.are_offered(sheet) and row.turn is not :done {
+      <aside_buttons.DogMenu sheet={sheet} booking={booking}/>
+    } else {
+      <DogButtons session_id={sheet.id} booking={booking}/>
+    }
   </li>
 }
 

@@ -6,6 +6,7 @@ import locale
 import widgets/dialog
 import ../../src/sheet { Row, Sheet }
 import ../../src/stages
+import ./aside_buttons
 import ./my_dogs
 import ./running_order { fetching_during }
 import ./words
@@ -58,7 +59,10 @@ pub view Controls(sheet: Sheet, current: Row) {
           <p class="up-next muted end">"Next: {next.profile.name}, with {next.handler}"</p>
         }
       </div>
-      <EndButton sheet={sheet}/>
+      <div class="row">
+        <aside_buttons.NearestMenu sheet={sheet}/>
+        <EndButton sheet={sheet}/>
+      </div>
     </div>
   </section>
 }

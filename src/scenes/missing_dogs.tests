@@ -4,7 +4,7 @@ import server/scenarios { TestClient, wait }
 import ../aside { Shoot, call_at, started, take_step, without_bo }
 import ../main { play }
 import ../people { invited }
-import ../sessions { march, sheet_of }
+import ../sessions { march, order_of, sheet_of }
 import ../stages { hurry, make_move, wait_until }
 import ./booking { lines }
 import ./shooting { cue }
@@ -98,5 +98,93 @@ test "with no dog left to come, finishing asks nothing, even in an empty slot" {
     expect bos.texts(css(".cue h2")) == ["Moss is set aside"]
     camera.click("Finish the shoot")
     expect sheet_of(pat, id).stage is :finished
+  })
+}
+
+fn pick(camera: BrowserTab, menu: Str, choice: Str) {
+  camera.click(menu)
+  camera.click(choice)
+  wait(3s)
+}
+
+test "the photographer sets aside a handler's dogs, and puts one back when they turn up" {
+  play(() => {
+    Shoot { pat, bo, id, .. } = started("Rex Pip Moss Fig")
+    (camera, phone) = (pat.open_tab("/sessions/{id}"), bo.open_tab("/sessions/{id}"))
+    wait_until(march(1, "10:02"))
+    pick(camera, "Set aside…", "Set aside all of bo's dogs")
+    expect lines(phone) == ["Now Rex", "10:10 AM Empty slot, while ann fetches Pip", "10:20 AM Pip"]
+    expect phone.count(css(".order button")) == 0
+
+    wait_until(march(1, "10:04"))
+    camera.set_network(each(:ok, :lost_reply(1)))
+    camera.click("Put back Moss")
+    wait(45s)
+    expect lines(phone) == ["Now Rex", "10:10 AM Moss", "10:20 AM Pip"]
+    expect phone.texts(css(".cue h2")) == ["Fetch Moss now", "Fig is set aside"]
+
+    make_move(pat, id, :end)
+    wait(3s)
+    expect listed_aside(camera) == ["Fig"] and camera.count(css(".order button")) == 0
+  })
+}
+
+test "setting aside the dog that's on starts an empty slot, and going back restores its time" {
+  play(() => {
+    Shoot { pat, id, .. } = started()
+    call_at(pat, id, "10:10")
+    camera = pat.open_tab("/sessions/{id}")
+    wait_until(march(1, "10:13"))
+    pick(camera, "Set aside…", "Set aside Moss")
+    expect lines(camera) == [
+      "Done Rex",
+      "Now Empty slot, while ann fetches Pip",
+      "10:23 AM Pip",
+      "10:33 AM Fig",
+      "10:43 AM Ivy",
+    ]
+
+    wait_until(march(1, "10:15"))
+    camera.click("Next dog, please")
+    expect camera.has_text(css("dialog"), "ann still has 8 minutes to fetch Pip.")
+    camera.click("Wait")
+    camera.click("Go back")
+    expect lines(camera) == ["Done Rex", "Now Moss", "10:20 AM Pip", "10:30 AM Fig", "10:40 AM Ivy"]
+  })
+}
+
+fn choices_in(camera: BrowserTab, menu: Str) -> List<Text> {
+  camera.click(menu)
+  choices = camera.texts(css("[role=menuitem]")).map(it => it.replace("Set aside ", ""))
+  camera.press("escape")
+  choices
+}
+
+test "the controls offer the dog that's on and the next, and each line that isn't done its own" {
+  play(() => {
+    Shoot { pat, id, .. } = started()
+    call_at(pat, id, "10:10")
+    camera = pat.open_tab("/sessions/{id}")
+    expect choices_in(camera, "Set aside…") == ["Moss", "all of bo's dogs", "Pip"]
+    expect choices_in(camera, "Set aside Fig…") == ["Fig", "all of bo's dogs"]
+    expect not camera.is_visible("Set aside Rex…")
+    for name in ["Ivy", "Pip"] { pick(camera, "Set aside {name}…", "Set aside {name}") }
+    expect order_of(pat, id) == "Rex Moss - Fig"
+    expect choices_in(camera, "Set aside…") == ["Moss", "all of bo's dogs", "Fig"]
+    pick(camera, "Set aside…", "Set aside Moss")
+    expect choices_in(camera, "Set aside…") == ["Fig"]
+    pick(camera, "Set aside…", "Set aside Fig")
+    expect order_of(pat, id) == "Rex -" and not camera.is_visible("Set aside…")
+  })
+}
+
+test "the photographer is told why a dog can't be put back" {
+  play(() => {
+    Shoot { pat, id, .. } = without_bo(slots: 5)
+    call_at(pat, id, "10:10")
+    camera = pat.open_tab("/sessions/{id}")
+    for name in ["Moss", "Fig"] { camera.click("Put back {name}") }
+    expect camera.has_text(css("body"), "That would take 6 slots, and this session has 5.")
+    expect listed_aside(camera) == ["Fig"]
   })
 }
