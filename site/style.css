@@ -114,7 +114,10 @@ fieldset[name=code] { display: contents }
 .controls .calls { display: grid; flex: 0 1 20.5rem; gap: 0.5rem }
 .controls .calls > .primary { min-height: 4rem; font-size: 1.3rem }
 .controls .calls > .row:last-child > button { flex: auto }
-.up-next { font-size: 0.875rem }
+.up-next, #undoes { margin: 0; font-size: 0.875rem }
+.up-next { text-align: center }
+.undo { flex-wrap: nowrap }
+.undo > button { flex: none }
 .countdown { text-align: center; color: var(--muted-foreground) }
 .countdown b { display: block; font-size: 2.25rem; line-height: 1.1; font-variant-numeric: tabular-nums; color: var(--foreground) }
 .countdown small { font-size: 1rem; color: inherit }

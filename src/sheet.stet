@@ -24,6 +24,7 @@ pub data Sheet {
   why_closed: Text?,
   is_in_charge: Bool,
   moves: List<Move>,
+  back_undoes: Text?,       // for whoever is in charge, once the shoot has started
   why_not_start: Text?,     // if the order is locked, but its shoot has to wait
   shoot_in_the_way: Text?,  // the id of the session that `why_not_start` says is under way
 }
@@ -80,6 +81,7 @@ pub fn of(db: State, user: User, now: Moment, id: Str, saved: Session) -> Sheet 
       is_theirs = if move is :end { access.may_end(user, saved, now) } else { is_in_charge }
       is_theirs and stages.refusal(db, id, saved, move, now) is none
     }),
+    back_undoes: if is_in_charge { stages.latest_step(db, saved) } else { none },
     why_not_start: if saved.stage is :locked {
       stages.refusal(db, id, saved, :next, now)
     } else {

@@ -4,13 +4,14 @@ import server/backend { Tx, User }
 import ./access
 import ./account
 import ./news
+import ./order { Slot }
 import ./roles { Role }
 import ./rules
-import ./session { Call, Session, Stage }
+import ./session { Call, Dog, Session, Stage }
 import ./state { State }
 
 // `next` starts the shoot, calls each slot and then finishes. `end` finishes it from any slot, and
-// `back` undoes any of those.
+// `back` undoes any of those, or a step in aside.stet.
 pub type Move = lock | unlock | next | back | end | cancel
 
 // Names a session as it was shown. Its revision goes up with every change.
@@ -141,6 +142,31 @@ fn in_words(left: Duration) -> Text {
   seconds = left.ms().ceil_div(1000)
   if seconds < 60 { return seconds.with_noun("second", "seconds") }
   ((seconds + 30) / 60).with_noun("minute", "minutes")
+}
+
+// Names the step that going back would undo, as in "putting back Moss".
+pub fn latest_step(db: State, saved: Session) -> Text? {
+  if saved.stage is :finished { return "the end of the shoot" }
+  :shooting(call) = saved.stage else return none
+  slots = saved.running_order()
+  if saved.earlier_calls.last() is some(earlier) and earlier.slot == call.slot {
+    return change_in_words(db, saved.order_at(earlier), slots)
+  }
+
+  if call.slot == 0 { return "the start of the shoot" }
+  dog = slots[call.slot] else return "the start of the empty slot"
+  "the call for {dog.profile.name}"
+}
+
+fn change_in_words(db: State, was: [Slot], now: [Slot]) -> Text {
+  if only_in(now, was) is [dog] { return "putting back {dog.profile.name}" }
+  gone = only_in(was, now)
+  if gone is [dog] { return "setting aside {dog.profile.name}" }
+  "setting aside {gone.size} of {account.name_of(db, gone[0].handler_id)}'s dogs"
+}
+
+fn only_in(slots: [Slot], others: [Slot]) -> List<Dog> {
+  slots.filter(slot => not others.has(slot)).filter_map(slot => slot)
 }
 
 table stage_refusal(stage: Stage, move: Move) -> Str? {

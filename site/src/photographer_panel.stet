@@ -4,6 +4,7 @@ import icons { Icon }
 import widgets/dialog
 import ../../src/sheet { Row, Sheet }
 import ../../src/stages
+import ./shoot { Undoes }
 
 pub view PhotographerPanel(sheet: Sheet) {
   live decision = calls.deciding_on(sheet.version)
@@ -38,13 +39,17 @@ pub view PhotographerPanel(sheet: Sheet) {
         <button on.click={await Server.stages.make(@decision.seen, :unlock)}>"Unlock"</button>
       }
       if sheet.moves.has(:back) {
-        <button on.click={await Server.stages.make(@decision.seen, :back)}>
-          if sheet.rows.all(row => row.turn is :done) {
+        <button
+          aria-describedby="undoes"
+          on.click={await Server.stages.make(@decision.seen, :back)}
+        >
+          if sheet.rows.all(row => row.turn is :done) and sheet.rows.last()?.booking is not none {
             "Back to the last dog"
           } else {
             "Go back to the shoot"
           }
         </button>
+        <Undoes sheet={sheet}/>
       }
       if sheet.moves.has(:cancel) {
         <button

@@ -51,13 +51,14 @@ pub view Controls(sheet: Sheet, current: Row) {
     <Countdown until={current.starts + 1m * sheet.details.slot_minutes}/>
     <div class="calls">
       <button class="primary" on.click={await make(:next)}>{call_for(@following)}</button>
-      <div class="row">
-        <button class="ghost small" on.click={await make(:back)}>
+      if @following?.booking is some(next) {
+        <p class="up-next muted">"Next: {next.profile.name}, with {next.handler}"</p>
+      }
+      <div class="row undo">
+        <button class="ghost small" aria-describedby="undoes" on.click={await make(:back)}>
           <Icon name={icons.undo_2}/>"Go back"
         </button>
-        if @following?.booking is some(next) {
-          <p class="up-next muted end">"Next: {next.profile.name}, with {next.handler}"</p>
-        }
+        <Undoes sheet={sheet}/>
       </div>
       <div class="row">
         <aside_buttons.NearestMenu sheet={sheet}/>
@@ -65,6 +66,11 @@ pub view Controls(sheet: Sheet, current: Row) {
       </div>
     </div>
   </section>
+}
+
+// Goes beside a button that goes back.
+pub view Undoes(sheet: Sheet) {
+  if sheet.back_undoes is some(step) { <p id="undoes" class="muted">"Undoes {step}"</p> }
 }
 
 // For a photographer who isn't in charge of this shoot, but may end it.

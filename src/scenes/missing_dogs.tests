@@ -188,3 +188,30 @@ test "the photographer is told why a dog can't be put back" {
     expect listed_aside(camera) == ["Fig"]
   })
 }
+
+test "going back says what it will undo" {
+  play(() => {
+    Shoot { pat, id, .. } = without_bo("Rex Pip Moss Fig")
+    for _ in 0..2 { hurry(pat, id) }
+    take_step(pat, id, :put_back, "Fig")
+    for name in ["Fig", "Pip"] { take_step(pat, id, :set_aside, name) }
+    make_move(pat, id, :next)
+    camera = pat.open_tab("/sessions/{id}")
+    expect camera.is_visible("Undoes the end of the shoot")
+    camera.click("Go back to the shoot")
+    for step in [
+      "setting aside Pip",
+      "setting aside Fig",
+      "putting back Fig",
+      "the call for Pip",
+      "the start of the empty slot",
+      "setting aside 2 of bo's dogs",
+      "the start of the shoot",
+    ] {
+      expect camera.texts(css("#undoes")) == ["Undoes {step}"]
+      camera.click("Go back")
+    }
+
+    expect camera.is_visible("Start the shoot") and camera.count(css("#undoes")) == 0
+  })
+}
