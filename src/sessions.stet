@@ -5,7 +5,7 @@ import server/backend { Now, Staff, Tx, User }
 import ./access
 import ./account
 import ./news
-import ./order
+import ./order { Slot }
 import ./session { Details, Session, longest_session, overrun }
 import ./sheet
 import ./sheet { Sheet, Status }
@@ -47,12 +47,26 @@ export query past(user: User, db: State, now: Now) -> List<PastSession> {
       title: saved.details.title,
       starts: saved.details.starts,
       photographer: account.name_of(db, saved.photographer_id),
-      dogs: saved.dogs.map(dog => Text(dog.profile.name)).join(", "),
+      dogs: marked_names(saved).join(", "),
       status,
     })
   }
 
   found
+}
+
+// If a shoot was started, this says which of its dogs still need a portrait.
+fn marked_names(saved: Session) -> List<Text> {
+  not_called: List<Slot> = match saved.latest_call() {
+    some(call) if call.slot + 1 < saved.slots_used() => saved.running_order()[call.slot + 1..]
+    else => []
+  }
+
+  set_aside = saved.set_aside()
+  saved.dogs.map(dog => {
+    if set_aside.has(dog) { return "{dog.profile.name} (set aside)" }
+    if not_called.has(dog) { "{dog.profile.name} (not called)" } else { Text(dog.profile.name) }
+  })
 }
 
 export query get(user: User, db: State, now: Now, id: Text) -> Sheet {

@@ -19,7 +19,7 @@ view PastScreen() at "/past" in Shell {
   <title>"Past sessions"</title>
   <hgroup>
     <h1>"Past sessions"</h1>
-    <p>"Search for a dog to see when it was last booked."</p>
+    <p>"Search for a dog to see when it was last booked, and whether it missed its portrait."</p>
   </hgroup>
   <DataTable table={@table} label="Past sessions" empty="No session is over yet.">
     view cell(session, field) {

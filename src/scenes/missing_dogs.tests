@@ -5,7 +5,7 @@ import ../aside { Shoot, call_at, started, take_step, without_bo }
 import ../main { play }
 import ../people { invited }
 import ../sessions { march, order_of, sheet_of }
-import ../stages { hurry, make_move, wait_until }
+import ../stages { Move, hurry, make_move, wait_until }
 import ./booking { lines }
 import ./shooting { cue }
 
@@ -213,5 +213,32 @@ test "going back says what it will undo" {
     }
 
     expect camera.is_visible("Start the shoot") and camera.count(css("#undoes")) == 0
+  })
+}
+
+fn past_dogs(person: TestClient) -> Text { person.open_tab("/past").texts(css("tbody td"))[3] }
+
+test "Past sessions marks the dogs that missed their portrait, in a shoot that's ended or left" {
+  play(() => {
+    Shoot { pat, cy, id, .. } = without_bo()
+    call_at(pat, id, "10:10")
+    if each(true, false) { make_move(pat, id, :end) } else { wait(4h) }
+    expect past_dogs(cy) == "Rex, Pip (not called), Moss (set aside), Fig (set aside), Ivy"
+  })
+}
+
+test "it goes by the locked order if that never changed, and marks none if the start was undone" {
+  play(() => {
+    Shoot { pat, cy, id, .. } = without_bo("Rex Pip Moss")
+    outcomes: List<(List<Move>, Text)> = [
+      ([:back, :next, :end], "Rex, Pip (not called), Moss"),
+      ([:back, :next, :next, :next], "Rex, Pip, Moss"),
+      ([:back, :back], "Rex, Pip, Moss"),
+    ]
+
+    (moves, marked) = outcomes[each(0..3)]
+    for move in moves { make_move(pat, id, move) }
+    wait(5h)
+    expect past_dogs(cy) == marked
   })
 }
