@@ -115,7 +115,7 @@ fieldset[name=code] { display: contents }
 .controls .calls > .primary { min-height: 4rem; font-size: 1.3rem }
 .controls .calls > .row:last-child > button { flex: auto }
 .up-next, #undoes { margin: 0; font-size: 0.875rem }
-.up-next { text-align: center }
+.up-next { min-height: 1lh; text-align: center } /* so that Go back stays put between presses */
 .undo { flex-wrap: nowrap }
 .undo > button { flex: none }
 .countdown { text-align: center; color: var(--muted-foreground) }
@@ -129,7 +129,9 @@ fieldset[name=code] { display: contents }
 .cue h2 { font-size: 1.6rem; line-height: 1.2; color: inherit }
 .cue.urgent { background: var(--primary); color: var(--primary-foreground) }
 @media (max-width: 40rem) {
+  .controls { column-gap: 1rem }
   .controls .calls { flex-grow: 1 }
+  .countdown b { font-size: 1.75rem }
 }
 
 /* A block for each slot */

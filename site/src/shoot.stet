@@ -51,9 +51,9 @@ pub view Controls(sheet: Sheet, current: Row) {
     <Countdown until={current.starts + 1m * sheet.details.slot_minutes}/>
     <div class="calls">
       <button class="primary" on.click={await make(:next)}>{call_for(@following)}</button>
-      if @following?.booking is some(next) {
-        <p class="up-next muted">"Next: {next.profile.name}, with {next.handler}"</p>
-      }
+      <p class="up-next muted">
+        if @following?.booking is some(next) { "Next: {next.profile.name}, with {next.handler}" }
+      </p>
       <div class="row undo">
         <button class="ghost small" aria-describedby="undoes" on.click={await make(:back)}>
           <Icon name={icons.undo_2}/>"Go back"
