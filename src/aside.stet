@@ -3,6 +3,7 @@ import calls { Seen }
 import server/backend { Tx, User }
 import ./access
 import ./order
+import ./rules
 import ./session { Call, Dog, Session }
 import ./stages { Version }
 import ./state { State }
@@ -29,15 +30,25 @@ export mutation make(
 
 // The dogs that have a slot once the step is taken, in the order they were booked.
 fn present_after(saved: Session, step: Step, named: Dog) -> List<Dog> {
+  proved require saved.stage is :shooting(_)
+  claim if succeeds {
+    every place, slot in saved.running_order() {
+      if place < call_in(saved).slot and slot is some(dog) {
+        result.has(dog) == saved.dogs.has(dog)
+      }
+    }
+  }
+
   slots = saved.running_order()
   if step is :put_back {
     if slots.has(named) { fail calls.invalid("{named.profile.name} isn't set aside.") }
     return saved.dogs.filter(dog => slots.has(dog) or dog == named)
   }
 
-  not_done = slots[call_in(saved).slot..]
+  done = slots[..call_in(saved).slot]
   leaving = saved.dogs.filter(dog => {
-    not_done.has(dog)
+    slots.has(dog)
+      and not done.has(dog)
       and if step is :set_aside { dog == named } else { dog.handler_id == named.handler_id }
   })
 
@@ -50,8 +61,27 @@ fn present_after(saved: Session, step: Step, named: Dog) -> List<Dog> {
 }
 
 fn with_only(saved: Session, present: [Dog], now: Moment) -> Session {
+  proved require saved.stage is :shooting(_)
+  proved require every place, slot in saved.running_order() {
+    if place < call_in(saved).slot and slot is some(dog) { present.has(dog) }
+  }
+
+  proved require every dog: Dog {
+    present.count(it => it == dog) <= saved.dogs.count(it => it == dog)
+  }
+
+  claim if succeeds
+      and saved.running_order() returns before
+      and result.running_order() returns after {
+    after == order.rearranged(before, call_in(saved).slot, present)
+      and rules.keeps_slots(before, after, call_in(saved).slot)
+  }
+
+  claim if succeeds and saved.is_valid() { result.is_valid() }
+
   (call, was) = (call_in(saved), saved.running_order())
   slots = order.rearranged(was, call.slot, present)
+  prove rules.keeps_slots(was, slots, call.slot)
   if slots.size > saved.details.slot_count {
     fail calls.invalid(
       "There's no room. That would take {slots.size} slots, and this session has {saved.details.slot_count}."

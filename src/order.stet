@@ -40,6 +40,8 @@ pub fn running_order(dogs: [Dog], after: Text? = none) -> List<Slot> {
   claim is_order_of(result, dogs) and may_follow(result, after)
   claim result.size <= slots_needed(dogs, after)
 
+  claim every dog: Dog { slots_of(result, dog) == dogs.count(it => it == dog) }
+
   // A locked order isn't saved, so a release that changed this claim would reshuffle it.
   claim result == by_booking(dogs, after, slots_needed(dogs, after))
 
@@ -52,6 +54,10 @@ pub fn running_order(dogs: [Dog], after: Text? = none) -> List<Slot> {
     invariant if order.is_empty() { resting == after }
     invariant if order.last() is some(some(last)) { resting == last.handler_id }
     invariant is_permutation(dogs_in(order) + waiting, dogs)
+    invariant every dog: Dog {
+      slots_of(order, dog) + waiting.count(it => it == dog) == dogs.count(it => it == dog)
+    }
+
     invariant order + by_booking(waiting, resting, slots_left)
       == by_booking(dogs, after, slots_needed(dogs, after))
 
@@ -75,13 +81,38 @@ pub fn running_order(dogs: [Dog], after: Text? = none) -> List<Slot> {
 // The order of a shoot that's at slot `current`, once `present` are the dogs that aren't set aside.
 // They're given in the order they were booked.
 pub fn rearranged(order: [Slot], current: Size, present: [Dog]) -> List<Slot> {
+  require current < order.size
+  claim result.size > current and result[..current] == order[..current]
+  claim result[current]
+    == if order[current] is some(posing) and present.has(posing) { order[current] } else { none }
+  claim if order.get(current + 1) is some(some(next)) and present.has(next) {
+    result.get(current + 1) == order.get(current + 1)
+  }
+
+  claim if alternates(order) { alternates(result) }
+  claim every dog: Dog {
+    result.has(dog) == (present.has(dog) or order[..current].has(dog))
+  }
+
+  claim every dog: Dog {
+    slots_of(result, dog) <= max(slots_of(order, dog), present.count(it => it == dog))
+  }
+
   kept = slots_that_stay(order, current, present)
   waiting = present.filter(dog => not kept.has(dog))
-  kept + running_order(waiting, kept[kept.size - 1]?.handler_id)
+  later = running_order(waiting, kept[kept.size - 1]?.handler_id)
+  prove every dog: Dog {
+    slots_of(kept + later, dog) == slots_of(kept, dog) + slots_of(later, dog)
+  }
+
+  prove every dog: Dog { kept.has(dog) == (slots_of(kept, dog) > 0) }
+  kept + later
 }
 
 // These are the slots that have been called, and the next if its dog is being fetched.
 fn slots_that_stay(order: [Slot], current: Size, present: [Dog]) -> List<Slot> {
+  claim every dog: Dog { slots_of(result, dog) <= slots_of(order, dog) }
+
   var kept: List<Slot> = order[..current + 1]
   if order[current] is some(posing) and not present.has(posing) { kept[current] = none }
   if order.get(current + 1) is some(some(next)) and present.has(next) { kept.push(next) }
@@ -157,15 +188,25 @@ spec fn is_order_of(order: [Slot], dogs: [Dog]) -> Bool {
   alternates(order) and is_permutation(dogs_in(order), dogs)
 }
 
+pub spec fn slots_of(order: [Slot], dog: Dog) -> Int { order.count(slot => slot == dog) }
+
+// No handler has two slots in a row, they fit the session, and no booking has more than one.
+pub spec fn is_sound(order: [Slot], booked: [Dog], slot_count: Int) -> Bool {
+  alternates(order)
+    and order.size <= slot_count
+    and every dog: Dog { slots_of(order, dog) <= booked.count(it => it == dog) }
+}
+
 // However else the dogs are put in order, it takes as many slots and leaves as many empty.
-pub proof fn no_order_is_better(dogs: [Dog], other: [Slot]) {
-  require is_order_of(other, dogs) and other.size <= Size.max_items()
-  claim running_order(dogs).size <= other.size
-  claim running_order(dogs).count(slot => slot is none) <= other.count(slot => slot is none)
+pub proof fn no_order_is_better(dogs: [Dog], after: Text?, other: [Slot]) {
+  require is_order_of(other, dogs) and may_follow(other, after) and other.size <= Size.max_items()
+  claim running_order(dogs, after).size <= other.size
+  claim running_order(dogs, after).count(slot => slot is none) <= other.count(slot => slot is none)
 
   any_order_fits(dogs, other)
+  if after is some(handler_id) { every_other_slot_at_most(other, handler_id) }
   slots_add_up(other)
-  slots_add_up(running_order(dogs))
+  slots_add_up(running_order(dogs, after))
 }
 
 // Dogs that fit are all given a slot within the session.
@@ -201,6 +242,12 @@ proof fn every_other_slot_at_most(order: [Slot], handler_id: Text) {
   require alternates(order)
   claim 2 * dogs_in(order).count(dog => dog.handler_id == handler_id)
     <= order.size + Int(order.last() is some(some(last)) and last.handler_id == handler_id)
+
+  // A handler who doesn't have the first slot has one fewer to choose from.
+  claim if order.size > 0 and may_follow(order, handler_id) {
+    2 * dogs_in(order).count(dog => dog.handler_id == handler_id)
+      < order.size + Int(order.last() is some(some(last)) and last.handler_id == handler_id)
+  }
 
   if order.size > 0 {
     every_other_slot_at_most(order[..order.size - 1], handler_id)

@@ -1,6 +1,7 @@
 // How a saved session may change, whichever mutation changes it. `State.rules` applies these. They
 // share no code with access.stet, so that one slip can't change both.
 import server/saved_state { Tx }
+import ./order { Slot }
 import ./roles { Role }
 import ./session { Details, Dog, Session }
 
@@ -99,6 +100,35 @@ pub fn is_in_empty_slot(session: Session, at: Moment) -> Bool {
   session.stage is :shooting(current)
     and session.running_order().get(current.slot) is some(none)
     and at < current.at + 1m * session.details.slot_minutes
+}
+
+// Apart from going back, an order changes only within a slot of a shoot that's under way, so never
+// by a call.
+pub fn respects_shoots_order(tx: Tx, was: Session, now: Session) -> Bool {
+  if now.latest_call()?.order == was.latest_call()?.order or goes_back(was, now) { return true }
+  (:shooting(call), :shooting(new_call)) = (was.stage, now.stage) else return false
+  new_call.slot == call.slot
+    and not was.has_lapsed(tx.now)
+    and keeps_slots(was.running_order(), now.running_order(), call.slot)
+}
+
+// The slots that are done stay as they are, and so does an empty one that has been called. The dogs
+// that are posing and being fetched keep theirs, or have none.
+pub fn keeps_slots(was: [Slot], now: [Slot], current: Size) -> Bool {
+  current < min(was.size, now.size)
+    and now[..current] == was[..current]
+    and (now[current] == was[current] or (now[current] is none and not now.has(was[current])))
+    and match was.get(current + 1) {
+      some(some(next)) => now.get(current + 1) == was.get(current + 1) or not now.has(next)
+      else => true
+    }
+}
+
+fn goes_back(was: Session, now: Session) -> Bool {
+  match was.earlier_calls.last() {
+    some(call) => now.stage == :shooting(call) and now.earlier_calls + [call] == was.earlier_calls
+    none => now.latest_call()?.order is none
+  }
 }
 
 pub fn is_in_time(tx: Tx, was: Session, now: Session) -> Bool {

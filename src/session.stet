@@ -61,13 +61,17 @@ pub data Call {
 }
 
 // For each slot, its dog's position among the session's dogs, which can't change during a shoot.
-pub type SavedOrder = List<Size?>
+pub type SavedOrder = List<Size?> where it.size <= 48
 
 pub fn as_saved(slots: [Slot], dogs: [Dog]) -> SavedOrder {
+  claim result.all(position => (position else -1) < dogs.size) and slots_for(result, dogs) == slots
+
   slots.map(slot => slot.map(dog => dogs.find(dog) else panic("the dog is booked")))
 }
 
 fn as_slots(positions: SavedOrder, dogs: [Dog]) -> List<Slot> {
+  claim result == slots_for(positions, dogs)
+
   positions.map(position => position.map(at => copy dogs[at]))
 }
 
@@ -106,6 +110,10 @@ pub fn Session.latest_call(self) -> Call? {
 pub fn Session.running_order(self) -> List<Slot> { @order_at(@latest_call()) }
 
 pub fn Session.order_at(self, call: Call?) -> List<Slot> {
+  claim every slot in result {
+    if slot is some(dog) { @dogs.has(dog) }
+  }
+
   changed = call?.order else return order.running_order(@dogs)
   as_slots(changed, @dogs)
 }
@@ -167,12 +175,54 @@ pub fn Session.is_over(self, now: Moment) -> Bool { @stage is :finished or @has_
 
 pub const overrun: Duration = 3h
 
+// ## What's proved
+
+// The order is sound, and so is each that going back would restore. `State.rules` proves that every
+// mutation keeps this true.
+pub spec fn Session.is_valid(self) -> Bool {
+  (@stage is :shooting(_) | :finished or @earlier_calls.is_empty())
+    and is_sound(@latest_call()?.order, @dogs, @details.slot_count)
+    and every call in @earlier_calls { is_sound(call.order, @dogs, @details.slot_count) }
+}
+
+spec fn is_sound(saved: SavedOrder?, dogs: [Dog], slot_count: Int) -> Bool {
+  positions = saved else return true
+  positions.all(position => (position else -1) < dogs.size)
+    and order.is_sound(slots_for(positions, dogs), dogs, slot_count)
+}
+
+spec fn slots_for(positions: [Size?], dogs: [Dog]) -> [Slot] {
+  positions.map(position => if position is some(at) and at < dogs.size {
+    some(dogs[at])
+  } else {
+    none
+  })
+}
+
+// However the order has changed, no handler has two slots in a row and it fits the session. Each
+// dog has exactly one slot or is set aside, and never both.
+pub proof fn the_order_is_always_sound(session: Session, dog: Dog) {
+  require session.is_valid()
+
+  claim if session.running_order() returns slots {
+    order.is_sound(slots, session.dogs, session.details.slot_count)
+      and slots.size == session.slots_used()
+  }
+
+  claim if session.running_order() returns slots and session.set_aside() returns aside {
+    aside.has(dog) == (session.dogs.has(dog) and order.slots_of(slots, dog) == 0)
+  }
+
+  order.any_order_fits(session.dogs, order.running_order(session.dogs))
+}
+
 // The harm that the order is there to prevent: nobody is due at the kennels before their earlier
 // dog's portrait has ended. During a shoot, this is about the slots from the latest call on.
 pub proof fn nobody_fetches_while_posing(session: Session, earlier: SlotNumber, later: SlotNumber) {
   spec slots = session.running_order()
 
   require earlier < later < slots.size
+  require session.latest_call()?.order is none or session.is_valid()
   require if session.stage is :shooting(call) { call.slot <= earlier }
 
   // Sums of times are clamped some 18,000 years away, and a start has to be within a year.

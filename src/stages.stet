@@ -57,7 +57,12 @@ export mutation make(
     fail calls.invalid(warning).with_code("unconfirmed")
   }
 
-  db.save(id, after_move(saved, move, tx.now, is_confirmed))
+  moved = after_move(saved, move, tx.now, is_confirmed)
+  if move is :back and current_slot(moved) > current_slot(saved) {
+    panic("calls are saved in order")
+  }
+
+  db.save(id, moved)
   if move is :lock { news.tell(edit tx, saved.handler_ids(), id, :locked) }
   if move is :unlock { news.tell(edit tx, saved.handler_ids(), id, :unlocked) }
   if move is :cancel { news.tell(edit tx, saved.handler_ids(), id, :canceled) }
@@ -128,14 +133,14 @@ fn haste_warning(db: State, saved: Session, now: Moment) -> Text? {
   :shooting(call) = saved.stage else return none
   (slots, due) = (saved.running_order(), saved.slot_start(call.slot + 1))
   if slots.get(call.slot) is not some(none) or now >= due { return none }
-  next = try slots.get(call.slot + 1)  // With no dog left to come, nobody is hurried.
-  dog = next else panic("any dog can follow an empty slot")
+  if call.slot + 1 >= saved.slots_used() { return none }  // No dog is left to come.
+  dog = slots[call.slot + 1] else panic("any dog can follow an empty slot")
   handler = account.name_of(db, dog.handler_id)
   "{handler} still has {in_words(due - now)} to fetch {dog.profile.name}."
 }
 
 spec fn is_in_last_slot(saved: Session) -> Bool {
-  saved.stage is :shooting(call) and call.slot == saved.running_order().size - 1
+  saved.stage is :shooting(call) and call.slot == saved.slots_used() - 1
 }
 
 fn in_words(left: Duration) -> Text {
@@ -199,7 +204,7 @@ fn after_call(saved: Session, now: Moment, is_confirmed: Bool) -> Session {
 }
 
 fn calls_made(saved: Session) -> List<Call> {
-  :shooting(call) = saved.stage else return saved.earlier_calls
+  :shooting(call) = saved.stage else return []
   saved.earlier_calls + [call]
 }
 
@@ -236,7 +241,7 @@ pub proof fn going_back_undoes_a_call(
   undone_at: Moment,
 ) {
   require match saved.stage {
-    :locked => not saved.dogs.is_empty()
+    :locked => not saved.dogs.is_empty() and saved.is_valid()
     :shooting(call) => call.slot < saved.slots_used()
     else => false
   }
@@ -254,7 +259,10 @@ pub proof fn a_call_can_be_taken_back(
   is_confirmed: Bool,
 ) {
   require refusal(db, id, saved, :next, now) is none and not saved.dogs.is_empty()
-  require if saved.stage is :shooting(call) { call.slot < saved.slots_used() }
+  require if saved.stage is :shooting(call) {
+    call.slot < saved.slots_used() <= saved.details.slot_count
+  }
+
   require backdrop_refusal(db, id, saved, now) is none
   claim refusal(db, id, after_move(saved, :next, now, is_confirmed), :back, now) is none
 }
@@ -270,7 +278,8 @@ pub proof fn an_end_can_be_taken_back(
 ) {
   spec ended = after_move(saved, :end, now)
 
-  require saved.stage is :shooting(call) and call.slot < saved.slots_used()
+  require saved.stage is :shooting(call)
+    and call.slot < saved.slots_used() <= saved.details.slot_count
 
   claim ended.stage is :finished and after_move(ended, :back, later) == saved
   claim if refusal(db, id, saved, :end, now) is none

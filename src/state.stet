@@ -180,6 +180,18 @@ pub State is saved_state.Stored {
     )
     proved require kept_empty_slots
 
+    kept_slots = tx.keeps_rule(
+      "a change of order leaves the slots that are done, and the dogs that are posing or being fetched",
+      all_edits(before, after, (was, now) => rules.respects_shoots_order(tx, was, now)),
+    )
+    proved require kept_slots
+
+    if not tx.skips_proof {
+      proved require every id: Text {
+        if before.is_valid_at(id) { after.is_valid_at(id) }
+      }
+    }
+
     kept_deadline = tx.keeps_rule(
       "handlers can't alter a session after its start time",
       all_edits(before, after, (was, now) => rules.is_in_time(tx, was, now)),
@@ -225,6 +237,10 @@ fn all_edits(before: State, after: State, is_allowed: fn(Session, Session) -> Bo
     (some(old_session), some(new_session)) = (was, now) else return true
     is_allowed(old_session, new_session)
   })
+}
+
+spec fn State.is_valid_at(self, id: Text) -> Bool {
+  if @sessions.row(id) is some(saved) { saved.is_valid() } else { true }
 }
 
 spec fn State.keeps_apart(self, id: Text, other_id: Text) -> Bool {

@@ -2,6 +2,7 @@
 // would notice if a rule were weakened or removed.
 import ./session { Call, Dog, Profile, Stage }
 import ./sessions { march, portraits }
+import ./order
 
 // Pat and Quinn are photographers, Cal is a coordinator, and the rest are handlers.
 table role_of(user_id: Str) -> Role {
@@ -321,4 +322,47 @@ test "dogs are only saved in order of booking, however they're rearranged" {
 
   expect may_rebook("pat", dogs[..4], numbers.map(number => copy dogs[number]))
     == (numbers == numbers.sorted())
+}
+
+// The locked order is a1, b1, c1, d1 and e1, and b1 is on.
+fn at_second_slot() -> Session {
+  Session {
+    photographer_id: "pat",
+    details: portraits(),
+    dogs: order.dogs("a1 b1 c1 d1 e1"),
+    stage: :shooting(Call { slot: 1, at: march(6, "10:10") }),
+    earlier_calls: [Call { slot: 0, at: march(6, "10:00") }],
+  }
+}
+
+fn reordered(was: Session, names: Str, slot: Int = 1) -> Session {
+  call = was.latest_call() else panic("not started")
+  positions =
+    names.words().list().map(name => was.dogs.find_where(dog => dog.id == name).map(at => Size(at)))
+  stage = Stage.shooting(Call { ..call, slot, order: positions })
+  Session { ..was, stage, earlier_calls: was.earlier_calls + [call] }
+}
+
+test "a change of order leaves the slots that are done, and the dogs posing or being fetched" {
+  (was, now) = (at_second_slot(), march(6, "10:12"))
+  for names in ["a1 b1 c1 e1", "a1 - c1 d1 e1", "a1 b1 d1 e1", "a1 -"] {
+    expect may_save("pat", now, was, reordered(was, names))
+  }
+
+  for names in ["- b1 c1 d1", "e1 b1 c1 d1", "a1 - c1 b1", "a1 e1 c1 d1", "a1 b1 d1 c1", "a1"] {
+    expect not may_save("pat", now, was, reordered(was, names))
+  }
+}
+
+test "an order is changed only by whoever is in charge, during the shoot, and not by a call" {
+  (was, now) = (at_second_slot(), march(6, "10:12"))
+  changed = reordered(was, "a1 b1 c1 e1")
+  expect may_save("cal", now, was, changed) and may_save("pat", now, changed, was)
+  expect not may_save(each("quinn", "ann"), now, was, changed)
+  expect not may_save("pat", march(6, "14:01"), was, changed)
+  expect not may_save("pat", now, was, reordered(was, "a1 b1 c1 e1", slot: 2))
+  expect not may_call("pat", changed, Call { slot: 2, at: now })
+  started = Stage.shooting(Call { slot: 0, at: now, order: changed.latest_call()?.order })
+  locked = Session { ..was, stage: :locked, earlier_calls: [] }
+  expect not may_save("pat", now, locked, Session { ..locked, stage: started })
 }
