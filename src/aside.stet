@@ -19,6 +19,31 @@ export mutation make(
   step: Step,
   dog_id: Text,
 ) {
+  spec found = (old db).sessions.row(seen.value.id)
+
+  claim if succeeds {
+    found is some(was)
+      and access.is_in_charge(user, was)
+      and seen.value.revision == was.revision
+      and was.is_under_way(old tx.now)
+  }
+
+  // Just the dogs that were meant gain or lose their slots.
+  claim if succeeds
+      and found is some(was)
+      and db.sessions.row(seen.value.id) is some(now)
+      and was.dogs.first_where(it => it.id == dog_id) is some(named)
+      and was.running_order() returns before
+      and now.running_order() returns after {
+    every other in was.dogs {
+      after.has(other) == should_have_slot(other, step, named, before, call_in(was).slot)
+    }
+  }
+
+  claim if succeeds and found is some(was) and db.sessions.row(seen.value.id) is some(now) {
+    stages.goes_back_to(now, was)
+  }
+
   id = seen.value.id
   saved = access.session_to_run(db, user, id)
   seen.check_unchanged(Version { id, revision: saved.revision })
@@ -31,6 +56,12 @@ export mutation make(
 // The dogs that have a slot once the step is taken, in the order they were booked.
 fn present_after(saved: Session, step: Step, named: Dog) -> List<Dog> {
   proved require saved.stage is :shooting(_)
+  claim if succeeds and saved.running_order() returns before {
+    every dog in saved.dogs {
+      result.has(dog) == should_have_slot(dog, step, named, before, call_in(saved).slot)
+    }
+  }
+
   claim if succeeds {
     every place, slot in saved.running_order() {
       if place < call_in(saved).slot and slot is some(dog) {
@@ -97,4 +128,20 @@ fn with_only(saved: Session, present: [Dog], now: Moment) -> Session {
 fn call_in(saved: Session) -> Call {
   :shooting(call) = saved.stage else panic("the shoot is under way")
   call
+}
+
+spec fn should_have_slot(
+  dog: Dog,
+  step: Step,
+  named: Dog,
+  before: [order.Slot],
+  current: Size,
+) -> Bool {
+  is_done = before[..min(current, before.size)].has(dog)
+  match step {
+    :set_aside if dog == named => is_done
+    :set_aside_all if dog.handler_id == named.handler_id => is_done
+    :put_back if dog == named => true
+    else => before.has(dog)
+  }
 }

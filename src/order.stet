@@ -89,6 +89,11 @@ pub fn rearranged(order: [Slot], current: Size, present: [Dog]) -> List<Slot> {
     result.get(current + 1) == order.get(current + 1)
   }
 
+  // The rest follow by the same rule as a locked order.
+  spec staying = slots_that_stay(order, current, present)
+  claim result
+    == staying + running_order(left_out(present, staying), staying[staying.size - 1]?.handler_id)
+
   claim if alternates(order) { alternates(result) }
   claim every dog: Dog {
     result.has(dog) == (present.has(dog) or order[..current].has(dog))
@@ -99,7 +104,7 @@ pub fn rearranged(order: [Slot], current: Size, present: [Dog]) -> List<Slot> {
   }
 
   kept = slots_that_stay(order, current, present)
-  waiting = present.filter(dog => not kept.has(dog))
+  waiting = left_out(present, kept)
   later = running_order(waiting, kept[kept.size - 1]?.handler_id)
   prove every dog: Dog {
     slots_of(kept + later, dog) == slots_of(kept, dog) + slots_of(later, dog)
@@ -108,6 +113,8 @@ pub fn rearranged(order: [Slot], current: Size, present: [Dog]) -> List<Slot> {
   prove every dog: Dog { kept.has(dog) == (slots_of(kept, dog) > 0) }
   kept + later
 }
+
+pub fn left_out(dogs: [Dog], slots: [Slot]) -> List<Dog> { dogs.filter(dog => not slots.has(dog)) }
 
 // These are the slots that have been called, and the next if its dog is being fetched.
 fn slots_that_stay(order: [Slot], current: Size, present: [Dog]) -> List<Slot> {
@@ -225,6 +232,27 @@ pub proof fn any_order_fits(dogs: [Dog], order: [Slot]) {
   }
 }
 
+// Setting dogs aside never makes an order longer, so it always fits.
+pub proof fn setting_aside_fits(order: [Slot], current: Size, present: [Dog]) {
+  require alternates(order) and current < order.size <= Size.max_items()
+  require every dog: Dog { present.count(it => it == dog) <= slots_of(order, dog) }
+  claim if rearranged(order, current, present) returns changed { changed.size <= order.size }
+
+  kept = slots_that_stay(order, current, present)
+  (rest, waiting) = (order[kept.size..], left_out(present, kept))
+  after = kept[kept.size - 1]?.handler_id
+  prove order == order[..kept.size] + rest
+  prove every dog in waiting { not order[..kept.size].has(dog) }
+  prove every dog: Dog { waiting.count(it => it == dog) <= slots_of(rest, dog) }
+  some_dogs_are_no_more(waiting, rest)
+  prove alternates(rest) and may_follow(rest, after)
+  prove every handler_id: Text {
+    2 * waiting.count(dog => dog.handler_id == handler_id) - Int(after != handler_id) <= rest.size
+  } by {
+    every_other_slot_at_most(rest, handler_id)
+  }
+}
+
 // A handler is told that there's room exactly when their next dog would be accepted.
 pub proof fn room_is_real(dogs: [Dog], dog: Dog, slot_count: SlotCount) {
   require fits(dogs, slot_count)
@@ -251,6 +279,26 @@ proof fn every_other_slot_at_most(order: [Slot], handler_id: Text) {
 
   if order.size > 0 {
     every_other_slot_at_most(order[..order.size - 1], handler_id)
+  }
+}
+
+// Dogs that all have slots are no more than the slots, overall or for any handler.
+proof fn some_dogs_are_no_more(dogs: [Dog], order: [Slot]) {
+  require every dog: Dog { dogs.count(it => it == dog) <= slots_of(order, dog) }
+  claim dogs.size <= order.size
+  claim every handler_id: Text {
+    dogs.count(dog => dog.handler_id == handler_id)
+      <= dogs_in(order).count(dog => dog.handler_id == handler_id)
+  }
+
+  if order.is_empty() {
+    prove if dogs.first() is some(first) { dogs.count(it => it == first) > slots_of(order, first) }
+  } else if order[0] is some(first) and dogs.find(first) is some(at) {
+    prove dogs == dogs[..at] + [first] + dogs[at + 1..] and order == [order[0]] + order[1..]
+    some_dogs_are_no_more(dogs[..at] + dogs[at + 1..], order[1..])
+  } else {
+    prove order == [order[0]] + order[1..]
+    some_dogs_are_no_more(dogs, order[1..])
   }
 }
 

@@ -127,8 +127,7 @@ pub fn Session.slots_used(self) -> Int {
 // A dog is set aside just when it has no slot.
 pub fn Session.set_aside(self) -> List<Dog> {
   changed = @latest_call()?.order else return []
-  slots = as_slots(changed, @dogs)
-  @dogs.filter(dog => not slots.has(dog))
+  order.left_out(@dogs, as_slots(changed, @dogs))
 }
 
 // Shoots seldom keep to time, so once one is under way its slots count from the latest call.

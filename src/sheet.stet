@@ -135,13 +135,16 @@ fn booking_of(db: State, user: User, now: Moment, saved: Session, dog: Dog) -> B
 
 // ## What's proved
 
-// The sheet has a row for each slot of the running order, and says how much room its reader has.
+// The sheet has a row for each slot of the running order, lists the dogs that are set aside, and
+// says how much room its reader has.
 pub spec fn is_true_to(sheet: Sheet, saved: Session, reader_id: Text) -> Bool {
   opaque
 
   sheet.details == saved.details
     and sheet.my_room == order.room_for(saved.dogs, reader_id, saved.details.slot_count)
     and sheet.rows.size == saved.running_order().size
+    and sheet.set_aside.size == saved.set_aside().size
+    and (every at, dog in saved.set_aside() { shows_dog(sheet.set_aside[at], dog, reader_id) })
     and every slot, row in sheet.rows { shows_slot(row, slot, saved, reader_id) }
 }
 
@@ -150,10 +153,13 @@ spec fn shows_slot(row: Row, slot: Size, saved: Session, reader_id: Text) -> Boo
     and row.starts == saved.slot_start(slot)
     and row.fetch_at == saved.fetch_time(slot)
     and match saved.running_order().get(slot) {
-      some(some(dog)) => row.booking is some(booking)
-        and booking.dog_id == dog.id
-        and booking.profile == dog.profile
-        and booking.is_mine == (dog.handler_id == reader_id)
+      some(some(dog)) => row.booking is some(booking) and shows_dog(booking, dog, reader_id)
       else => row.booking is none
     }
+}
+
+spec fn shows_dog(booking: Booking, dog: Dog, reader_id: Text) -> Bool {
+  booking.dog_id == dog.id
+    and booking.profile == dog.profile
+    and booking.is_mine == (dog.handler_id == reader_id)
 }

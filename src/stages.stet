@@ -233,6 +233,13 @@ fn stage_at(saved: Session, slot: Int, called_at: Moment, is_confirmed: Bool) ->
   :shooting(Call { slot, at: called_at, is_confirmed, order: saved.latest_call()?.order })
 }
 
+// Going back from `later` restores all of `earlier` but its revision, whenever that's done.
+pub spec fn goes_back_to(later: Session, earlier: Session) -> Bool {
+  every now: Moment {
+    before_last_step(later, now) == Session { ..earlier, revision: later.revision }
+  }
+}
+
 // However much later the photographer goes back, the session is as it was before the call.
 pub proof fn going_back_undoes_a_call(
   saved: Session,
