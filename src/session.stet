@@ -77,7 +77,8 @@ fn as_slots(positions: SavedOrder, dogs: [Dog]) -> List<Slot> {
 
 pub type Stage = open | locked | shooting(Call) | finished | canceled
 
-// The dogs are kept in the order they were booked, and the running order is worked out from that.
+// The dogs are kept in the order they were booked, and the running order is worked out from that,
+// until a shoot changes it.
 pub data Session {
   photographer_id: Text,
   details: Details,
