@@ -4,7 +4,7 @@ import server/backend { Tx, User }
 import ./access
 import ./order
 import ./rules
-import ./session { Call, Dog, Session }
+import ./session { Call, Dog, Session, Stage }
 import ./stages { Version }
 import ./state { State }
 
@@ -51,6 +51,11 @@ export mutation make(
   dog = saved.dogs.first_where(it => it.id == dog_id)
     else fail calls.not_found("That dog isn't in this session.")
   db.save(id, with_only(saved, present_after(saved, step, dog), tx.now))
+  prove if db.sessions.row(id) is some(changed)
+      and saved.running_order() returns before
+      and changed.running_order() returns after {
+    rules.keeps_slots(before, after, call_in(saved).slot)
+  }
 }
 
 // The dogs that have a slot once the step is taken, in the order they were booked.
@@ -121,7 +126,7 @@ fn with_only(saved: Session, present: [Dog], now: Moment) -> Session {
 
   // If the dog that's on is set aside, its slot starts afresh as an empty one.
   at = if slots[call.slot] == was[call.slot] { call.at } else { now }
-  stage = session.Stage.shooting(Call { ..call, at, order: session.as_saved(slots, saved.dogs) })
+  stage = Stage.shooting(Call { ..call, at, order: session.as_saved(slots, saved.dogs) })
   Session { ..saved, stage, earlier_calls: saved.earlier_calls + [call] }
 }
 

@@ -111,6 +111,7 @@ pub fn rearranged(order: [Slot], current: Size, present: [Dog]) -> List<Slot> {
   }
 
   prove every dog: Dog { kept.has(dog) == (slots_of(kept, dog) > 0) }
+  prove every dog: Dog { later.has(dog) == waiting.has(dog) }
   kept + later
 }
 
@@ -119,6 +120,9 @@ pub fn left_out(dogs: [Dog], slots: [Slot]) -> List<Dog> { dogs.filter(dog => no
 // These are the slots that have been called, and the next if its dog is being fetched.
 fn slots_that_stay(order: [Slot], current: Size, present: [Dog]) -> List<Slot> {
   claim every dog: Dog { slots_of(result, dog) <= slots_of(order, dog) }
+  claim every dog: Dog {
+    if result.has(dog) { present.has(dog) or order[..current].has(dog) }
+  }
 
   var kept: List<Slot> = order[..current + 1]
   if order[current] is some(posing) and not present.has(posing) { kept[current] = none }
