@@ -1,7 +1,7 @@
 # Notes
 
 ## Open questions
-- **Should a dog that moves into the next slot get a whole slot to be fetched?** It doesn't, since times count from the latest call. If that's late in a slot, its handler has only what's left, and the photographer has to wait for them.
+- **Should a dog's old handler hear of a cancellation, if the mail about handing it over never went?** They don't, if it was their only dog. A mail that's held up is dropped once the session is canceled, and news of that goes only to those with a dog in it. So they may still expect to come.
 
 ## Rules that must always hold
 
@@ -12,7 +12,8 @@
 - The order has the fewest empty slots possible. Once a shoot has started, this rule and the next apply only to the slots that are free to change, and a dog that's put back counts by its original booking.
 - Dogs go in the order they were booked, except where that would give a handler two slots in a row, or cost an extra empty slot. Each slot goes to the earliest booking that can have it. A locked order is worked out afresh by this rule, so before changing the rule, save the orders that are locked.
 - No handler can move their booking ahead of an earlier one, even in a session that they're in charge of. A new booking comes last.
-- A dog is accepted only if everyone already booked still fits. Nobody is bumped, by another dog or by a session being shortened.
+- A dog is accepted only if everyone already booked still fits. Nobody is bumped, by another dog, by a dog being handed over or by a session being shortened.
+- Handing over changes only who brings that one dog. No booking is added, lost or moved, and the session's details stay as they are.
 - Handlers can't alter a locked session. Its dogs and its planned times stay as they are until its photographer unlocks it.
 - A shoot starts only once its order is locked. One that's under way or finished can't go straight to open or canceled.
 - An empty slot is never cut short by a call unless whoever is in charge confirms it, or no dog is left to come and the call finishes the shoot.
@@ -23,7 +24,8 @@
 ### Who may see and do what
 - **A visitor** sees only the sign-in form, which says to ask the shelter for an invitation. Nobody can create their own account.
 - **A handler** is anyone with an account, whether they were invited or joined by themselves while that was open. They see every session, with its dogs, kennels, notes and handlers' names. They reserve, change and withdraw only their own dogs, and only until the session is locked or its start time comes.
-- **A photographer** can also post sessions. Only a session's own photographer, or a coordinator, can change, lock, unlock, run or cancel it, set dogs aside and put them back, or take out someone else's dog. Nobody can book or change a dog in someone else's name.
+- **A photographer** can also post sessions. Only a session's own photographer, or a coordinator, can change, lock, unlock, run or cancel it, set dogs aside and put them back, or take out someone else's dog. Nobody can book or change a dog in someone else's name, except by handing it over.
+- Only whoever is in charge hands a dog over, and only while the session is open, even after its start time. It's then the new handler's in every way, and the old one has no say over it.
 - A photographer who isn't in charge of a shoot can't change its course, except to end it once its last dog's slot is over, counting from the latest call and by the order as it now is. If it's in an empty slot with no dog to come, that slot has to be over.
 - **A coordinator** can also run any session, and gives out the roles.
 - Only photographers and coordinators see email addresses, and can invite or disable a handler.
@@ -35,11 +37,14 @@
 - A session can't have two dogs with the same name and kennel, whatever their case, extra spaces, invisible characters or style of apostrophe.
 - Editing a dog keeps its place, so a handler can swap one dog for another.
 - A photographer can bring dogs too. Someone who stops being a photographer stops being in charge of their sessions, and a disabled handler's dogs keep their places until they're taken out.
+- A dog can be handed to anyone who isn't disabled, other than its handler, so long as they have room for another dog. That includes whoever is handing it over, and someone who is invited but hasn't accepted. If that invitation is withdrawn, the dog keeps its place under their name. People who share a name are listed with their email addresses.
+- Handing a dog over, or taking it out, is refused unless the dog and its handler are the ones that were shown. Changes to other dogs don't stop it.
 - A session with no dogs can't be locked. A lock is refused if the session has changed since the photographer saw it, and a booking is refused if its start time has.
 - A shoot can start from an hour before its time, but can't start or resume while an earlier session that's open or locked still has time left. A locked session's first dog is cued by the clock, from its fetch time to the end of its slot, unless another shoot is under way.
 - There's no "Fetch the first dog" button. If a shoot may start while its first dog isn't being cued, its photographer is told whom to ask.
 - Each call restarts the clock for the slots that follow. Going back undoes the latest call, setting aside or putting back, says which, and restores the order and times from before it. Undoing the start returns to the locked order. Any other going back is refused if, by the times that it restores, the session would be over.
 - While a shoot is under way, whoever is in charge can set aside a dog that isn't done, or all such dogs of one handler, and can put a dog back if the new order fits. Neither step mails anyone. The dog in the next slot keeps it, but an empty next slot isn't kept.
+- A dog that moves into the next slot gets only what's left of the current one to be fetched, and the photographer calls it when it arrives.
 - If the dog that's on is set aside, its slot starts afresh as an empty one. Putting that dog back gives it a later slot, and only going back returns it to its own.
 - The controls at the top offer to set aside the dog that's on and the next to come, even if an empty slot is between them. Any other is set aside from its line.
 - Dogs that are set aside are listed under the running order, in the order they were booked, and on a printout too. During the shoot their handler is told so, beside any cue for their other dogs.
@@ -52,4 +57,5 @@
 - A session that's over, and was never started in the app, can still be canceled or given a new time. A locked one has to be unlocked before it's moved.
 - Handlers are mailed when their session is locked, unlocked or canceled, when its start, slot length or place changes, and when someone else takes out their dog. A disabled handler isn't. Nobody is mailed when another photographer ends their shoot, or when a session that's over is unlocked. If mail is held up, fetch times and news of a move go only to a handler who still has a dog in the session, and not once it's over or canceled. Nor are fetch times sent once the order is unlocked, or the shoot has started, unless the photographer goes back to the locked order.
 - The mail about an unlocking says that the fetch times no longer hold, and that the page has the latest until the next lock. It goes only while the order is unlocked, the session isn't over and the handler still has a dog in it.
+- When a dog is handed over, the new handler is mailed that it's now theirs to bring, and the old one that it no longer is. Whoever did it isn't mailed, and nor is anyone disabled. Each mail goes only if it's still true, and the session isn't over or canceled. For that, a dog that's booked again with the same name and kennel is the same dog, and one that's given another name isn't.
 - A coordinator can demote or disable any other coordinator.
