@@ -77,6 +77,12 @@ pub fn removal_refusal(user: User, saved: Session, dog: Dog, now: Moment) -> Str
   change_refusal(user, saved, dog, now)
 }
 
+// This too is allowed after the start time, and it's the only way to change someone else's dog.
+pub fn hand_over_refusal(user: User, saved: Session) -> Str? {
+  if not is_in_charge(user, saved) { return "Only this session's photographer can do that." }
+  lock_refusal(saved.stage)
+}
+
 pub fn enforce(refusal: Str?) {
   if refusal is some(reason) { fail calls.forbidden(reason) }
 }

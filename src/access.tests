@@ -3,7 +3,7 @@ import server/scenarios { TestClient, anonymous }
 import server/two_worlds
 import ./account { joined, signed_in }
 import ./aside { take_step }
-import ./dogs { book, remove_dog, rename_dog }
+import ./dogs { book, remove_dog, rename_dog, seen_dog }
 import ./main { play }
 import ./people { invited }
 import ./sessions { change_to, march, portraits }
@@ -49,19 +49,20 @@ const only_for_admins = """
 fn set_up_users(name: Str) -> Customer {
   (user, signed_out, admin) = (joined(name), joined("old-{name}"), signed_in("admin"))
   expect signed_out.post("/_calls/sign_out", "").status() == 204
-  ((clerk, _), (leaver, leaver_id)) =
+  ((clerk, clerk_id), (leaver, leaver_id)) =
     (invited("clerk-{name}", :photographer), invited("left-{name}", :photographer))
 
   // The later session is started first, since it can't start once one is posted ahead of it.
   (day, clock) = if name == access_test.names[0] { (6, "09:50") } else { (7, "09:20") }
   plan_session(leaver, user, march(day, "10:00"))
-  start_session(clerk, user, march(1, clock))
+  id = start_session(clerk, user, march(1, clock))
+  clerk.send(Server.dogs.hand_over(id, seen_dog(clerk, id, "Moss"), clerk_id))
   Customer {
     people: [user],
     staff: [copy admin, copy clerk],  // They may see every user's data.
     staff_only: [
       "/_calls/people/*", "/_calls/sessions/post", "/_calls/sessions/change", "/_calls/stages/make",
-      "/_calls/aside/make",
+      "/_calls/aside/make", "/_calls/dogs/hand_over",
     ],
     refused: [(signed_out, "/_calls/account/my_name"), (clerk, only_for_admins)],
     leavers: [(leaver, admin.new_call(Server.people.set_disabled(leaver_id, true)))],
@@ -77,10 +78,11 @@ fn plan_session(photographer: TestClient, handler: TestClient, starts: Moment) {
   remove_dog(photographer, id, "Ivy")
 }
 
-fn start_session(photographer: TestClient, handler: TestClient, starts: Moment) {
+fn start_session(photographer: TestClient, handler: TestClient, starts: Moment) -> Text {
   id = photographer.send(Server.sessions.post(portraits(slots: 1, starts: starts)))
   book(handler, id, "Moss")
   for move in [Move.lock, :next] { make_move(photographer, id, move) }
   take_step(photographer, id, :set_aside, "Moss")
   for move in [Move.end, :back, :back, :back, :unlock] { make_move(photographer, id, move) }
+  id
 }

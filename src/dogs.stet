@@ -1,8 +1,10 @@
-// Reserving a place for a dog, changing what's said about it, and giving the place up.
+// Reserving a place for a dog, changing what's said about it, handing it over, and giving the place
+// up.
 import calls { Edit, Seen }
 import unicode
 import server/backend { Tx, User }
 import ./access
+import ./account
 import ./news
 import ./order
 import ./rules
@@ -162,6 +164,48 @@ export mutation remove(
   if removed.handler_id != user.id {
     news.tell(edit tx, [removed.handler_id], session_id, :taken_out(removed.profile.name))
   }
+}
+
+// Names a dog as it was shown, which changes if it's edited or handed over.
+pub data DogVersion { id: Text, profile: Profile, hand_overs: Int }
+
+fn version_of(dog: Dog) -> DogVersion {
+  DogVersion { id: dog.id, profile: dog.profile, hand_overs: dog.hand_overs }
+}
+
+// `handler_id` is who will bring the dog instead.
+export mutation hand_over(
+  user: User,
+  edit db: State,
+  edit tx: Tx,
+  session_id: Text,
+  seen: Seen<DogVersion>,
+  handler_id: Text,
+) {
+  saved = access.session(db, user, session_id)
+  access.enforce(access.hand_over_refusal(user, saved))
+  at = position_of(saved, seen.value.id)
+  dog = saved.dogs[at]
+  seen.check_unchanged(version_of(dog))
+  if tx.members.get(handler_id)?.disabled != false {
+    fail calls.invalid("That person's account is disabled or gone.", field: "handler_id")
+  }
+
+  name = account.name_of(db, handler_id)
+  if handler_id == dog.handler_id {
+    fail calls.invalid("{dog.profile.name} is already {name}'s to bring.", field: "handler_id")
+  }
+
+  var dogs = saved.dogs
+  dogs[at] = Dog { ..dog, handler_id, hand_overs: dog.hand_overs + 1 }
+  if not order.fits(dogs, saved.details.slot_count) {
+    fail calls.invalid(
+      "There's no room for another of {name}'s dogs, with a slot to fetch each one.",
+      field: "handler_id",
+    )
+  }
+
+  db.save(session_id, Session { ..saved, dogs })
 }
 
 fn position_of(saved: Session, dog_id: Str) -> Size {

@@ -3,7 +3,7 @@ import tasks
 import server/scenarios { TestClient, anonymous, kill, start, wait }
 import ./account { joined, signed_in }
 import ./main { play }
-import ./people { invited }
+import ./people { id_of, invited }
 import ./sessions { march, order_of, portraits, posted, sheet_of }
 import ./sheet { Booking }
 
@@ -26,6 +26,20 @@ pub fn booking_of(person: TestClient, id: Str, name: Str) -> Booking {
 pub fn remove_dog(person: TestClient, id: Str, name: Str) {
   booking = booking_of(person, id, name)
   person.send(Server.dogs.remove(id, booking.dog_id, Seen.of(booking.profile)))
+}
+
+pub fn seen_dog(person: TestClient, id: Str, name: Str) -> Seen<DogVersion> {
+  Booking { dog_id, profile, hand_overs, .. } = booking_of(person, id, name)
+  Seen.of(DogVersion { id: dog_id, profile, hand_overs })
+}
+
+// `to` is the name that the new handler was invited by.
+pub fn handing(person: TestClient, id: Str, name: Str, to: Str) -> ExportCall<()> {
+  Server.dogs.hand_over(id, seen_dog(person, id, name), id_of(signed_in("admin"), to))
+}
+
+pub fn hand(person: TestClient, id: Str, name: Str, to: Str) {
+  person.send(handing(person, id, name, to))
 }
 
 pub fn rename_dog(person: TestClient, id: Str, name: Str, new_name: Str) {

@@ -49,6 +49,38 @@ pub fn keeps_booking_order(was: Session, now: Session) -> Bool {
   })
 }
 
+// Whoever is in charge of an open session gives one dog another handler, and changes nothing else.
+pub fn is_hand_over(tx: Tx, was: Session, now: Session) -> Bool {
+  is_in_charge(tx, was)
+    and was.stage is :open
+    and now.details == was.details
+    and now == Session { ..was, dogs: now.dogs, revision: now.revision }
+    and differ_in_one_handler(was.dogs, now.dogs)
+}
+
+fn differ_in_one_handler(was: [Dog], now: [Dog]) -> Bool {
+  if now.size != was.size { return false }
+  for at, dog in was {
+    if now[at] != dog {
+      handed = Dog { ..dog, handler_id: now[at].handler_id, hand_overs: now[at].hand_overs }
+      return now[at] == handed
+        and handed.handler_id != dog.handler_id
+        and handed.hand_overs > dog.hand_overs
+        and now[at + 1..] == was[at + 1..]
+    }
+  }
+
+  false
+}
+
+// A dog has left one handler's bookings, and joined another's.
+pub fn changes_hands(was: Session, now: Session) -> Bool {
+  (earlier, later) = (bookings_in(was), bookings_in(now))
+  earlier.any(lost => {
+    not later.has(lost) and later.any(gained => gained.0 == lost.0 and not earlier.has(gained))
+  })
+}
+
 // A booking is still the same one after its dog has been edited.
 fn bookings_in(session: Session) -> List<(Text, Text)> {
   session.dogs.map(dog => (dog.id, dog.handler_id))

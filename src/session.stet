@@ -48,7 +48,8 @@ pub type Kennel = Text where it.char_count() <= 20, "Keep the kennel to 20 chara
 // What a handler fills in.
 pub data Profile { name: DogName, kennel: Kennel = "", note: Note = "" }
 
-pub data Dog { key id: Text, handler_id: Text, profile: Profile }
+// Counting its hand-overs tells that a dog's handler has changed, even if it has changed back.
+pub data Dog { key id: Text, handler_id: Text, profile: Profile, hand_overs: Int = 0 }
 
 // The slot that the photographer last called, counting from 0, and when they did. A call has to be
 // confirmed if it cuts an empty slot short. Setting a dog aside or putting it back saves the same

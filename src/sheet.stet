@@ -42,9 +42,11 @@ pub data Booking {
   profile: Profile,
   handler: Text,
   handler_number: Int,  // tells a session's handlers apart, even if they have the same name
+  hand_overs: Int,
   is_mine: Bool,
   may_change: Bool,
   may_remove: Bool,
+  may_hand_over: Bool,
 }
 
 pub fn of(db: State, user: User, now: Moment, id: Str, saved: Session) -> Sheet {
@@ -127,9 +129,11 @@ fn booking_of(db: State, user: User, now: Moment, saved: Session, dog: Dog) -> B
     handler: account.name_of(db, dog.handler_id),
     handler_number: saved.handler_ids().find(dog.handler_id)
       else panic("the dog is in the session"),
+    hand_overs: dog.hand_overs,
     is_mine: dog.handler_id == user.id,
     may_change: access.change_refusal(user, saved, dog, now) is none,
     may_remove: access.removal_refusal(user, saved, dog, now) is none,
+    may_hand_over: access.hand_over_refusal(user, saved) is none,
   }
 }
 
@@ -161,5 +165,6 @@ spec fn shows_slot(row: Row, slot: Size, saved: Session, reader_id: Text) -> Boo
 spec fn shows_dog(booking: Booking, dog: Dog, reader_id: Text) -> Bool {
   booking.dog_id == dog.id
     and booking.profile == dog.profile
+    and booking.hand_overs == dog.hand_overs
     and booking.is_mine == (dog.handler_id == reader_id)
 }

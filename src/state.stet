@@ -123,10 +123,20 @@ pub State is saved_state.Stored {
     proved require kept_posting
 
     kept_own_dogs = tx.keeps_rule(
-      "nobody books or changes a dog in someone else's name",
-      all_edits(before, after, (was, now) => rules.adds_only_own_dogs(tx, was, now)),
+      "nobody books or changes a dog in someone else's name, except by handing it over",
+      all_edits(before, after, (was, now) => {
+        rules.adds_only_own_dogs(tx, was, now) or rules.is_hand_over(tx, was, now)
+      }),
     )
     proved require kept_own_dogs
+
+    kept_handlers = tx.keeps_rule(
+      "only whoever is in charge of an open session hands a dog over, and that changes nothing else",
+      all_edits(before, after, (was, now) => {
+        not rules.changes_hands(was, now) or rules.is_hand_over(tx, was, now)
+      }),
+    )
+    proved require kept_handlers
 
     kept_places = tx.keeps_rule(
       "a handler can't take out or reorder other people's dogs",
@@ -136,7 +146,9 @@ pub State is saved_state.Stored {
 
     kept_order = tx.keeps_rule(
       "dogs keep the order in which they were booked",
-      all_edits(before, after, rules.keeps_booking_order),
+      all_edits(before, after, (was, now) => {
+        rules.keeps_booking_order(was, now) or rules.is_hand_over(tx, was, now)
+      }),
     )
     proved require kept_order
 

@@ -324,6 +324,52 @@ test "dogs are only saved in order of booking, however they're rearranged" {
     == (numbers == numbers.sorted())
 }
 
+fn handed_to(handler_id: Str, dog: Dog) -> Dog { Dog { ..dog, handler_id, hand_overs: 1 } }
+
+test "only whoever is in charge hands a dog over, and only while the session is open" {
+  stage = each(Stage.open, :locked, under_way(), :finished, :canceled)
+  for user_id in ["pat", "cal", "quinn", "ann", "bo"] {
+    for handler_id in ["di", user_id] {
+      if handler_id == "bo" { continue }
+      dogs: List<Dog> = [dog_of("ann", "Rex"), handed_to(handler_id, dog_of("bo", "Moss"))]
+      expect is_allowed(user_id, march(6, "10:05"), stage, current => set_dogs(edit current, dogs))
+        == (user_id is "pat" | "cal" and stage is :open)
+      expect is_allowed(user_id, stage: stage, current => set_dogs(edit current, dogs))
+        == (user_id is "pat" | "cal" and stage is :open)
+    }
+  }
+}
+
+test "handing over changes only who brings that one dog, even if it goes to whoever does it" {
+  (rex, moss) = (dog_of("ann", "Rex"), dog_of("bo", "Moss"))
+  handed = handed_to(each("di", "pat"), moss)
+  expect may_rebook("pat", [rex, moss], [rex, handed])
+  expect may_rebook("pat", [moss, rex], [handed, rex])
+  others: List<List<Dog>> = [
+    [rex, Dog { ..handed, profile: Profile { name: "Moss", note: "Deaf" } }],
+    [rex, Dog { ..handed, hand_overs: 0 }],
+    [handed_to("pat", rex), handed],
+    [rex, handed, dog_of("pat", "Ash")],
+    [handed, rex],
+    [handed],
+  ]
+
+  for dogs in others { expect not may_rebook("pat", [rex, moss], dogs) }
+  expect not may_rebook("pat", [moss, rex], [rex, handed])
+  expect not may_rebook("pat", [moss, rex], [handed, handed_to("cy", rex)])
+  expect not may_rebook("pat", [moss, rex], [Dog { ..handed, id: "new" }, rex])
+
+  was = Session { photographer_id: "pat", details: portraits(), dogs: [rex, moss] }
+  changed = Session { ..was, dogs: [rex, handed] }
+  for more in [
+    Session { ..changed, details: portraits(slots: 9) },
+    Session { ..changed, stage: :locked },
+    Session { ..changed, earlier_calls: [Call { slot: 0, at: march(6, "10:00") }] },
+  ] {
+    expect not may_save("pat", march(1, "09:00"), was, more)
+  }
+}
+
 // The locked order is a1, b1, c1, d1 and e1, and b1 is on.
 fn at_second_slot() -> Session {
   Session {
