@@ -76,6 +76,13 @@ fn check_not_booked(others: [Dog], profile: Profile) {
 
 fn identity(profile: Profile) -> (Text, Text) { (as_read(profile.name), as_read(profile.kennel)) }
 
+// A dog may change kennels, or be booked again. But a booking that's given another name is taken to
+// have been swapped for another dog.
+pub fn is_same_dog(one: Dog, other: Dog) -> Bool {
+  identity(one.profile) == identity(other.profile)
+    or (one.id == other.id and as_read(one.profile.name) == as_read(other.profile.name))
+}
+
 // Leaves out what a reader wouldn't notice: case, extra spaces, invisible characters, and the curl
 // that a phone gives an apostrophe.
 fn as_read(typed: Str) -> Text {
@@ -206,6 +213,13 @@ export mutation hand_over(
   }
 
   db.save(session_id, Session { ..saved, dogs })
+  if handler_id != user.id {
+    news.tell(edit tx, [handler_id], session_id, :now_theirs(dog))
+  }
+
+  if dog.handler_id != user.id {
+    news.tell(edit tx, [dog.handler_id], session_id, :no_longer_theirs(dog))
+  }
 }
 
 fn position_of(saved: Session, dog_id: Str) -> Size {

@@ -7,12 +7,20 @@ import zone { Zone }
 import server/backend { Tx }
 import server/jobs
 import server/mail
+import ./dogs
 import ./mail_settings { Mailer }
 import ./order
-import ./session { Profile, Session }
+import ./session { Dog, Profile, Session }
 import ./state { database }
 
-pub type News = locked | unlocked | moved | canceled | taken_out(dog: Text)
+pub type News =
+  | locked
+  | unlocked
+  | moved
+  | canceled
+  | taken_out(dog: Text)
+  | now_theirs(dog: Dog)
+  | no_longer_theirs(dog: Dog)
 
 News is Json { is_saved = true }
 
@@ -63,10 +71,9 @@ fn send(mailer: Mailer, site_url: Href, notice: Notice) {
 
 type Fate = send | hold | drop
 
-// A mail that says when or where to come is only for someone who still has a dog to bring.
 fn fate_of(notice: Notice, saved: Session, now: Moment) -> Fate {
   if notice.news is :canceled | :taken_out(_) { return :send }
-  if not saved.handler_ids().has(notice.handler_id) or saved.has_lapsed(now) { return :drop }
+  if not still_applies(notice, saved) or saved.has_lapsed(now) { return :drop }
   match (notice.news, saved.stage) {
     (_, :canceled) | (:locked, :open) => :drop
 
@@ -79,15 +86,28 @@ fn fate_of(notice: Notice, saved: Session, now: Moment) -> Fate {
   }
 }
 
+// News of a hand-over has to be true of who brings that dog now. A mail that says when or where to
+// come is only for someone who still has a dog to bring.
+fn still_applies(notice: Notice, saved: Session) -> Bool {
+  theirs = saved.dogs.filter(dog => dog.handler_id == notice.handler_id)
+  match notice.news {
+    :now_theirs(handed) => theirs.any(dog => dogs.is_same_dog(dog, handed))
+    :no_longer_theirs(handed) => not theirs.any(dog => dogs.is_same_dog(dog, handed))
+    else => not theirs.is_empty()
+  }
+}
+
 // A mail names the zone beside its times, so they're still right if this falls back to UTC.
 fn shelter_zone() -> Zone { tzdata.load(Env.get("TZ") else "UTC") else Zone.new_utc() }
 
 table headline(news: News) -> Str {
-  :locked       => "When to fetch your dogs"
-  :unlocked     => "Your fetch times no longer hold"
-  :moved        => "A portrait session has moved"
-  :canceled     => "A portrait session is canceled"
-  :taken_out(_) => "One of your dogs has been taken out of a session"
+  :locked              => "When to fetch your dogs"
+  :unlocked            => "Your fetch times no longer hold"
+  :moved               => "A portrait session has moved"
+  :canceled            => "A portrait session is canceled"
+  :taken_out(_)        => "One of your dogs has been taken out of a session"
+  :now_theirs(_)       => "A dog is now yours to bring"
+  :no_longer_theirs(_) => "A dog is no longer yours to bring"
 }
 
 fn body(notice: Notice, saved: Session, local: Zone) -> Text {
@@ -101,6 +121,10 @@ fn body(notice: Notice, saved: Session, local: Zone) -> Text {
     :moved => "{title} has a new time or place.\n{when}, {saved.details.place}\n"
     :canceled => "{title}, on {when}, is canceled.\n"
     :taken_out(dog) => "{dog} has been taken out of {title}, on {when}.\n"
+    :now_theirs(dog) =>
+      "{dog.profile.name} is now yours to bring to {title}.\n" + "{when}, {saved.details.place}\n"
+    :no_longer_theirs(dog) =>
+      "{dog.profile.name} is no longer yours to bring to {title}, on {when}.\n"
   }
 }
 

@@ -1,0 +1,149 @@
+// What handlers are mailed when a dog is handed over.
+import calls { Edit }
+import server/scenarios { Checkpoint, checkpoint, kill, set_peer, start, wait }
+import ../account { signed_in }
+import ../dogs { booking_of, hand, remove_dog, rename_dog, reserving }
+import ../main { play }
+import ../news { mails_to }
+import ../people { id_of }
+import ../session { Profile }
+import ../sessions { march }
+import ../stages { Move, make_move, wait_until }
+import ./handing_over { Cast, booked }
+
+with scenarios
+
+// Who has been told what about a hand-over, as in "cy: Moss is now".
+fn told(since: Checkpoint) -> List<Text> {
+  var found = List<Text>()
+  for name in ["admin", "ann", "bo", "cy", "di", "pat"] {
+    for mail_text in mails_to(name, since) {
+      if mail_text.cut_text(" yours to bring") is (news, some(_)) { found.push("{name}: {news}") }
+    }
+  }
+
+  found
+}
+
+fn hold_up_mail() -> Checkpoint {
+  set_peer("smtp", :down)
+  checkpoint()
+}
+
+fn told_after_outage(since: Checkpoint) -> List<Text> {
+  wait(1m)
+  set_peer("smtp", :ok)
+  wait(15m)
+  told(since)
+}
+
+test "the new handler and the old one each get one mail, and a restart sends no more" {
+  play(() => {
+    Cast { pat, id, .. } = booked()
+    since = checkpoint()
+    hand(pat, id, "Moss", "cy")
+    link = "https://app.example/sessions/{id}"
+    for _ in 0..2 {
+      expect mails_to("cy", since) == [
+        "Moss is now yours to bring to Portraits.\nMonday 1 March, 10:00 UTC, The yard\n\n{link}\n",
+      ]
+      expect mails_to("bo", since) == [
+        "Moss is no longer yours to bring to Portraits, on Monday 1 March, 10:00 UTC.\n\n{link}\n",
+      ]
+      expect mails_to("ann", since).is_empty() and mails_to("pat", since).is_empty()
+      kill()
+      start([])
+    }
+  })
+}
+
+test "whoever hands a dog over isn't mailed, and nor is anyone disabled" {
+  play(() => {
+    Cast { pat, id, .. } = booked()
+    pat.send(Server.people.set_disabled(id_of(pat, "bo"), true))
+    wait_until(march(1, "10:05"))
+    since = checkpoint()
+    hand(pat, id, "Moss", "pat")
+    expect ["ann", "bo", "cy", "pat"].all(name => mails_to(name, since).is_empty())
+    hand(pat, id, "Moss", "di")
+    expect told(since) == ["di: Moss is now"]
+    hand(signed_in("admin"), id, "Fig", "pat")
+    expect told(since) == ["di: Moss is now", "pat: Fig is now"]
+  })
+}
+
+test "of the mail about two hand-overs that was held up, only what's still true goes" {
+  play(() => {
+    Cast { pat, id, .. } = booked()
+    since = hold_up_mail()
+    hand(pat, id, "Moss", "cy")
+    hand(pat, id, "Moss", "di")
+    if each(false, true) {
+      kill()
+      start([])
+    }
+
+    expect told_after_outage(since)
+      == ["bo: Moss is no longer", "cy: Moss is no longer", "di: Moss is now"]
+    expect ["bo", "cy", "di"].all(name => mails_to(name, since).size == 1)
+  })
+}
+
+type Later = hand_back | take_out | book_again | new_kennel | swap | disable
+
+table told_after(later: Later) -> Str {
+  :hand_back                     => "bo: Moss is now, cy: Moss is no longer"
+  :take_out or :swap or :disable => "bo: Moss is no longer"
+  :book_again                    => ""
+  :new_kennel                    => "bo: Moss is no longer, cy: Moss is now"
+}
+
+test "a mail that was held up goes by what has become of the dog" {
+  play(() => {
+    Cast { pat, bo, cy, id, .. } = booked()
+    (since, moss, later) = (hold_up_mail(), booking_of(bo, id, "Moss"), Later.all[each(0..6)])
+    hand(pat, id, "Moss", "cy")
+    moved = Edit.of(moss.profile, Profile { ..moss.profile, kennel: "C1" })
+    match later {
+      :hand_back => hand(pat, id, "Moss", "bo")
+      :take_out | :book_again => remove_dog(pat, id, "Moss")
+      :new_kennel => _ = cy.send(Server.dogs.change(id, moss.dog_id, moved))
+      :swap => rename_dog(cy, id, "Moss", "Ash")
+      :disable => pat.send(Server.people.set_disabled(id_of(pat, "cy"), true))
+    }
+
+    if later is :book_again { _ = bo.send(reserving(bo, id, "MOSS", "b4")) }
+    expect told_after_outage(since).join(", ") == told_after(later)
+  })
+}
+
+test "the old handler is mailed even if they have no dog left, or another with the same name" {
+  play(() => {
+    Cast { pat, bo, id, .. } = booked("Moss")
+    if each(false, true) { _ = bo.send(reserving(bo, id, "Moss", "C1")) }
+    since = checkpoint()
+    hand(pat, id, "Moss", "cy")
+    expect told(since) == ["bo: Moss is no longer", "cy: Moss is now"]
+  })
+}
+
+test "a mail that was held up goes until the session is over or canceled" {
+  play(() => {
+    Cast { pat, id, .. } = booked()
+    wait_until(march(1, "10:00"))
+    since = hold_up_mail()
+    hand(pat, id, "Moss", "cy")
+    outcomes: List<(List<Move>, Duration, Bool)> = [
+      ([:lock], 0s, true),
+      ([:lock, :next], 0s, true),
+      ([:lock, :next, :end], 0s, false),
+      ([:cancel], 0s, false),
+      ([], 4h, false),
+    ]
+
+    (moves, pause, is_sent) = outcomes[each(0..5)]
+    for move in moves { make_move(pat, id, move) }
+    wait(pause)
+    expect told_after_outage(since).size == if is_sent { 2 } else { 0 }
+  })
+}
