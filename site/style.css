@@ -89,6 +89,9 @@ fieldset[name=code] { display: contents }
 .order .note { font-style: italic }
 .order .handler { font-weight: 600; color: var(--handler-text) }
 .dog-buttons { display: flex }
+.picker { display: grid; gap: 0.35rem }
+.picker input { width: 100% }
+.picker [role=listbox] { height: 11rem; overflow-y: auto } /* so that the buttons stay put while typing */
 @media (max-width: 40rem) {
   .order > li { gap: 0.5rem }
   .dog-buttons { flex-direction: column }

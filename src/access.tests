@@ -62,7 +62,7 @@ fn set_up_users(name: Str) -> Customer {
     staff: [copy admin, copy clerk],  // They may see every user's data.
     staff_only: [
       "/_calls/people/*", "/_calls/sessions/post", "/_calls/sessions/change", "/_calls/stages/make",
-      "/_calls/aside/make", "/_calls/dogs/hand_over",
+      "/_calls/aside/make", "/_calls/dogs/hand_over", "/_calls/dogs/candidates",
     ],
     refused: [(signed_out, "/_calls/account/my_name"), (clerk, only_for_admins)],
     leavers: [(leaver, admin.new_call(Server.people.set_disabled(leaver_id, true)))],

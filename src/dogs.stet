@@ -9,7 +9,7 @@ import ./news
 import ./order
 import ./rules
 import ./session { Dog, Profile, Session }
-import ./state { State }
+import ./state { database, State }
 
 // `starts` is the time that the handler was shown, so they can't book a session that has moved
 // without seeing that it has. Returns the dog's id.
@@ -178,6 +178,30 @@ pub data DogVersion { id: Text, profile: Profile, hand_overs: Int }
 
 fn version_of(dog: Dog) -> DogVersion {
   DogVersion { id: dog.id, profile: dog.profile, hand_overs: dog.hand_overs }
+}
+
+pub data Candidate { id: Text, label: Text }
+
+// Whom a dog can be handed to, in order of name. People who share a name are told apart by their
+// email addresses, which whoever is in charge may see.
+export query candidates(user: User, session_id: Text, dog_id: Text) -> List<Candidate> {
+  db = database.state()
+  saved = access.session_to_run(db, user, session_id)
+  present_id = saved.dogs.first_where(dog => dog.id == dog_id)?.handler_id
+  everyone = database.members().list().items
+  var namesakes = Map<Text, Int>()
+  for member in everyone {
+    namesakes.get_or_insert(as_read(account.name_of(db, member.id)), 0) += 1
+  }
+
+  everyone
+    .filter(member => not member.disabled and member.id != present_id)
+    .map(member => {
+      name = account.name_of(db, member.id)
+      label = if namesakes.get(as_read(name)) == 1 { name } else { "{name} ({member.name})" }
+      Candidate { id: member.id, label }
+    })
+    .sorted_by(candidate => as_read(candidate.label))
 }
 
 // `handler_id` is who will bring the dog instead.

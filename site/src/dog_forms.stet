@@ -1,10 +1,13 @@
-// Reserving a place for a dog, changing its details, and taking it out.
-import calls
+// Reserving a place for a dog, changing its details, handing it over, and taking it out.
+import calls { Seen }
 import editing { Draft }
 import icons { Icon }
+import text_search
+import widgets/combobox
 import widgets/dialog
 import widgets/toasts
 import ../../src/dogs
+import ../../src/dogs { Candidate, DogVersion }
 import ../../src/session { Profile }
 import ../../src/sheet { Booking, Sheet }
 import ./layout { Field }
@@ -63,6 +66,9 @@ pub view DogButtons(session_id: Str, booking: Booking) {
         <Icon name={icons.pencil}/>
       </button>
     }
+    if booking.may_hand_over {
+      <HandOverButton session_id={session_id} booking={booking}/>
+    }
     if booking.may_remove {
       <button
         class="ghost icon"
@@ -109,4 +115,72 @@ view DogEditor(session_id: Str, booking: Booking, on.close) {
       </footer>
     </form>
   </dialog.Dialog>
+}
+
+fn version_of(booking: Booking) -> DogVersion {
+  DogVersion { id: booking.dog_id, profile: booking.profile, hand_overs: booking.hand_overs }
+}
+
+view HandOverButton(session_id: Str, booking: Booking) {
+  live decision = calls.deciding_on(version_of(booking))
+  var is_choosing = false
+
+  <button
+    class="ghost icon"
+    aria-label="Hand over {booking.profile.name}"
+    on.click={@is_choosing = true}
+  >
+    <Icon name={icons.handshake}/>
+  </button>
+  if @is_choosing {
+    <HandOverForm
+      session_id={session_id}
+      booking={booking}
+      seen={@decision.seen}
+      on.close={@is_choosing = false}
+    />
+  }
+}
+
+view HandOverForm(session_id: Str, booking: Booking, seen: Seen<DogVersion>, on.close) {
+  var search = ""
+  live candidates = Server.dogs.candidates(session_id, booking.dog_id)
+  live options = @candidates.map(people => matching(people, @search))
+
+  <dialog.Dialog aria-label="Hand a dog over" on.close={on.close()}>
+    <h2>"Hand over {booking.profile.name}"</h2>
+    <p>"{booking.handler} is down to bring {words.dog_and_kennel(booking)}."</p>
+    <form
+      on.submit={
+        await Server.dogs.hand_over(session_id, seen, form)
+        on.close()
+      }
+    >
+      <div class="picker">
+        <label for="new-handler">"New handler"</label>
+        <combobox.SearchableSelect
+          id="new-handler"
+          name="handler_id"
+          options={@options}
+          mode={:always_open}
+          on.search={@search = value}
+          no_options="Nobody else has that name."
+          not_an_option="Choose someone from the list."
+          required
+        />
+      </div>
+      <footer>
+        <button type="button" on.click={on.close()}>"Cancel"</button>
+        <button class="primary">"Hand over"</button>
+      </footer>
+    </form>
+  </dialog.Dialog>
+}
+
+// Enter picks the first option, so names that begin with what was typed come first.
+fn matching(people: [Candidate], search: Str) -> List<combobox.Option> {
+  people
+    .filter(person => text_search.contains(person.label, search))
+    .sorted_by(person => not text_search.fold(person.label).starts_with(text_search.fold(search)))
+    .map(person => combobox.Option { value: person.id, label: person.label })
 }
