@@ -136,33 +136,40 @@ export mutation change(
   dogs[at].profile
 }
 
+// Names a dog as it was shown, which changes if it's edited or handed over.
+pub data DogVersion { id: Text, profile: Profile, hand_overs: Int }
+
+fn version_of(dog: Dog) -> DogVersion {
+  DogVersion { id: dog.id, profile: dog.profile, hand_overs: dog.hand_overs }
+}
+
 export mutation remove(
   user: User,
   edit db: State,
   edit tx: Tx,
   session_id: Text,
-  dog_id: Text,
-  profile: Seen<Profile>,
+  seen: Seen<DogVersion>,
 ) {
   spec found = (old db).sessions.row(session_id)
 
   claim succeeds
     == (found is some(was)
-      and was.dogs.find_where(dog => dog.id == dog_id) is some(place)
+      and was.dogs.find_where(dog => dog.id == seen.value.id) is some(place)
       and was.stage is :open
-      and profile.value == was.dogs[place].profile
+      and seen.value.profile == was.dogs[place].profile
+      and seen.value.hand_overs == was.dogs[place].hand_overs
       and (access.is_in_charge(user, was)
         or (was.dogs[place].handler_id == user.id and old tx.now < was.details.starts)))
 
   claim if succeeds and found is some(was) {
-    was.dogs.find_where(dog => dog.id == dog_id) is some(place)
+    was.dogs.find_where(dog => dog.id == seen.value.id) is some(place)
       and has_only_dogs_changed(old db, db, session_id, was.dogs[..place] + was.dogs[place + 1..])
   }
 
   saved = access.session(db, user, session_id)
-  at = position_of(saved, dog_id)
+  at = position_of(saved, seen.value.id)
   access.enforce(access.removal_refusal(user, saved, saved.dogs[at], tx.now))
-  profile.check_unchanged(saved.dogs[at].profile)
+  seen.check_unchanged(version_of(saved.dogs[at]))
 
   var dogs = saved.dogs
   proof rules.own_dog_is_left_out(dogs, at, user.id)
@@ -171,13 +178,6 @@ export mutation remove(
   if removed.handler_id != user.id {
     news.tell(edit tx, [removed.handler_id], session_id, :taken_out(removed.profile.name))
   }
-}
-
-// Names a dog as it was shown, which changes if it's edited or handed over.
-pub data DogVersion { id: Text, profile: Profile, hand_overs: Int }
-
-fn version_of(dog: Dog) -> DogVersion {
-  DogVersion { id: dog.id, profile: dog.profile, hand_overs: dog.hand_overs }
 }
 
 pub data Candidate { id: Text, label: Text }

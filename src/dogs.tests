@@ -24,8 +24,7 @@ pub fn booking_of(person: TestClient, id: Str, name: Str) -> Booking {
 }
 
 pub fn remove_dog(person: TestClient, id: Str, name: Str) {
-  booking = booking_of(person, id, name)
-  person.send(Server.dogs.remove(id, booking.dog_id, Seen.of(booking.profile)))
+  person.send(Server.dogs.remove(id, seen_dog(person, id, name)))
 }
 
 pub fn seen_dog(person: TestClient, id: Str, name: Str) -> Seen<DogVersion> {
@@ -111,10 +110,9 @@ test "a place isn't given up from a screen that shows the dog it used to have" w
   play(() => {
     ((pat, id), ann) = (posted(), joined("ann"))
     book(ann, id, "Rex")
-    seen = booking_of(pat, id, "Rex")
+    seen = seen_dog(pat, id, "Rex")
     rename_dog(ann, id, "Rex", "Pip")
-    expect pat.send(Server.dogs.remove(id, seen.dog_id, Seen.of(seen.profile))) fails e
-      and e.code == "changed_elsewhere"
+    expect pat.send(Server.dogs.remove(id, seen)) fails e and e.code == "changed_elsewhere"
   })
 }
 
@@ -135,10 +133,9 @@ test "a handler who has been disabled can't touch their dog, which keeps its pla
   play(() => {
     ((pat, id), (ann, ann_id)) = (posted(), invited("ann"))
     book(ann, id, "Rex")
-    booking = booking_of(ann, id, "Rex")
+    seen = seen_dog(ann, id, "Rex")
     pat.send(Server.people.set_disabled(ann_id, true))
-    expect ann.send(Server.dogs.remove(id, booking.dog_id, Seen.of(booking.profile))) fails e
-      and e.kind is :signed_out
+    expect ann.send(Server.dogs.remove(id, seen)) fails e and e.kind is :signed_out
     expect order_of(pat, id) == "Rex"
   })
 }

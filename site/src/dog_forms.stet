@@ -57,7 +57,7 @@ view ProfileFields(edit profile: Draft<Profile>) {
 
 pub view DogButtons(session_id: Str, booking: Booking) {
   live name = booking.profile.name
-  live decision = calls.deciding_on(booking.profile)
+  live decision = calls.deciding_on(version_of(booking))
   var is_editing = false
 
   <div class="dog-buttons">
@@ -82,7 +82,7 @@ pub view DogButtons(session_id: Str, booking: Booking) {
             decline: "Keep",
             is_destructive: true,
           ) {
-            await Server.dogs.remove(session_id, booking.dog_id, @decision.seen)
+            await Server.dogs.remove(session_id, @decision.seen)
           }
         }
       >

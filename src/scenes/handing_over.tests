@@ -88,7 +88,7 @@ test "the dog is then its new handler's in every way, and the old one has no say
     Cast { pat, bo, cy, id, .. } = booked()
     dog_id = booking_of(bo, id, "Moss").dog_id
     editing = Server.dogs.change(id, dog_id, Edit.of(moss(), Profile { ..moss(), kennel: "C1" }))
-    removing = Server.dogs.remove(id, dog_id, Seen.of(moss()))
+    removing = Server.dogs.remove(id, seen_dog(bo, id, "Moss"))
     hand(pat, id, "Moss", "cy")
     expect bo.send(removing) fails e and e.kind is :forbidden
     for other in [bo, copy pat] { expect other.send(editing) fails e and e.kind is :forbidden }

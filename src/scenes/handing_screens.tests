@@ -3,7 +3,7 @@ import calls { Edit }
 import test_tabs { BrowserTab, css }
 import server/scenarios { TestClient, checkpoint, wait }
 import ../account { signed_in }
-import ../dogs { booking_of, hand }
+import ../dogs { booking_of, hand, seen_dog }
 import ../main { play }
 import ../news { mails_to }
 import ../people { id_of, invited }
@@ -152,5 +152,24 @@ test "the old handler's edit is refused, even from a form that was already open"
     phone.click("Save")
     expect phone.is_visible("Only this dog's handler can do that.")
     expect booking_of(pat, id, "Moss").profile.kennel == "B4"
+  })
+}
+
+test "a dog isn't taken out by someone who hasn't seen that it has a new handler" {
+  play(() => {
+    Cast { pat, di, id, .. } = booked()
+    (camera, late) = (open_session(pat, id), Server.dogs.remove(id, seen_dog(pat, id, "Moss")))
+    camera.click("Take out Moss")
+    hand(signed_in("admin"), id, "Moss", "di")
+    expect pat.send(late) fails e and e.code == "changed_elsewhere"
+    wait(3s)
+    camera.click("Take out")
+    expect booking_of(di, id, "Moss").is_mine and camera.has_text(css("body"), "changed")
+
+    // Its new handler can, once they've been shown it.
+    phone = open_session(di, id)
+    phone.click("Take out Moss")
+    phone.click("Take out")
+    expect handlers(phone) == "ann, bo, ann, cy"
   })
 }
