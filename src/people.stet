@@ -76,7 +76,10 @@ Invitation is backend.Change {
 // Removes someone who hasn't accepted, which ends their link and frees their address.
 export mutation withdraw(staff: Staff, edit db: State, edit tx: Tx, id: Text) {
   members.withdraw_invitation(edit tx, id, members.as_staff(staff), database)
-  db.names.remove(id)
+
+  // A dog that was handed to them keeps its place, so the running order still needs their name.
+  has_dog = db.sessions.all().values().any(saved => saved.dogs.any(dog => dog.handler_id == id))
+  if not has_dog { db.names.remove(id) }
 }
 
 export mutation set_role(staff: Staff, edit _db: State, edit tx: Tx, id: Text, role: Role) {

@@ -172,6 +172,19 @@ test "after the start time, the photographer takes over a disabled handler's dog
   })
 }
 
+test "someone who is only invited can be handed a dog, which keeps their name if that's withdrawn" {
+  play(() => {
+    Cast { pat, id, .. } = booked()
+    pat.send(Server.people.invite("Ed", "ed@example.com", :handler))
+    hand(pat, id, "Moss", "ed")
+    pat.send(Server.people.withdraw(id_of(pat, "ed")))
+    expect booking_of(pat, id, "Moss").handler == "Ed"
+      and order_of(pat, id) == "Rex Moss Pip Fig Ivy"
+    expect not pat.send(Server.dogs.candidates(id, "")).any(person => person.label == "Ed")
+    hand(pat, id, "Moss", "di")
+  })
+}
+
 test "a hand-over is refused if the dog or its handler has changed, but not if another has" {
   play(() => {
     Cast { pat, ann, bo, di, id, .. } = booked()
