@@ -213,6 +213,30 @@ export mutation hand_over(
   seen: Seen<DogVersion>,
   handler_id: Text,
 ) {
+  spec found = (old db).sessions.row(session_id)
+
+  claim succeeds
+    == (found is some(was)
+      and access.is_in_charge(user, was)
+      and was.stage is :open
+      and was.dogs.find_where(dog => dog.id == seen.value.id) is some(place)
+      and seen.value.profile == was.dogs[place].profile
+      and seen.value.hand_overs == was.dogs[place].hand_overs
+      and (old tx).members.get(handler_id) is some(member)
+      and not member.disabled
+      and handler_id != was.dogs[place].handler_id
+      and order.fits(after_hand_over(was.dogs, place, handler_id), was.details.slot_count))
+
+  claim if succeeds and found is some(was) {
+    was.dogs.find_where(dog => dog.id == seen.value.id) is some(place)
+      and has_only_dogs_changed(
+        old db,
+        db,
+        session_id,
+        after_hand_over(was.dogs, place, handler_id),
+      )
+  }
+
   saved = access.session(db, user, session_id)
   access.enforce(access.hand_over_refusal(user, saved))
   at = position_of(saved, seen.value.id)
@@ -260,6 +284,11 @@ spec fn has_only_dogs_changed(before: State, after: State, id: Text, dogs: [Dog]
     and now.details == was.details
     and now.stage == was.stage
     and after.sessions.differs_only_at(before.sessions, id)
+}
+
+spec fn after_hand_over(dogs: [Dog], place: Size, handler_id: Text) -> [Dog] {
+  Dog { id, profile, hand_overs, .. } = dogs.get(place) else return dogs
+  dogs[..place] + [Dog { id, handler_id, profile, hand_overs: hand_overs + 1 }] + dogs[place + 1..]
 }
 
 // What the handler typed, or none if the dog has changed since they saw it.
