@@ -36,8 +36,9 @@
 - A session has 1 to 48 slots of 2 to 30 minutes, and starts within the next year. One handler can bring a dog for every other slot.
 - A session can't have two dogs with the same name and kennel, whatever their case, extra spaces, invisible characters or style of apostrophe.
 - Editing a dog keeps its place, so a handler can swap one dog for another.
-- A photographer can bring dogs too. Someone who stops being a photographer stops being in charge of their sessions, and a disabled handler's dogs keep their places until they're taken out.
+- A photographer can bring dogs too. Someone who stops being a photographer stops being in charge of their sessions, and a disabled handler's dogs keep their places until they're taken out or handed over.
 - A dog can be handed to anyone who isn't disabled, other than its handler, so long as they have room for another dog. That includes whoever is handing it over, and someone who is invited but hasn't accepted. If that invitation is withdrawn, the dog keeps its place under their name. People who share a name are listed with their email addresses.
+- A dog can be handed over in an open session that's over, though nobody is mailed.
 - Handing a dog over, or taking it out, is refused if it has been edited or handed over since it was shown, even if it has been handed back. Changes to other dogs don't stop it.
 - A session with no dogs can't be locked. A lock is refused if the session has changed since the photographer saw it, and a booking is refused if its start time has.
 - A shoot can start from an hour before its time, but can't start or resume while an earlier session that's open or locked still has time left. A locked session's first dog is cued by the clock, from its fetch time to the end of its slot, unless another shoot is under way.
