@@ -122,7 +122,7 @@ fn body(notice: Notice, saved: Session, local: Zone) -> Text {
     :canceled => "{title}, on {when}, is canceled.\n"
     :taken_out(dog) => "{dog} has been taken out of {title}, on {when}.\n"
     :now_theirs(dog) =>
-      "{dog.profile.name} is now yours to bring to {title}.\n" + "{when}, {saved.details.place}\n"
+      "{dog.profile.name} is now yours to bring to {title}.\n{when}, {saved.details.place}\n"
     :no_longer_theirs(dog) =>
       "{dog.profile.name} is no longer yours to bring to {title}, on {when}.\n"
   }

@@ -45,6 +45,26 @@ test "the photographer hands a dog over from its line, once, and every screen fo
   })
 }
 
+test "the photographer's own hand-overs don't stop their next step, and each form starts empty" {
+  play(() => {
+    Cast { pat, id, .. } = booked()
+    camera = open_session(pat, id)
+    for (to, shown) in [("cy", "cy, ann, bo, cy, bo"), ("ann", "ann, bo, ann, bo, cy")] {
+      choose(camera, "Rex", to)
+      camera.click("Hand over")
+      expect handlers(camera) == shown
+    }
+
+    camera.click("Hand over Rex")
+    expect camera.value("New handler") == ""
+    camera.click("Cancel")
+    camera.click("Take out Rex")
+    camera.click("Take out")
+    camera.click("Lock the order")
+    expect handlers(camera) == "ann, bo, cy, bo" and camera.is_visible("Unlock")
+  })
+}
+
 test "the choice is everyone who isn't disabled but the dog's handler, and typing narrows it" {
   play(() => {
     Cast { pat, id, .. } = booked()
@@ -138,6 +158,10 @@ test "a hand-over from a screen that's behind the coordinator's is refused" {
     expect booking_of(di, id, "Moss").is_mine
     expect camera.has_text(css("dialog"), "di is down to bring Moss")
     expect camera.has_text(css("dialog"), "changed")
+
+    // Now that Pat has been shown it, pressing again goes through.
+    camera.click("Hand over")
+    expect handlers(camera) == "ann, cy, ann, bo, cy"
   })
 }
 
