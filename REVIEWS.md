@@ -35,3 +35,27 @@ I saw each of these. The notes allow them or are silent, but they could hurt som
 - **The largest session:** 48 dogs with the longest notes, through 1,500 random tries at calling, ending, going back, setting aside and putting back. The order stayed sound, no step took over 5 ms, and it was the same after the server was killed. With 100 more full sessions, the first screen's query took 44 ms.
 - **Scenes:** the hand-over list by keyboard, after Cancel and after a reload; choosing someone who is then disabled; sending while offline; an edit left open past the start time; a photographer inviting an existing member or an invited coordinator; and odd names. I looked at the phone screens with long text and markup in them.
 - **Not tried:** an upgrade from an earlier release's data, backups, and open joining.
+
+## 2027-01-09, a second look, at 8369085
+
+No new bug. The code is the same as for the review above, so its two bugs still stand. I looked where it didn't: upgrades, damaged data, accounts, time zones, printing and Past sessions.
+
+### For the owner to decide
+I saw each of these. The notes allow them or are silent, but they could hurt someone.
+
+- **Disabling a coordinator leaves their invitations working.** Cora invites an address as a coordinator, and is then disabled. That link still sets a password, and the new account is a coordinator. So whoever disables her has to find and withdraw her invitations too.
+- **A photographer can enable a handler whom a coordinator disabled.** NOTES.md says who may disable a handler, but not who may undo it.
+- **A shoot that has finished keeps the backdrop for all its planned time.** Pat's session has 48 slots from 10:00 and one dog, and finishes at 10:10. Quin's posting of one for 15:00 is refused as a clash, and Pat's can no longer be shortened.
+- **The mail about a new slot length doesn't say what changed.** Going from 10 minutes to 30 moves Ann's fetches from 09:50 and 10:10 to 09:30 and 10:30. Her mail says that the session "has a new time or place", and then gives the same time and place as before.
+- **Past sessions can mislead about who missed a portrait.** A session that was never locked is listed as "Rex, Pip", "Over", just like one where both were photographed. And a search for a dog called Sid or Ed finds sessions that had no such dog, by the words "set aside" and "not called".
+- **The countdown goes by the device's clock.** With that 5 minutes fast, a ten-minute slot that had just been called showed "4 min 55 sec left".
+- **Inviting someone again can demote them.** A coordinator sends an invited photographer a new link, typing just the name and the address. The form's role starts as handler, so that's what they become, with no warning.
+- **Two screens for a session that's over say too little.** A locked one says "give it a new time", but has no **Edit details** until it's unlocked, and doesn't say so. A shoot that was left until it was over shows clock times for the dogs that Past sessions marks as "not called".
+
+### What I tried
+- **Upgrades:** data from the builds of 1bb7d94, 906b55e and 7619e22, each killed with mail queued, an invitation open, and sessions that were open, locked, under way, finished and canceled. All of it came through, and setting aside and going back then worked. An earlier build refuses to start on data that it would lose.
+- **Stored data:** each file cut in half or removed, the folder reached through a link, and a second server on the same folder. It either had all the bookings or didn't start.
+- **Accounts:** restarting with ADMIN_EMAIL as a demoted, disabled, invited or ordinary member's address; an expired or disabled invitation; and being demoted or disabled with a screen open. On a copy with joining opened, a new address joined, and an invited or taken one was refused.
+- **The page:** a start in the hour that the clocks skip or repeat, at midnight, or in an absurd year; double presses; a handler's screen that's offline, hidden or open across a restart; an edit that's canceled, or overtaken by another's; and some 1,200 random steps, from a locked order or a shoot. 48 dogs printed legibly on five pages from dark mode.
+- **Size:** with 2,000 canceled sessions of 12 dogs, the query for Past sessions took 25 ms, and the first screen's 139 ms.
+- **Not tried:** backups, since `stet deploy backup` made no out/backup with this copy of Stet.
