@@ -29,6 +29,7 @@
 - A photographer who isn't in charge of a shoot can't change its course, except to end it once its last dog's slot is over, counting from the latest call and by the order as it now is. If it's in an empty slot with no dog to come, that slot has to be over.
 - **A coordinator** can also run any session, and gives out the roles.
 - Only photographers and coordinators see email addresses, and can invite or disable a handler.
+- An invitation that's waiting gives no way in once its sender has lost the right to send it, unless someone who has that right restores it.
 
 ## Other rules that a user would notice
 - Free slots after the last dog don't count as empty.
@@ -60,3 +61,4 @@
 - The mail about an unlocking says that the fetch times no longer hold, and that the page has the latest until the next lock. It goes only while the order is unlocked, the session isn't over and the handler still has a dog in it.
 - When a dog is handed over, the new handler is mailed that it's now theirs to bring, and the old one that it no longer is. Whoever did it isn't mailed, and nor is anyone disabled. Each mail goes only if it's still true, and the session isn't over or canceled. For that, a dog that's booked again with the same name and kennel is the same dog, and one that's given another name isn't.
 - A coordinator can demote or disable any other coordinator.
+- An invitation belongs to whoever sent it last, even after someone else enables it or changes its role. Each time that its sender is disabled, by anyone, or given a role that couldn't invite to the role that it now has, it's disabled too, unless it has been accepted.

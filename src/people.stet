@@ -66,38 +66,55 @@ data Invitation { name: UserName, email: Text, role: Role }
 
 Invitation is backend.Change {
   fn save(self, staff: Staff, edit db: State, edit tx: Tx) {
-    if @role is not :handler { roles.check_at_least(staff.role, :coordinator) }
+    roles.check_at_least(staff.role, @role.invited_by())
     member = password_reset.invite(edit tx, @email, members.as_staff(staff), database)
     members.set_role(edit tx, member.id, @role.rank(), members.as_staff(staff), database)
     db.names.put(member.id, @name)
+    db.inviters.put(member.id, staff.id)
   }
 }
 
 // Removes someone who hasn't accepted, which ends their link and frees their address.
 export mutation withdraw(staff: Staff, edit db: State, edit tx: Tx, id: Text) {
   members.withdraw_invitation(edit tx, id, members.as_staff(staff), database)
+  db.inviters.remove(id)
 
   // A dog that was handed to them keeps its place, so the running order still needs their name.
   has_dog = db.sessions.all().values().any(saved => saved.dogs.any(dog => dog.handler_id == id))
   if not has_dog { db.names.remove(id) }
 }
 
-export mutation set_role(staff: Staff, edit _db: State, edit tx: Tx, id: Text, role: Role) {
+export mutation set_role(staff: Staff, edit db: State, edit tx: Tx, id: Text, role: Role) {
   roles.check_at_least(staff.role, :coordinator)
   members.set_role(edit tx, id, role.rank(), members.as_staff(staff), database)
+  disable_invitations(db, edit tx, id, given => role.rank() < given.invited_by().rank())
 }
 
 // For someone who has left. They're signed out and can't sign in, and their rows stay.
 export mutation set_disabled(
   staff: Staff,
-  edit _db: State,
+  edit db: State,
   edit tx: Tx,
   id: Text,
   is_disabled: Bool,
 ) {
   if is_disabled {
     members.disable(edit tx, id, members.as_staff(staff), database)
+    disable_invitations(db, edit tx, id, _ => true)
   } else {
     members.enable(edit tx, id, members.as_staff(staff), database)
+  }
+}
+
+// Disables the sender's waiting invitations to each role that they can no longer give. That goes by
+// the role that an invitation has now, since they may have raised it after sending it.
+fn disable_invitations(db: State, edit tx: Tx, sender_id: Str, is_lost: fn(Role) -> Bool) {
+  for row in db.inviters.all() {
+    if row.value() != sender_id { continue }
+    member = tx.members.get(row.key()) else panic("withdrawing an invitation removes its row")
+    if member.invited and is_lost(roles.with_rank(member.role)) {
+      // The caller may not outrank them, if this was restored after its sender was demoted.
+      members.disable(edit tx, member.id, members.allowed_by_app(), database)
+    }
   }
 }

@@ -11,12 +11,14 @@ import ./session { Details, Session, longest_session }
 pub type UserName = Text
   where not it.is_blank() and it.char_count() <= 100, "Enter a name of up to 100 characters."
 
-// Everyone who is signed in may see all of these rows, so none is private. Email addresses are kept
-// with the accounts, and not here.
+// Everyone who is signed in may see all the names and sessions, so none is private. Email addresses
+// are kept with the accounts, and not here.
 pub type State {
   pub names: store.Table<Text, UserName> = store.Table(),  // by user id
   // by id
   pub sessions: store.Table<Text, Session, store.InMemory, SessionIndexes> = store.Table(),
+  // The id of whoever last invited each person, by that person's id. Earlier releases saved none.
+  pub inviters: store.Table<Text, Text> = store.Table(),
 }
 
 pub data SessionIndexes { starts: store.Index<Moment>, shoot_lapses: store.Index<Moment> }
@@ -106,12 +108,17 @@ pub State is saved_state.Stored {
   // This runs after every change, whichever mutation, job or sign-up made it. If a rule is broken,
   // nothing is saved.
   fn rules(before: State, after: State, edit tx: saved_state.Tx) {
-    State { names, sessions } = after
+    State { names, sessions, inviters } = after
 
     only_own_name = names.all_changes(before.names, (member_id, _, _) => member_id == tx.user_id)
     tx.guard_rule(
       "only staff can set someone else's name",
       only_own_name or tx.role >= Role.photographer.rank(),
+    )
+
+    tx.guard_rule(
+      "an invitation belongs to whoever sent it last",
+      inviters.all_new_values(before.inviters, id => id, id => id == tx.user_id),
     )
 
     kept_posting = tx.keeps_rule(

@@ -44,6 +44,11 @@ test "only staff can set someone else's name" {
   expect is_allowed("pat", current => current.names.put("ann", "Ann"))
 }
 
+test "an invitation belongs to whoever sent it last" {
+  expect is_allowed("pat", current => current.inviters.put("ann", "pat"))
+  expect not is_allowed("cal", current => current.inviters.put("ann", "pat"))
+}
+
 fn post_for(edit current: State, photographer_id: Str, starts: Moment = march(7, "10:00")) {
   current.sessions.put("new", Session { photographer_id, details: portraits(starts: starts) })
 }

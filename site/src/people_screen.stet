@@ -38,7 +38,7 @@ view PeopleScreen() at "/people" in Shell {
 
 view Standing(person: Person) {
   "{person.role.name} "
-  if person.is_invited { <span class="badge">"Invited"</span> }
+  if person.is_invited { <span class="badge">"Invited"</span> " " }
   if person.is_disabled { <span class="badge danger">"Disabled"</span> }
 }
 
