@@ -78,12 +78,12 @@ fn Model.take_step(edit self, step: Step) {
     :give_role(sender, role) => {
       set_role(admin, sender.name, role)
       @senders[Int(sender)].role = role
-      @disable_beyond_right(sender)
+      @disable_beyond(sender, Account { role })
     }
     :disable(sender) => {
       set_disabled(admin, sender.name, true)
       @senders[Int(sender)].is_disabled = true
-      @disable_beyond_right(sender)
+      @disable_beyond(sender, Account { is_disabled: true })
     }
     :enable(sender) => {
       set_disabled(admin, sender.name, false)
@@ -126,8 +126,8 @@ fn Model.send(edit self, sender: Sender, guest: Guest, role: Role) {
   @sent[guest.name] = Invitation { sender, role, code }
 }
 
-fn Model.disable_beyond_right(edit self, sender: Sender) {
-  account = copy @senders[Int(sender)]
+// Disables those of the sender's waiting invitations that `account` couldn't have sent.
+fn Model.disable_beyond(edit self, sender: Sender, account: Account) {
   for _, edit sent in @sent {
     if sent.sender == sender and sent.is_waiting and not account.could_send(sent.role) {
       sent.is_disabled = true

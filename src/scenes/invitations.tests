@@ -124,6 +124,17 @@ test "a photographer can't restore a coordinator's invitation, but disabling its
   })
 }
 
+test "a restored invitation outlasts a new role that could have sent it" {
+  play(() => {
+    (cora, kit) = cora_and_kit()
+    _ = invite(cora, "hal")
+    set_disabled(kit, "cora", true)
+    set_disabled(kit, "hal", false)
+    set_role(kit, "cora", :photographer)
+    expect disabled_names(kit) == "cora"
+  })
+}
+
 test "an invitation that races its sender's disabling or demotion is refused or disabled" {
   play(() => {
     (cora, kit) = cora_and_kit()
