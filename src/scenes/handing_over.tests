@@ -42,7 +42,7 @@ pub fn booked(bookings: Str = "Rex Pip Moss Fig Ivy") -> Cast {
   Cast { pat, ann, bo, cy, di, id }
 }
 
-fn fetches_of(handler: TestClient, id: Str) -> Text {
+pub fn fetches_of(handler: TestClient, id: Str) -> Text {
   sheet_of(handler, id).rows
     .filter(row => row.booking?.is_mine == true)
     .map(row => "{row.booking?.profile.name else "-"} at {"{row.fetch_at}"[11..16]}")

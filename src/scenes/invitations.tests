@@ -14,7 +14,7 @@ with scenarios, test_tabs
 // Returns the code in their link.
 pub fn invite(sender: TestClient, name: Str, role: Role = :handler) -> Text {
   since = checkpoint()
-  sender.send(Server.people.invite(name, "{name}@example.com", role))
+  sender.send(Server.people.invite(name, "{name.lower_ascii()}@example.com", role))
   mailed_code(name, since)
 }
 

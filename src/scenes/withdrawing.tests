@@ -1,0 +1,85 @@
+// Withdrawing the invitation of someone who has been handed a dog.
+import tasks
+import test_tabs { css }
+import server/scenarios { TestClient }
+import ../account { signed_in }
+import ../aside { call_at, take_step }
+import ../dogs { booking_of, hand, handing }
+import ../main { play }
+import ../people { id_of }
+import ../sessions { order_of }
+import ../stages { make_move }
+import ./handing_over { Cast, booked, fetches_of }
+import ./invitations { accepts, invite, set_disabled }
+
+with scenarios, test_tabs
+
+const refusal = "Gus is down to bring Rex to “Portraits”. Hand that dog over or take it out first."
+
+pub fn withdraw(staff: TestClient, name: Str) {
+  staff.send(Server.people.withdraw(id_of(staff, name)))
+}
+
+test "a mistyped invitation is withdrawn only once its dog is handed on, so one person has both" {
+  play(() => {
+    Cast { pat, id, .. } = booked("Rex Pip")
+    pat.send(Server.people.invite("Gus", "gsu@example.com", :handler))
+    hand(pat, id, "Rex", "gsu")
+    office = pat.open_tab("/people")
+    office.click("Change gsu@example.com")
+    office.click("Withdraw the invitation")
+    expect office.has_text(css("body"), refusal) and office.is_visible("gsu@example.com")
+
+    code = invite(pat, "Gus")
+    hand(pat, id, "Rex", "gus")
+    withdraw(pat, "gsu")
+    hand(pat, id, "Pip", "gus")
+    expect order_of(pat, id) == "Rex - Pip" and accepts(code)
+    expect fetches_of(signed_in("gus"), id) == "Rex at 09:50, Pip at 10:10"
+  })
+}
+
+test "withdrawing is refused until the session is finished or canceled, but disabling isn't" {
+  play(() => {
+    (Cast { pat, id, .. }, kit) = (booked("Rex Pip"), signed_in("admin"))
+    code = invite(pat, "Gus")
+    hand(pat, id, "Rex", "gus")
+    make_move(pat, id, :lock)
+    expect_refused([copy pat, copy kit])
+    set_disabled(pat, "gus", true)
+    expect not accepts(code)
+    if each(true, false) {
+      call_at(pat, id, "10:00")
+      expect_refused([copy pat, copy kit])
+      take_step(pat, id, :set_aside, "Rex")
+      expect_refused([copy pat, copy kit])
+      make_move(pat, id, :end)
+    } else {
+      make_move(pat, id, :cancel)
+    }
+
+    withdraw(pat, "gus")
+    expect booking_of(pat, id, "Rex").handler == "Gus"
+    expect not pat.send(Server.people.list()).any(person => person.name == "Gus")
+  })
+}
+
+fn expect_refused(staff: [TestClient]) {
+  for person in staff {
+    expect withdraw(person, "gus") fails e and e.message == refusal
+  }
+}
+
+test "when a hand-over races the withdrawal of its new handler, only one of them happens" {
+  play(() => {
+    (Cast { pat, id, .. }, kit) = (booked("Rex"), signed_in("admin"))
+    _ = invite(pat, "Gus")
+    people = [copy pat, copy kit]
+    requests = [handing(pat, id, "Rex", "gus"), Server.people.withdraw(id_of(kit, "gus"))]
+    simulate(only: [], () => {
+      statuses = tasks.map_index(2, i => people[i].post_call(requests[i]).status())
+      expect statuses.count(status => status == 200) == 1
+      expect booking_of(pat, id, "Rex").handler == if statuses[0] == 200 { "Gus" } else { "ann" }
+    })
+  })
+}
