@@ -10,10 +10,17 @@ import server/compression
 import server/config
 import server/earlier_pages
 import server/http
+import server/members
 import server/saved_state
 import ./people
 import ./routes
 import ./state { database }
+
+// An account is only removed by people.withdraw, which claims that no dog is left without a
+// handler.
+claim never uses members.withdraw_invitation except [people.withdraw]
+claim never uses members.remove_account except [people.withdraw]
+claim never uses members.delete_account
 
 fn main() {
   system.private_file_modes()  // so that this machine's other users can't read what it saves

@@ -76,6 +76,16 @@ Invitation is backend.Change {
 
 // Removes someone who hasn't accepted, which ends their link and frees their address.
 export mutation withdraw(staff: Staff, edit db: State, edit tx: Tx, id: Text) {
+  // Nobody is removed while a dog is still theirs to bring.
+  claim if succeeds {
+    every session_id: Text {
+      if db.sessions.row(session_id) is some(saved)
+          and saved.dogs.any(dog => dog.handler_id == id) {
+        saved.stage is :canceled or saved.is_over(old tx.now)
+      }
+    }
+  }
+
   members.withdraw_invitation(edit tx, id, members.as_staff(staff), database)
   db.inviters.remove(id)
 
