@@ -30,6 +30,7 @@
 - **A coordinator** can also run any session, and gives out the roles.
 - Only photographers and coordinators see email addresses, and can invite or disable a handler.
 - An invitation that's waiting gives no way in once its sender has lost the right to send it, unless someone who has that right restores it.
+- Withdrawing an invitation never leaves a dog without a handler in a session that isn't over or canceled.
 
 ## Other rules that a user would notice
 - Free slots after the last dog don't count as empty.
@@ -38,7 +39,7 @@
 - A session can't have two dogs with the same name and kennel, whatever their case, extra spaces, invisible characters or style of apostrophe.
 - Editing a dog keeps its place, so a handler can swap one dog for another.
 - A photographer can bring dogs too. Someone who stops being a photographer stops being in charge of their sessions, and a disabled handler's dogs keep their places until they're taken out or handed over.
-- A dog can be handed to anyone who isn't disabled, other than its handler, so long as they have room for another dog. That includes whoever is handing it over, and someone who is invited but hasn't accepted. If that invitation is withdrawn, the dog keeps its place under their name. People who share a name are listed with their email addresses.
+- A dog can be handed to anyone who isn't disabled, other than its handler, so long as they have room for another dog. That includes whoever is handing it over, and someone who is invited but hasn't accepted. That invitation can be withdrawn only once they have no dog in a session that isn't over or canceled, and the other sessions keep their name. People who share a name are listed with their email addresses.
 - A dog can be handed over in an open session that's over, though nobody is mailed.
 - Handing a dog over, or taking it out, is refused if it has been edited or handed over since it was shown, even if it has been handed back. Changes to other dogs don't stop it.
 - A session with no dogs can't be locked. A lock is refused if the session has changed since the photographer saw it, and a booking is refused if its start time has.

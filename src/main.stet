@@ -16,8 +16,7 @@ import ./people
 import ./routes
 import ./state { database }
 
-// An account is only removed by people.withdraw, which claims that no dog is left without a
-// handler.
+// Only people.withdraw removes an account, and it claims that no dog is left without a handler.
 claim never uses members.withdraw_invitation except [people.withdraw]
 claim never uses members.remove_account except [people.withdraw]
 claim never uses members.delete_account

@@ -4,6 +4,7 @@
 //
 // Nothing here sets a password or an address, since whoever can do that can sign in as anyone, and
 // read what's private to them. People choose their own passwords, by a link that's mailed to them.
+import calls
 import fields
 import server/backend { After, Staff, Tx }
 import server/members
@@ -89,8 +90,18 @@ export mutation withdraw(staff: Staff, edit db: State, edit tx: Tx, id: Text) {
   members.withdraw_invitation(edit tx, id, members.as_staff(staff), database)
   db.inviters.remove(id)
 
-  // A dog that was handed to them keeps its place, so the running order still needs their name.
-  has_dog = db.sessions.all().values().any(saved => saved.dogs.any(dog => dog.handler_id == id))
+  var has_dog = false
+  for saved in db.sessions.all().values() {
+    dog = saved.dogs.first_where(it => it.handler_id == id) else continue
+    has_dog = true
+    if saved.stage is :canceled or saved.is_over(tx.now) { continue }
+    fail calls.invalid(
+      "{account.name_of(db, id)} is down to bring {dog.profile.name} to “{saved.details.title}”. "
+        + "Hand that dog over or take it out first."
+    )
+  }
+
+  // A session that's over or canceled still shows their name beside the dog.
   if not has_dog { db.names.remove(id) }
 }
 

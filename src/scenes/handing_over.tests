@@ -172,16 +172,16 @@ test "after the start time, the photographer takes over a disabled handler's dog
   })
 }
 
-test "someone who is only invited can be handed a dog, which keeps their name if that's withdrawn" {
+test "someone who is only invited can be handed a dog, and isn't offered once that's withdrawn" {
   play(() => {
     Cast { pat, id, .. } = booked()
     pat.send(Server.people.invite("Ed", "ed@example.com", :handler))
     hand(pat, id, "Moss", "ed")
-    pat.send(Server.people.withdraw(id_of(pat, "ed")))
     expect booking_of(pat, id, "Moss").handler == "Ed"
       and order_of(pat, id) == "Rex Moss Pip Fig Ivy"
-    expect not pat.send(Server.dogs.candidates(id, "")).any(person => person.label == "Ed")
     hand(pat, id, "Moss", "di")
+    pat.send(Server.people.withdraw(id_of(pat, "ed")))
+    expect not pat.send(Server.dogs.candidates(id, "")).any(person => person.label == "Ed")
   })
 }
 

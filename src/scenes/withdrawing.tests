@@ -4,11 +4,12 @@ import test_tabs { css }
 import server/scenarios { TestClient }
 import ../account { signed_in }
 import ../aside { call_at, take_step }
-import ../dogs { booking_of, hand, handing }
+import ../dogs { book, booking_of, hand, handing, remove_dog }
 import ../main { play }
 import ../people { id_of }
-import ../sessions { order_of }
-import ../stages { make_move }
+import ../session { Details }
+import ../sessions { change_to, march, order_of, portraits }
+import ../stages { make_move, wait_until }
 import ./handing_over { Cast, booked, fetches_of }
 import ./invitations { accepts, invite, set_disabled }
 
@@ -16,9 +17,7 @@ with scenarios, test_tabs
 
 const refusal = "Gus is down to bring Rex to “Portraits”. Hand that dog over or take it out first."
 
-pub fn withdraw(staff: TestClient, name: Str) {
-  staff.send(Server.people.withdraw(id_of(staff, name)))
-}
+fn withdraw(staff: TestClient, name: Str) { staff.send(Server.people.withdraw(id_of(staff, name))) }
 
 test "a mistyped invitation is withdrawn only once its dog is handed on, so one person has both" {
   play(() => {
@@ -68,6 +67,29 @@ fn expect_refused(staff: [TestClient]) {
   for person in staff {
     expect withdraw(person, "gus") fails e and e.message == refusal
   }
+}
+
+test "a session that's never shot stops a withdrawal until it's over, and so does a later one" {
+  play(() => {
+    Cast { pat, ann, id, .. } = booked("Rex")
+    _ = invite(pat, "Gus")
+    hand(pat, id, "Rex", "gus")
+    wait_until(march(1, "13:59"))
+    expect_refused([copy pat])
+
+    later = pat.send(Server.sessions.post(Details { ..portraits(), title: "Puppies" }))
+    book(ann, later, "Pip")
+    hand(pat, later, "Pip", "gus")
+    wait_until(march(1, "14:01"))
+    expect withdraw(pat, "gus") fails e and e.message.contains("Pip to “Puppies”")
+    remove_dog(pat, later, "Pip")
+    withdraw(pat, "gus")
+
+    // README.md gives this as a limit: the dog has to be handed over if its session is revived.
+    change_to(pat, id, portraits(starts: march(7, "10:00")))
+    expect booking_of(pat, id, "Rex").handler == "Gus"
+    hand(pat, id, "Rex", "ann")
+  })
 }
 
 test "when a hand-over races the withdrawal of its new handler, only one of them happens" {
