@@ -28,7 +28,17 @@ pub fn remove_dog(person: TestClient, id: Str, name: Str) {
 }
 
 pub fn seen_dog(person: TestClient, id: Str, name: Str) -> Seen<DogVersion> {
-  Booking { dog_id, profile, hand_overs, .. } = booking_of(person, id, name)
+  as_seen(booking_of(person, id, name))
+}
+
+// For dogs that share a name.
+pub fn seen_in_kennel(person: TestClient, id: Str, kennel: Str) -> Seen<DogVersion> {
+  bookings = sheet_of(person, id).rows.filter_map(row => row.booking)
+  as_seen(bookings.first_where(it => it.profile.kennel == kennel) else panic("not booked"))
+}
+
+fn as_seen(booking: Booking) -> Seen<DogVersion> {
+  Booking { dog_id, profile, hand_overs, .. } = booking
   Seen.of(DogVersion { id: dog_id, profile, hand_overs })
 }
 

@@ -2,7 +2,7 @@
 import calls { Edit }
 import server/scenarios { Checkpoint, checkpoint, kill, set_peer, start, wait }
 import ../account { signed_in }
-import ../dogs { booking_of, hand, remove_dog, rename_dog, reserving }
+import ../dogs { booking_of, hand, remove_dog, rename_dog, reserving, seen_in_kennel }
 import ../main { play }
 import ../news { mails_to }
 import ../people { id_of }
@@ -145,5 +145,52 @@ test "a mail that was held up goes until the session is over or canceled" {
     for move in moves { make_move(pat, id, move) }
     wait(pause)
     expect told_after_outage(since).size == if is_sent { 2 } else { 0 }
+  })
+}
+
+// Each mail's first line, without the session's date.
+fn news_for(name: Str, since: Checkpoint) -> List<Text> {
+  mails_to(name, since).map(it => it.lines()[0].replace(", on Monday 1 March, 10:00 UTC", ""))
+}
+
+test "a handler whose only dog was handed over is told so, even if the session is then canceled" {
+  play(() => {
+    Cast { pat, id, .. } = booked("Moss")
+    (since, is_handed_back) = (hold_up_mail(), each(false, true))
+    hand(pat, id, "Moss", "cy")
+    if is_handed_back { hand(pat, id, "Moss", "bo") }
+    make_move(pat, id, :cancel)
+    wait_until(march(1, "09:30"))
+    set_peer("smtp", :ok)
+    wait(1h)
+    (without_dog, with_dog) = if is_handed_back { ("cy", "bo") } else { ("bo", "cy") }
+    expect news_for(without_dog, since)
+      == ["Moss from kennel B4 is no longer yours to bring to Portraits."]
+    expect news_for(with_dog, since) == ["Portraits, is canceled."]
+  })
+}
+
+test "mail about handing over or taking out gives the kennel that the dog had then, if any" {
+  play(() => {
+    Cast { pat, bo, cy, id, .. } = booked("Fig")
+    _ = bo.send(reserving(bo, id, "Bella", "B2"))
+    _ = bo.send(reserving(bo, id, "Bella", "A1"))
+    (since, bella) = (hold_up_mail(), booking_of(bo, id, "Bella"))
+    hand(pat, id, "Bella", "cy")
+    moved = Profile { name: "Bella", kennel: "C3" }
+    _ = cy.send(Server.dogs.change(id, bella.dog_id, Edit.of(bella.profile, moved)))
+    pat.send(Server.dogs.remove(id, seen_in_kennel(pat, id, "A1")))
+    hand(pat, id, "Fig", "cy")
+    set_peer("smtp", :ok)
+    wait(15m)
+    expect news_for("bo", since).sorted() == [
+      "Bella from kennel A1 has been taken out of Portraits.",
+      "Bella from kennel B2 is no longer yours to bring to Portraits.",
+      "Fig is no longer yours to bring to Portraits.",
+    ]
+    expect news_for("cy", since).sorted() == [
+      "Bella from kennel B2 is now yours to bring to Portraits.",
+      "Fig is now yours to bring to Portraits.",
+    ]
   })
 }
