@@ -1,7 +1,7 @@
 # Notes
 
 ## Open questions
-- **Should a dog's old handler hear of a cancellation, if the mail about handing it over never went?** They don't, if it was their only dog. A mail that's held up is dropped once the session is canceled, and news of that goes only to those with a dog in it. So they may still expect to come.
+- **When is a canceled session's time over?** A held-up mail that a dog is no longer someone's isn't sent after that. It's taken to be three hours after the session was due to end, as for any other session, and not the planned end itself.
 
 ## Rules that must always hold
 
@@ -60,6 +60,7 @@
 - A session that's over, and was never started in the app, can still be canceled or given a new time. A locked one has to be unlocked before it's moved.
 - Handlers are mailed when their session is locked, unlocked or canceled, when its start, slot length or place changes, and when someone else takes out their dog. A disabled handler isn't. Nobody is mailed when another photographer ends their shoot, or when a session that's over is unlocked. If mail is held up, fetch times and news of a move go only to a handler who still has a dog in the session, and not once it's over or canceled. Nor are fetch times sent once the order is unlocked, or the shoot has started, unless the photographer goes back to the locked order.
 - The mail about an unlocking says that the fetch times no longer hold, and that the page has the latest until the next lock. It goes only while the order is unlocked, the session isn't over and the handler still has a dog in it.
-- When a dog is handed over, the new handler is mailed that it's now theirs to bring, and the old one that it no longer is. Whoever did it isn't mailed, and nor is anyone disabled. Each mail goes only if it's still true, and the session isn't over or canceled. For that, a dog that's booked again with the same name and kennel is the same dog, and one that's given another name isn't.
+- When a dog is handed over, the new handler is mailed that it's now theirs to bring, and the old one that it no longer is. Whoever did it isn't mailed, and nor is anyone disabled. Each mail goes only if it's still true, and the session isn't over. If it's canceled, only the old handler's goes. For a mail to be true, a dog that's booked again with the same name and kennel is the same dog, and one that's given another name isn't.
+- A mail about handing over or taking out gives the kennel that the dog had then, if it had one.
 - A coordinator can demote or disable any other coordinator.
 - An invitation belongs to whoever sent it last, even after someone else enables it or changes its role. Each time that its sender is disabled, by anyone, or given a role that couldn't invite to the role that it now has, it's disabled too, unless it has been accepted.

@@ -176,7 +176,12 @@ export mutation remove(
   removed = dogs.remove(at)
   db.save(session_id, Session { ..saved, dogs })
   if removed.handler_id != user.id {
-    news.tell(edit tx, [removed.handler_id], session_id, :taken_out(removed.profile.name))
+    news.tell(
+      edit tx,
+      [removed.handler_id],
+      session_id,
+      :taken_out(news.dog_and_kennel(removed.profile)),
+    )
   }
 }
 

@@ -18,7 +18,7 @@ pub type News =
   | unlocked
   | moved
   | canceled
-  | taken_out(dog: Text)
+  | taken_out(dog: Text)  // as `dog_and_kennel` puts it
   | now_theirs(dog: Dog)
   | no_longer_theirs(dog: Dog)
 
@@ -75,6 +75,8 @@ fn fate_of(notice: Notice, saved: Session, now: Moment) -> Fate {
   if notice.news is :canceled | :taken_out(_) { return :send }
   if not still_applies(notice, saved) or saved.has_lapsed(now) { return :drop }
   match (notice.news, saved.stage) {
+    // News of a cancellation only goes to those with a dog, so this may be all that they hear.
+    (:no_longer_theirs(_), :canceled) => :send
     (_, :canceled) | (:locked, :open) => :drop
 
     // Locking it again queued a mail with new times, which this one mustn't take back.
@@ -121,18 +123,21 @@ fn body(notice: Notice, saved: Session, local: Zone) -> Text {
     :moved => "{title} has a new time or place.\n{when}, {saved.details.place}\n"
     :canceled => "{title}, on {when}, is canceled.\n"
     :taken_out(dog) => "{dog} has been taken out of {title}, on {when}.\n"
-    :now_theirs(dog) =>
-      "{dog.profile.name} is now yours to bring to {title}.\n{when}, {saved.details.place}\n"
+    :now_theirs(dog) => "{dog_and_kennel(dog.profile)} is now yours to bring to {title}.\n{when}, {saved.details.place}\n"
     :no_longer_theirs(dog) =>
-      "{dog.profile.name} is no longer yours to bring to {title}, on {when}.\n"
+      "{dog_and_kennel(dog.profile)} is no longer yours to bring to {title}, on {when}.\n"
   }
+}
+
+// Two dogs may share a name, so every mail names a dog in this way.
+pub fn dog_and_kennel(dog: Profile) -> Text {
+  if dog.kennel.is_blank() { dog.name } else { "{dog.name} from kennel {dog.kennel}" }
 }
 
 fn fetch_times(saved: Session, handler_id: Str, local: Zone) -> Text {
   var lines = ""
   for (fetch_at, dog) in fetches(saved, handler_id) {
-    kennel = if dog.kennel.is_blank() { "" } else { " from kennel {dog.kennel}" }
-    lines.add("{local.format("%H:%M", fetch_at)}  Fetch {dog.name}{kennel}\n")
+    lines.add("{local.format("%H:%M", fetch_at)}  Fetch {dog_and_kennel(dog)}\n")
   }
 
   lines

@@ -225,3 +225,16 @@ test "news of an unlocking only goes while the order is open, not over, and has 
     expect fate_of(notice, Session { ..open, stage }, now) is :drop
   }
 }
+
+test "news that a dog is no longer theirs goes for a canceled session, until that would be over" {
+  canceled = Session {
+    photographer_id: "pat",
+    details: portraits(),
+    dogs: order.dogs("a1"),
+    stage: :canceled,
+  }
+
+  notice = Notice { handler_id: "b", session_id: "s", news: :no_longer_theirs(canceled.dogs[0]) }
+  expect fate_of(notice, canceled, march(6, "14:00")) is :send
+  expect fate_of(notice, canceled, march(6, "14:00") + 1ms) is :drop
+}

@@ -13,12 +13,13 @@ import ./handing_over { Cast, booked }
 
 with scenarios
 
-// Who has been told what about a hand-over, as in "cy: Moss is now".
+// Who has been told what about a hand-over, as in "cy: Moss is now". That Moss is the one in B4.
 fn told(since: Checkpoint) -> List<Text> {
   var found = List<Text>()
   for name in ["admin", "ann", "bo", "cy", "di", "pat"] {
     for mail_text in mails_to(name, since) {
-      if mail_text.cut_text(" yours to bring") is (news, some(_)) { found.push("{name}: {news}") }
+      (news, some(_)) = mail_text.cut_text(" yours to bring") else continue
+      found.push("{name}: {news.replace("Moss from kennel B4", "Moss")}")
     }
   }
 
@@ -45,10 +46,10 @@ test "the new handler and the old one each get one mail, and a restart sends no 
     link = "https://app.example/sessions/{id}"
     for _ in 0..2 {
       expect mails_to("cy", since) == [
-        "Moss is now yours to bring to Portraits.\nMonday 1 March, 10:00 UTC, The yard\n\n{link}\n",
+        "Moss from kennel B4 is now yours to bring to Portraits.\nMonday 1 March, 10:00 UTC, The yard\n\n{link}\n",
       ]
       expect mails_to("bo", since) == [
-        "Moss is no longer yours to bring to Portraits, on Monday 1 March, 10:00 UTC.\n\n{link}\n",
+        "Moss from kennel B4 is no longer yours to bring to Portraits, on Monday 1 March, 10:00 UTC.\n\n{link}\n",
       ]
       expect mails_to("ann", since).is_empty() and mails_to("pat", since).is_empty()
       kill()
@@ -127,24 +128,25 @@ test "the old handler is mailed even if they have no dog left, or another with t
   })
 }
 
-test "a mail that was held up goes until the session is over or canceled" {
+test "held-up mail goes until the session is over, but only the old handler's once it's canceled" {
   play(() => {
     Cast { pat, id, .. } = booked()
     wait_until(march(1, "10:00"))
     since = hold_up_mail()
     hand(pat, id, "Moss", "cy")
-    outcomes: List<(List<Move>, Duration, Bool)> = [
-      ([:lock], 0s, true),
-      ([:lock, :next], 0s, true),
-      ([:lock, :next, :end], 0s, false),
-      ([:cancel], 0s, false),
-      ([], 4h, false),
+    outcomes: List<(List<Move>, Duration, Text)> = [
+      ([:lock], 0s, "bo: Moss is no longer, cy: Moss is now"),
+      ([:lock, :next], 0s, "bo: Moss is no longer, cy: Moss is now"),
+      ([:lock, :next, :end], 0s, ""),
+      ([:cancel], 0s, "bo: Moss is no longer"),
+      ([:cancel], 4h, ""),
+      ([], 4h, ""),
     ]
 
-    (moves, pause, is_sent) = outcomes[each(0..5)]
+    (moves, pause, expected) = outcomes[each(0..6)]
     for move in moves { make_move(pat, id, move) }
     wait(pause)
-    expect told_after_outage(since).size == if is_sent { 2 } else { 0 }
+    expect told_after_outage(since).join(", ") == expected
   })
 }
 
