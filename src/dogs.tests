@@ -95,6 +95,31 @@ test "a dog isn't booked twice under a name that only differs in how it was type
   })
 }
 
+test "a dog isn't booked twice with another style of apostrophe, and is shown as it was typed"
+    with scenarios {
+  play(() => {
+    ((_, id), ann, bo) = (posted(), joined("ann"), joined("bo"))
+    (plain, styled) = each(
+      ("Rock 'n' Roll", "Rock ‘n’ Roll"),
+      ("'Enry", "‘Enry"),
+      ("D'Art", "D\u{2bc}Art"),
+      ("D'Or", "D\u{b4}Or"),
+      ("L'il", "L`il"),
+    )
+    _ = ann.send(reserving(ann, id, plain, "B4"))
+    expect bo.send(reserving(bo, id, styled, "B4")) fails e and e.message.contains("already booked")
+
+    moss_id = bo.send(reserving(bo, id, "Moss"))
+    swap = Edit.of(Profile { name: "Moss" }, Profile { name: styled, kennel: "B4" })
+    expect bo.send(Server.dogs.change(id, moss_id, swap)) fails e
+      and e.message.contains("already booked")
+
+    _ = bo.send(reserving(bo, id, styled, "C1"))
+    _ = ann.send(reserving(ann, id, "Lil", "B4"))
+    expect order_of(ann, id) == "{plain} Moss Lil {styled}"
+  })
+}
+
 test "the sheet offers each person just what the server allows them" with scenarios {
   play(() => {
     ((pat, id), ann) = (posted(), joined("ann"))
