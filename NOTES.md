@@ -13,6 +13,7 @@
 - Dogs go in the order they were booked, except where that would give a handler two slots in a row, or cost an extra empty slot. Each slot goes to the earliest booking that can have it. A locked order is worked out afresh by this rule, so before changing the rule, save the orders that are locked.
 - No handler can move their booking ahead of an earlier one, even in a session that they're in charge of. A new booking comes last.
 - A dog is accepted only if everyone already booked still fits. Nobody is bumped, by another dog, by a dog being handed over or by a session being shortened.
+- No session accepts a dog that it already has, whichever apostrophe is typed.
 - Handing over changes only who brings that one dog. No booking is added, lost or moved, and the session's details stay as they are.
 - Handlers can't alter a locked session. Its dogs and its planned times stay as they are until its photographer unlocks it.
 - A shoot starts only once its order is locked. One that's under way or finished can't go straight to open or canceled.
@@ -36,7 +37,7 @@
 - Free slots after the last dog don't count as empty.
 - A dog's fetch time is one slot before its portrait, so the first is fetched before the session starts.
 - A session has 1 to 48 slots of 2 to 30 minutes, and starts within the next year. One handler can bring a dog for every other slot.
-- A session can't have two dogs with the same name and kennel, whatever their case, extra spaces, invisible characters or style of apostrophe.
+- A session can't have two dogs with the same name and kennel, whatever their case, extra spaces, invisible characters or style of apostrophe. U+0027, U+2018, U+2019, U+02BC, U+00B4 and U+0060 count as one mark, and names are shown as they were typed. If an earlier release booked a dog twice, both bookings stay, and their notes can still be edited.
 - Editing a dog keeps its place, so a handler can swap one dog for another.
 - A photographer can bring dogs too. Someone who stops being a photographer stops being in charge of their sessions, and a disabled handler's dogs keep their places until they're taken out or handed over.
 - A dog can be handed to anyone who isn't disabled, other than its handler, so long as they have room for another dog. That includes whoever is handing it over, and someone who is invited but hasn't accepted. That invitation can be withdrawn only once they have no dog in a session that isn't over or canceled, and the other sessions keep their name. People who share a name are listed with their email addresses.

@@ -83,11 +83,17 @@ pub fn is_same_dog(one: Dog, other: Dog) -> Bool {
     or (one.id == other.id and as_read(one.profile.name) == as_read(other.profile.name))
 }
 
-// Leaves out what a reader wouldn't notice: case, extra spaces, invisible characters, and the curl
-// that a phone gives an apostrophe.
+// Leaves out what a reader wouldn't notice: case, extra spaces, invisible characters, and the style
+// of an apostrophe.
 fn as_read(typed: Str) -> Text {
   visible = unicode.split_where(typed, unicode.is_default_ignorable).join("")
-  unicode.name_key(unicode.words(visible).join(" ").replace("’", "'"))
+  key = unicode.name_key(unicode.words(visible).join(" "))
+  unicode.split_where(key, is_apostrophe).join("'")
+}
+
+// The straight one, a phone's two curls, the modifier letter, and the acute and grave accents.
+fn is_apostrophe(character: Char) -> Bool {
+  character is '\u{27}' | '\u{2018}' | '\u{2019}' | '\u{2bc}' | '\u{b4}' | '\u{60}'
 }
 
 // The dog keeps its place, so this also swaps it for another dog.
@@ -108,9 +114,7 @@ export mutation change(
       and was.stage is :open
       and old tx.now < was.details.starts
       and typed_over(profile, was.dogs[place].profile) is some(typed)
-      and not (was.dogs[..place] + was.dogs[place + 1..]).any(
-        other => identity(other.profile) == identity(typed)
-      ))
+      and not becomes_another(was.dogs, place, typed))
 
   claim if succeeds and found is some(was) {
     was.dogs.find_where(dog => dog.id == dog_id) is some(place)
@@ -131,7 +135,13 @@ export mutation change(
   proof rules.own_dog_is_left_out(dogs, at, user.id)
   dogs[at].profile = profile.over(dogs[at].profile)
   proof rules.own_dog_is_left_out(dogs, at, user.id)
-  check_not_booked(dogs[..at] + dogs[at + 1..], dogs[at].profile)
+
+  // An earlier release may have booked this dog twice, which mustn't stop a change to its note.
+  (before, edited) = (saved.dogs[at].profile, dogs[at].profile)
+  if edited.name != before.name or edited.kennel != before.kennel {
+    check_not_booked(dogs[..at] + dogs[at + 1..], edited)
+  }
+
   db.save(session_id, Session { ..saved, dogs })
   dogs[at].profile
 }
@@ -299,4 +309,11 @@ spec fn after_hand_over(dogs: [Dog], place: Size, handler_id: Text) -> [Dog] {
 // What the handler typed, or none if the dog has changed since they saw it.
 spec fn typed_over(profile: Edit<Profile>, saved: Profile) -> Profile? {
   profile.over(saved) catch _ { return none }
+}
+
+// The edit changes this dog's name or kennel, and they're then those of another that's booked.
+spec fn becomes_another(dogs: [Dog], place: Size, typed: Profile) -> Bool {
+  dog = dogs.get(place) else return false
+  (typed.name != dog.profile.name or typed.kennel != dog.profile.kennel)
+    and (dogs[..place] + dogs[place + 1..]).any(other => identity(other.profile) == identity(typed))
 }

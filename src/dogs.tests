@@ -1,5 +1,7 @@
 import calls { ExportCall }
 import tasks
+import server/backend
+import server/saved_state
 import server/scenarios { TestClient, anonymous, kill, start, wait }
 import ./account { joined, signed_in }
 import ./main { play }
@@ -118,6 +120,19 @@ test "a dog isn't booked twice with another style of apostrophe, and is shown as
     _ = ann.send(reserving(ann, id, "Lil", "B4"))
     expect order_of(ann, id) == "{plain} Moss Lil {styled}"
   })
+}
+
+test "a dog that an earlier release booked twice keeps both bookings, whose notes can be edited" {
+  (plain, curled) = (Profile { name: "'Enry" }, Profile { name: "‘Enry" })
+  anns = Dog { id: "a", handler_id: "ann", profile: plain }
+  dogs: List<Dog> = [anns, Dog { id: "b", handler_id: "bo", profile: curled }]
+  var db = State {}, tx = saved_state.fake_tx("bo", march(1, "09:00"))
+  db.sessions.put("s", Session { photographer_id: "pat", details: portraits(), dogs })
+
+  (bo, noted) = (backend.fake_user("bo"), Profile { ..curled, note: "Shy" })
+  expect change(bo, edit db, edit tx, "s", "b", Edit.of(curled, plain)) fails _
+  _ = change(bo, edit db, edit tx, "s", "b", Edit.of(curled, noted))
+  expect db.sessions.get("s")?.dogs.map(dog => dog.profile) == [plain, noted]
 }
 
 test "the sheet offers each person just what the server allows them" with scenarios {
