@@ -1,7 +1,7 @@
 // How the dialogs are laid out. These run in Chromium, since the simulated browser has no layout.
 import test_tabs { BoundingBox, BrowserTab, css }
 import server/scenarios
-import ../dogs { book }
+import ../dogs { book, hand, reserving }
 import ../main { play }
 import ../people
 import ./handing_over { Cast, booked }
@@ -41,17 +41,55 @@ test "on a phone, namesakes' addresses are shown whole, and a refusal leaves the
       "ann",
     ]
     expect_fit(phone, 390)
-    before = list_layout(phone)
-    expect before[0].height > before[2].height and before[0].x > 0.0
+    options = list_layout(phone)
+    expect options[0].height > options[2].height and options[0].x > 0.0
     phone.screenshot("hand-over")
 
     phone.click(css("[role=option]", text: "ann"))
-    phone.click("Hand over")
-    expect phone.is_visible(
-      "There's no room for another of ann's dogs, with a slot to fetch each one."
+    expect_tidy_refusal(
+      phone,
+      390,
+      "There's no room for another of ann's dogs, with a slot to fetch each one.",
     )
-    expect_fit(phone, 390)
-    expect list_layout(phone) == before
     phone.screenshot("hand-over-refused")
   })
+}
+
+test "every dialog about a dog fits any screen, with the longest words and after any refusal" {
+  set_time_limit(2m)
+  play(() => {
+    (Cast { pat, id, .. }, width) = (booked("Moss"), each(320, 390, 1280))
+    (name, dog, mailbox) = ("W".repeat(100), "M".repeat(40), "w".repeat(60))
+    for n in 0..3 {
+      pat.send(Server.people.invite(name, "{mailbox}{n}@example.com", :handler))
+    }
+
+    for other in ["Rex", "Pip", "Ted"] {
+      book(pat, id, other)
+      hand(pat, id, other, "{mailbox}0")
+    }
+
+    _ = pat.send(reserving(pat, id, dog, "K".repeat(20)))
+    tab = pat.open_tab("/sessions/{id}")
+    tab.resize(width, 800)
+    for button in ["Edit {dog}", "Take out {dog}", "Hand over Rex"] {
+      tab.click(button)
+      expect_fit(tab, width)
+      tab.press("escape")
+    }
+
+    // The page refuses part of a name, and the server a handler who has no room.
+    tab.click("Hand over {dog}")
+    tab.type("New handler", "WW")
+    expect_tidy_refusal(tab, width, "Choose someone from the list.")
+    tab.click(css("[role=option]", showing: "{mailbox}0@"))
+    expect_tidy_refusal(tab, width, "There's no room")
+  })
+}
+
+fn expect_tidy_refusal(tab: BrowserTab, window_width: Int, reason: Str) {
+  before = list_layout(tab)
+  tab.click("Hand over")
+  expect tab.has_text(css("dialog"), reason) and list_layout(tab) == before
+  expect_fit(tab, window_width)
 }
