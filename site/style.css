@@ -11,7 +11,7 @@
 /* The frame */
 .brand { font-family: var(--font-heading); font-size: 1.15rem }
 .me { display: flex; align-items: center; gap: 0.5rem; color: inherit; text-decoration: none }
-main { overflow-wrap: anywhere }
+main, dialog { overflow-wrap: anywhere }
 h1 { font-size: clamp(1.6rem, 6vw, 2.1rem) }
 .order h3, .controls h2, .cue h2, .session-card h2 { font-family: var(--font-heading) }
 :is(.session-heading, .what, .on-camera, .cue > div) > * { margin-block: 0 }
@@ -89,9 +89,10 @@ fieldset[name=code] { display: contents }
 .order .note { font-style: italic }
 .order .handler { font-weight: 600; color: var(--handler-text) }
 .dog-buttons { display: flex }
-.picker { display: grid; gap: 0.35rem }
+.picker { display: grid; grid-template-columns: minmax(0, 1fr); gap: 0.35rem; min-width: 0; padding: 0; border: 0 }
 .picker input { width: 100% }
-.picker [role=listbox] { height: 11rem; overflow-y: auto } /* so that the buttons stay put while typing */
+.picker [role=listbox] { grid-auto-rows: max-content; height: 11rem; overflow-y: auto } /* so that the buttons stay put while typing */
+.picker [role=option] { padding-block: 0.25rem; white-space: normal }
 @media (max-width: 40rem) {
   .order > li { gap: 0.5rem }
   .dog-buttons { flex-direction: column }

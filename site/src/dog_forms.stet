@@ -156,7 +156,8 @@ view HandOverForm(session_id: Str, booking: Booking, seen: Seen<DogVersion>, on.
         on.close()
       }
     >
-      <div class="picker">
+      // The name puts a refusal below the list, which is only styled while it's next to its field.
+      <fieldset class="picker" name="handler_id">
         <label for="new-handler">"New handler"</label>
         <combobox.SearchableSelect
           id="new-handler"
@@ -168,7 +169,7 @@ view HandOverForm(session_id: Str, booking: Booking, seen: Seen<DogVersion>, on.
           not_an_option="Choose someone from the list."
           required
         />
-      </div>
+      </fieldset>
       <footer>
         <button type="button" on.click={on.close()}>"Cancel"</button>
         <button class="primary">"Hand over"</button>
