@@ -37,7 +37,7 @@ view PeopleScreen() at "/people" in Shell {
 }
 
 view Standing(person: Person) {
-  "{person.role.name} "
+  <span>"{person.role.name} "</span>  // Without a tag before it, a badge overlaps this on a phone.
   if person.is_invited { <span class="badge">"Invited"</span> " " }
   if person.is_disabled { <span class="badge danger">"Disabled"</span> }
 }
