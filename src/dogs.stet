@@ -185,6 +185,14 @@ export mutation remove(
   proof rules.own_dog_is_left_out(dogs, at, user.id)
   removed = dogs.remove(at)
   db.save(session_id, Session { ..saved, dogs })
+  prove if found is some(was) and db.sessions.row(session_id) is some(now) {
+    rules.keeps_booking_order(was, now)
+  } by {
+    if found is some(was) and db.sessions.row(session_id) is some(now) {
+      rules.taking_out_keeps_order(was, now, at)
+    }
+  }
+
   if removed.handler_id != user.id {
     news.tell(
       edit tx,

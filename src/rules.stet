@@ -49,6 +49,14 @@ pub fn keeps_booking_order(was: Session, now: Session) -> Bool {
   })
 }
 
+// This lets a mutation show that taking one dog out leaves the others in order.
+pub proof fn taking_out_keeps_order(was: Session, now: Session, at: Size) {
+  require at < was.dogs.size and now.dogs == was.dogs[..at] + was.dogs[at + 1..]
+  claim keeps_booking_order(was, now)
+
+  prove bookings_in(now) == bookings_in(was)[..at] + bookings_in(was)[at + 1..]
+}
+
 // Whoever is in charge of an open session gives one dog another handler, and changes nothing else.
 pub fn is_hand_over(tx: Tx, was: Session, now: Session) -> Bool {
   is_in_charge(tx, was)
