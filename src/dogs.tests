@@ -5,7 +5,7 @@ import server/saved_state
 import server/scenarios { TestClient, anonymous, kill, start, wait }
 import ./account { joined, signed_in }
 import ./main { play }
-import ./people { id_of, invited }
+import ./people { disable, id_of, invited }
 import ./sessions { march, order_of, portraits, posted, sheet_of }
 import ./sheet { Booking }
 
@@ -181,10 +181,10 @@ test "bookings close at the start time, but the photographer can still take a do
 
 test "a handler who has been disabled can't touch their dog, which keeps its place" with scenarios {
   play(() => {
-    ((pat, id), (ann, ann_id)) = (posted(), invited("ann"))
+    ((pat, id), ann) = (posted(), joined("ann"))
     book(ann, id, "Rex")
     seen = seen_dog(ann, id, "Rex")
-    pat.send(Server.people.set_disabled(ann_id, true))
+    disable(pat, "ann")
     expect ann.send(Server.dogs.remove(id, seen)) fails e and e.kind is :signed_out
     expect order_of(pat, id) == "Rex"
   })

@@ -2,7 +2,7 @@ import server/scenarios { Checkpoint, checkpoint, kill, set_peer, start, wait }
 import ./account { joined }
 import ./dogs { book, remove_dog, reserving }
 import ./main { play }
-import ./people { invited }
+import ./people { disable }
 import ./session { Call, Details, Stage }
 import ./sessions { change_to, march, portraits, posted }
 import ./stages { Move, make_move }
@@ -157,10 +157,10 @@ test "fetch times that were held up still come if the shoot is started and then 
 
 test "a handler who has been disabled gets no mail" {
   play(() => {
-    ((pat, id), (ann, ann_id)) = (posted(), invited("ann"))
+    ((pat, id), ann) = (posted(), joined("ann"))
     book(ann, id, "Rex")
     book(joined("bo"), id, "Moss")
-    pat.send(Server.people.set_disabled(ann_id, true))
+    disable(pat, "ann")
     since = checkpoint()
     make_move(pat, id, :lock)
     expect mails_to("bo", since).size == 1 and mails_to("ann", since).is_empty()

@@ -6,17 +6,49 @@ import ./people
 import ./reset
 import ./roles { Role }
 
-// Returns someone whom the admin has invited, and their account's id.
+// Returns the code in their link.
+pub fn send_invitation(sender: TestClient, name: Str, role: Role = :handler) -> Text {
+  since = checkpoint()
+  sender.send(Server.people.invite(name, "{name.lower_ascii()}@example.com", role))
+  mailed_code(name, since)
+}
+
+// Uses a link, and returns whether that worked.
+pub fn accepts(code: Str) -> Bool {
+  anonymous().send(Server.reset.set_password(code, "a-password")) catch e {
+    expect e.code == "bad-link"
+    return false
+  }
+
+  true
+}
+
+// Returns someone whom the admin has invited and who has accepted, and their account's id.
 pub fn invited(name: Str, role: Role = :handler) -> (TestClient, Text) {
-  (admin, since) = (signed_in("admin"), checkpoint())
-  admin.send(Server.people.invite(name, "{name}@example.com", role))
-  anonymous().send(Server.reset.set_password(mailed_code(name, since), "a-password"))
+  admin = signed_in("admin")
+  expect accepts(send_invitation(admin, name, role))
   (signed_in(name), id_of(admin, name))
 }
 
 pub fn id_of(staff: TestClient, name: Str) -> Text {
   everyone = staff.send(Server.people.list())
   copy (everyone.first_where(it => it.email == "{name}@example.com") else panic("not listed")).id
+}
+
+pub fn disable(person: TestClient, name: Str) {
+  person.send(Server.people.set_disabled(id_of(person, name), true))
+}
+
+pub fn enable(person: TestClient, name: Str) {
+  person.send(Server.people.set_disabled(id_of(person, name), false))
+}
+
+pub fn give_role(person: TestClient, name: Str, role: Role) {
+  person.send(Server.people.set_role(id_of(person, name), role))
+}
+
+pub fn withdraw_invitation(person: TestClient, name: Str) {
+  person.send(Server.people.withdraw(id_of(person, name)))
 }
 
 test "an admin invites someone as staff, demotes them, and disables them"
@@ -28,7 +60,7 @@ test "an admin invites someone as staff, demotes them, and disables them"
     office.type("Their email", "ann@example.com")
     office.type("Their role", "photographer")
     office.click("Invite")
-    anonymous().send(Server.reset.set_password(mailed_code("ann", since), "a-password"))
+    expect accepts(mailed_code("ann", since))
 
     ann = signed_in("ann")
     expect ann.send(Server.people.list()).size == 2
@@ -54,9 +86,9 @@ test "staff can't give a role, or change their equals or an admin" with scenario
 
 test "an admin can disable another, even the first, but not themselves" with scenarios {
   play(() => {
-    ((ann, ann_id), first) = (invited("ann", :coordinator), signed_in("admin"))
-    ann.send(Server.people.set_disabled(id_of(ann, "admin"), true))
+    ((ann, _), first) = (invited("ann", :coordinator), signed_in("admin"))
+    disable(ann, "admin")
     expect first.send(Server.people.list()) fails e and e.kind is :signed_out
-    expect ann.send(Server.people.set_disabled(ann_id, true)) fails e and e.kind is :forbidden
+    expect disable(ann, "ann") fails e and e.kind is :forbidden
   })
 }

@@ -3,7 +3,7 @@ import server/scenarios { TestClient, anonymous, wait }
 import ./account { joined, signed_in }
 import ./dogs { book, reserving }
 import ./main { play }
-import ./people { invited }
+import ./people { give_role, invited }
 
 // A time in March 2027, in UTC. A scene starts just after 09:00 on Monday the 1st.
 pub fn march(day: Int, clock: Str) -> Moment {
@@ -56,14 +56,13 @@ test "a session can't start in the past, or years from now" with scenarios {
 
 test "only its photographer or a coordinator changes a session" with scenarios {
   play(() => {
-    (admin, (pat, pat_id)) = (signed_in("admin"), invited("pat", :photographer))
-    id = pat.send(Server.sessions.post(portraits()))
+    (admin, (pat, id)) = (signed_in("admin"), posted())
     for other in [joined("ann"), invited("quinn", :photographer).0] {
       expect change_to(other, id, portraits(slots: 9)) fails e and e.kind is :forbidden
     }
 
     change_to(pat, id, portraits(slots: 9))
-    admin.send(Server.people.set_role(pat_id, :handler))
+    give_role(admin, "pat", :handler)
     expect change_to(pat, id, portraits(slots: 7)) fails e and e.kind is :forbidden
     change_to(admin, id, portraits(slots: 7))
   })

@@ -2,9 +2,10 @@
 import server/scenarios { kill, start }
 import ../account { signed_in }
 import ../main { play }
-import ../people { id_of, invited }
+import ../people {
+  accepts, disable, enable, give_role, invited, send_invitation, withdraw_invitation,
+}
 import ../roles { Role }
-import ./invitations { accepts, invite, set_disabled, set_role }
 
 with scenarios
 
@@ -59,42 +60,42 @@ test "whatever happens to its sender, a link works exactly if they've kept the r
     // Every run begins with some invitations, and ends with both senders losing some right.
     sendings = first.map(((sender, guest, role)) => Step.send(sender, guest, role))
     for step in sendings + steps + [:disable(:cora), :give_role(:kit, :photographer)] {
-      model.take_step(step)
+      model.apply(step)
       for person in signed_in("admin").send(Server.people.list()) {
         sent = model.sent.get(person.name) else continue
         expect (person.is_invited, person.is_disabled) == (sent.is_waiting, sent.is_disabled)
       }
     }
 
-    for guest in Guest.all { model.take_step(:accept(guest)) }
+    for guest in Guest.all { model.apply(:accept(guest)) }
   })
 }
 
 // Takes the step in the app and in the model, or in neither if it doesn't apply.
-fn Model.take_step(edit self, step: Step) {
+fn Model.apply(edit self, step: Step) {
   admin = signed_in("admin")
   match step {
     :send(sender, guest, role) => @send(sender, guest, role)
     :give_role(sender, role) => {
-      set_role(admin, sender.name, role)
+      give_role(admin, sender.name, role)
       @senders[Int(sender)].role = role
       @disable_beyond(sender, Account { role })
     }
     :disable(sender) => {
-      set_disabled(admin, sender.name, true)
+      disable(admin, sender.name)
       @senders[Int(sender)].is_disabled = true
       @disable_beyond(sender, Account { is_disabled: true })
     }
     :enable(sender) => {
-      set_disabled(admin, sender.name, false)
+      enable(admin, sender.name)
       @senders[Int(sender)].is_disabled = false
     }
     :give_guest_role(guest, role) => if edit @sent.get(guest.name) is some(sent) {
-      set_role(admin, guest.name, role)
+      give_role(admin, guest.name, role)
       sent.role = role
     }
     :enable_guest(guest) => if edit @sent.get(guest.name) is some(sent) {
-      set_disabled(admin, guest.name, false)
+      enable(admin, guest.name)
       sent.is_disabled = false
     }
     :accept(guest) => if edit @sent.get(guest.name) is some(sent) {
@@ -103,7 +104,7 @@ fn Model.take_step(edit self, step: Step) {
       sent.has_working_link = false
     }
     :withdraw(guest) => if @sent.get(guest.name)?.is_waiting == true {
-      admin.send(Server.people.withdraw(id_of(admin, guest.name)))
+      withdraw_invitation(admin, guest.name)
       _ = @sent.swap_remove(guest.name)
     }
     :restart => {
@@ -122,7 +123,7 @@ fn Model.send(edit self, sender: Sender, guest: Guest, role: Role) {
     }
   }
 
-  code = invite(signed_in(sender.name), guest.name, role)
+  code = send_invitation(signed_in(sender.name), guest.name, role)
   @sent[guest.name] = Invitation { sender, role, code }
 }
 

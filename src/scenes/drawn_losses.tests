@@ -1,7 +1,7 @@
 // Whatever happens while mail is held up, nobody is left expecting to bring a dog that they lost.
 import server/scenarios { checkpoint, set_peer, wait }
 import ../account { joined }
-import ../dogs { reserving, seen_in_kennel }
+import ../dogs { hand, reserving, seen_in_kennel }
 import ../main { play }
 import ../news { mails_to }
 import ../order { Handler }

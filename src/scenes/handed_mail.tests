@@ -5,7 +5,7 @@ import ../account { signed_in }
 import ../dogs { booking_of, hand, remove_dog, rename_dog, reserving, seen_in_kennel }
 import ../main { play }
 import ../news { mails_to }
-import ../people { id_of }
+import ../people { disable }
 import ../session { Profile }
 import ../sessions { march }
 import ../stages { Move, make_move, wait_until }
@@ -61,7 +61,7 @@ test "the new handler and the old one each get one mail, and a restart sends no 
 test "whoever hands a dog over isn't mailed, and nor is anyone disabled" {
   play(() => {
     Cast { pat, id, .. } = booked()
-    pat.send(Server.people.set_disabled(id_of(pat, "bo"), true))
+    disable(pat, "bo")
     wait_until(march(1, "10:05"))
     since = checkpoint()
     hand(pat, id, "Moss", "pat")
@@ -110,7 +110,7 @@ test "a mail that was held up goes by what has become of the dog" {
       :take_out | :book_again => remove_dog(pat, id, "Moss")
       :new_kennel => _ = cy.send(Server.dogs.change(id, moss.dog_id, moved))
       :swap => rename_dog(cy, id, "Moss", "Ash")
-      :disable => pat.send(Server.people.set_disabled(id_of(pat, "cy"), true))
+      :disable => disable(pat, "cy")
     }
 
     if later is :book_again { _ = bo.send(reserving(bo, id, "MOSS", "b4")) }

@@ -7,7 +7,7 @@ import ../aside { call_at, take_step }
 import ../dogs { book, booking_of, hand, handing, remove_dog, rename_dog, seen_dog }
 import ../main { play }
 import ../news { mails_to }
-import ../people { id_of, invited }
+import ../people { disable, invited, withdraw_invitation }
 import ../session { Profile }
 import ../sessions { change_to, march, order_of, portraits, posted, sheet_of }
 import ../stages { Move, make_move, making, wait_until }
@@ -139,7 +139,7 @@ test "a dog is handed over only while its session is open" {
 test "a dog isn't handed to its own handler, to someone who is disabled, or to nobody" {
   play(() => {
     Cast { pat, id, .. } = booked()
-    pat.send(Server.people.set_disabled(id_of(pat, "di"), true))
+    disable(pat, "di")
     expect hand(pat, id, "Fig", "bo") fails e and e.message == "Fig is already bo's to bring."
     expect hand(pat, id, "Fig", "di") fails e and e.message.contains("disabled")
     for nobody in ["", "no-such-id"] {
@@ -165,7 +165,7 @@ test "a dog isn't handed to someone who would have no slot to fetch it" {
 test "after the start time, the photographer takes over a disabled handler's dog" {
   play(() => {
     Cast { pat, id, .. } = booked()
-    pat.send(Server.people.set_disabled(id_of(pat, "bo"), true))
+    disable(pat, "bo")
     wait_until(march(1, "10:05"))
     hand(pat, id, "Moss", "pat")
     expect order_of(pat, id) == "Rex Moss Pip Fig Ivy" and fetches_of(pat, id) == "Moss at 10:00"
@@ -180,7 +180,7 @@ test "someone who is only invited can be handed a dog, and isn't offered once th
     expect booking_of(pat, id, "Moss").handler == "Ed"
       and order_of(pat, id) == "Rex Moss Pip Fig Ivy"
     hand(pat, id, "Moss", "di")
-    pat.send(Server.people.withdraw(id_of(pat, "ed")))
+    withdraw_invitation(pat, "ed")
     expect not pat.send(Server.dogs.candidates(id, "")).any(person => person.label == "Ed")
   })
 }

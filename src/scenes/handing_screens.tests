@@ -6,7 +6,7 @@ import ../account { signed_in }
 import ../dogs { booking_of, hand, seen_dog }
 import ../main { play }
 import ../news { mails_to }
-import ../people { id_of, invited }
+import ../people { disable, invited }
 import ../stages { make_move }
 import ./booking { lines }
 import ./handing_over { Cast, booked }
@@ -68,7 +68,7 @@ test "the photographer's own hand-overs don't stop their next step, and each for
 test "the choice is everyone who isn't disabled but the dog's handler, and typing narrows it" {
   play(() => {
     Cast { pat, id, .. } = booked()
-    pat.send(Server.people.set_disabled(id_of(pat, "cy"), true))
+    disable(pat, "cy")
     camera = open_session(pat, id)
     camera.click("Hand over Moss")
     expect offered(camera) == ["ann", "Coordinator", "di", "pat"]

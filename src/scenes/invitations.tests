@@ -2,39 +2,14 @@
 import tasks
 import test_tabs { css }
 import server/scenarios { TestClient, anonymous, checkpoint, kill, set_peer, start, wait }
-import ../account { mailed_code, signed_in }
+import ../account { signed_in }
 import ../main { play }
 import ../news { mails_to }
-import ../people { id_of, invited }
+import ../people { accepts, disable, enable, give_role, id_of, invited, send_invitation }
 import ../reset
 import ../roles { Role }
 
 with scenarios, test_tabs
-
-// Returns the code in their link.
-pub fn invite(sender: TestClient, name: Str, role: Role = :handler) -> Text {
-  since = checkpoint()
-  sender.send(Server.people.invite(name, "{name.lower_ascii()}@example.com", role))
-  mailed_code(name, since)
-}
-
-// Uses a link, and returns whether that worked.
-pub fn accepts(code: Str) -> Bool {
-  anonymous().send(Server.reset.set_password(code, "a-password")) catch e {
-    expect e.code == "bad-link"
-    return false
-  }
-
-  true
-}
-
-pub fn set_disabled(staff: TestClient, name: Str, is_disabled: Bool) {
-  staff.send(Server.people.set_disabled(id_of(staff, name), is_disabled))
-}
-
-pub fn set_role(staff: TestClient, name: Str, role: Role) {
-  staff.send(Server.people.set_role(id_of(staff, name), role))
-}
 
 fn disabled_names(staff: TestClient) -> Text {
   staff.send(Server.people.list())
@@ -51,8 +26,12 @@ fn cora_and_kit() -> (TestClient, TestClient) {
 test "disabling someone disables their waiting invitations, and enabling them restores none" {
   play(() => {
     ((cora, kit), (pat, _)) = (cora_and_kit(), invited("pat", :photographer))
-    (zed, hal, eve) = (invite(cora, "zed", :coordinator), invite(cora, "hal"), invite(pat, "eve"))
-    expect accepts(invite(cora, "dot"))
+    (zed, hal, eve) = (
+      send_invitation(cora, "zed", :coordinator),
+      send_invitation(cora, "hal"),
+      send_invitation(pat, "eve"),
+    )
+    expect accepts(send_invitation(cora, "dot"))
     kill()
     start([])
 
@@ -66,22 +45,22 @@ test "disabling someone disables their waiting invitations, and enabling them re
     ]
     expect not accepts(zed) and not accepts(hal)
 
-    set_disabled(kit, "cora", false)
+    enable(kit, "cora")
     expect disabled_names(kit) == "hal zed" and not accepts(zed) and not accepts(hal)
     expect signed_in("dot").send(Server.account.my_name()) == "dot" and accepts(eve)
-    set_disabled(kit, "hal", false)
-    expect accepts(invite(kit, "hal"))
+    enable(kit, "hal")
+    expect accepts(send_invitation(kit, "hal"))
   })
 }
 
 test "a new role disables just the invitations that it couldn't have sent, of those sent last" {
   play(() => {
     (cora, kit) = cora_and_kit()
-    (zed, hal) = (invite(cora, "zed", :coordinator), invite(cora, "hal"))
-    _ = invite(cora, "ida", :photographer)
-    ida = invite(kit, "ida", :photographer)
+    (zed, hal) = (send_invitation(cora, "zed", :coordinator), send_invitation(cora, "hal"))
+    _ = send_invitation(cora, "ida", :photographer)
+    ida = send_invitation(kit, "ida", :photographer)
     role = each(Role.photographer, Role.handler)
-    set_role(kit, "cora", role)
+    give_role(kit, "cora", role)
     expect not accepts(zed) and accepts(ida)
     expect accepts(hal) == (role is :photographer)
   })
@@ -90,9 +69,9 @@ test "a new role disables just the invitations that it couldn't have sent, of th
 test "an invitation goes by the role that it would now give, and not the one it was sent with" {
   play(() => {
     (cora, kit) = cora_and_kit()
-    zed = invite(cora, "zed")
-    set_role(cora, "zed", :coordinator)
-    set_role(kit, "cora", :photographer)
+    zed = send_invitation(cora, "zed")
+    give_role(cora, "zed", :coordinator)
+    give_role(kit, "cora", :photographer)
     expect not accepts(zed)
   })
 }
@@ -103,7 +82,7 @@ test "a disabled invitation isn't mailed late, or replaced by asking for a new l
     set_peer("smtp", :down)
     since = checkpoint()
     cora.send(Server.people.invite("zed", "zed@example.com", :coordinator))
-    set_disabled(kit, "cora", true)
+    disable(kit, "cora")
     set_peer("smtp", :ok)
     wait(30m)
     anonymous().send(Server.reset.send_link("zed@example.com"))
@@ -114,12 +93,12 @@ test "a disabled invitation isn't mailed late, or replaced by asking for a new l
 test "a photographer can't restore a coordinator's invitation, but disabling its sender ends it" {
   play(() => {
     ((cora, kit), (pat, _)) = (cora_and_kit(), invited("pat", :photographer))
-    _ = invite(cora, "zed", :coordinator)
-    set_role(kit, "cora", :handler)
+    _ = send_invitation(cora, "zed", :coordinator)
+    give_role(kit, "cora", :handler)
     expect disabled_names(kit) == "zed"
-    expect set_disabled(pat, "zed", false) fails e and e.kind is :forbidden
-    set_disabled(kit, "zed", false)
-    set_disabled(pat, "cora", true)
+    expect enable(pat, "zed") fails e and e.kind is :forbidden
+    enable(kit, "zed")
+    disable(pat, "cora")
     expect disabled_names(kit) == "cora zed"
   })
 }
@@ -127,10 +106,10 @@ test "a photographer can't restore a coordinator's invitation, but disabling its
 test "a restored invitation outlasts a new role that could have sent it" {
   play(() => {
     (cora, kit) = cora_and_kit()
-    _ = invite(cora, "hal")
-    set_disabled(kit, "cora", true)
-    set_disabled(kit, "hal", false)
-    set_role(kit, "cora", :photographer)
+    _ = send_invitation(cora, "hal")
+    disable(kit, "cora")
+    enable(kit, "hal")
+    give_role(kit, "cora", :photographer)
     expect disabled_names(kit) == "cora"
   })
 }

@@ -26,7 +26,7 @@ test "a handler's latest mail has the screen's fetch time while it's locked, and
     make_move(pat, id, :lock)
     for step in steps {
       wait(1m)
-      take_step(pat, ann, id, step) catch e { expect e.kind is :invalid | :forbidden }
+      act_out(pat, ann, id, step) catch e { expect e.kind is :invalid | :forbidden }
     }
 
     set_peer("smtp", :ok, optional: true)
@@ -42,7 +42,7 @@ test "a handler's latest mail has the screen's fetch time while it's locked, and
   })
 }
 
-fn take_step(pat: TestClient, ann: TestClient, id: Str, step: Step) {
+fn act_out(pat: TestClient, ann: TestClient, id: Str, step: Step) {
   details = sheet_of(pat, id).details
   match step {
     :unlock => make_move(pat, id, :unlock)

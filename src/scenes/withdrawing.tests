@@ -6,18 +6,15 @@ import ../account { signed_in }
 import ../aside { call_at, take_step }
 import ../dogs { book, booking_of, hand, handing, remove_dog }
 import ../main { play }
-import ../people { id_of }
+import ../people { accepts, disable, id_of, send_invitation, withdraw_invitation }
 import ../session { Details }
 import ../sessions { change_to, march, order_of, portraits }
 import ../stages { make_move, wait_until }
 import ./handing_over { Cast, booked, fetches_of }
-import ./invitations { accepts, invite, set_disabled }
 
 with scenarios, test_tabs
 
 const refusal = "Gus is down to bring Rex to “Portraits”. Hand that dog over or take it out first."
-
-fn withdraw(staff: TestClient, name: Str) { staff.send(Server.people.withdraw(id_of(staff, name))) }
 
 test "a mistyped invitation is withdrawn only once its dog is handed on, so one person has both" {
   play(() => {
@@ -29,9 +26,9 @@ test "a mistyped invitation is withdrawn only once its dog is handed on, so one 
     office.click("Withdraw the invitation")
     expect office.has_text(css("body"), refusal) and office.is_visible("gsu@example.com")
 
-    code = invite(pat, "Gus")
+    code = send_invitation(pat, "Gus")
     hand(pat, id, "Rex", "gus")
-    withdraw(pat, "gsu")
+    withdraw_invitation(pat, "gsu")
     hand(pat, id, "Pip", "gus")
     expect order_of(pat, id) == "Rex - Pip" and accepts(code)
     expect fetches_of(signed_in("gus"), id) == "Rex at 09:50, Pip at 10:10"
@@ -41,11 +38,11 @@ test "a mistyped invitation is withdrawn only once its dog is handed on, so one 
 test "withdrawing is refused until the session is finished or canceled, but disabling isn't" {
   play(() => {
     (Cast { pat, id, .. }, kit) = (booked("Rex Pip"), signed_in("admin"))
-    code = invite(pat, "Gus")
+    code = send_invitation(pat, "Gus")
     hand(pat, id, "Rex", "gus")
     make_move(pat, id, :lock)
     expect_refused([copy pat, copy kit])
-    set_disabled(pat, "gus", true)
+    disable(pat, "gus")
     expect not accepts(code)
     if each(true, false) {
       call_at(pat, id, "10:00")
@@ -57,7 +54,7 @@ test "withdrawing is refused until the session is finished or canceled, but disa
       make_move(pat, id, :cancel)
     }
 
-    withdraw(pat, "gus")
+    withdraw_invitation(pat, "gus")
     expect booking_of(pat, id, "Rex").handler == "Gus"
     expect not pat.send(Server.people.list()).any(person => person.name == "Gus")
   })
@@ -65,14 +62,14 @@ test "withdrawing is refused until the session is finished or canceled, but disa
 
 fn expect_refused(staff: [TestClient]) {
   for person in staff {
-    expect withdraw(person, "gus") fails e and e.message == refusal
+    expect withdraw_invitation(person, "gus") fails e and e.message == refusal
   }
 }
 
 test "a session that's never shot stops a withdrawal until it's over, and so does a later one" {
   play(() => {
     Cast { pat, ann, id, .. } = booked("Rex")
-    _ = invite(pat, "Gus")
+    _ = send_invitation(pat, "Gus")
     hand(pat, id, "Rex", "gus")
     wait_until(march(1, "13:59"))
     expect_refused([copy pat])
@@ -81,9 +78,9 @@ test "a session that's never shot stops a withdrawal until it's over, and so doe
     book(ann, later, "Pip")
     hand(pat, later, "Pip", "gus")
     wait_until(march(1, "14:01"))
-    expect withdraw(pat, "gus") fails e and e.message.contains("Pip to “Puppies”")
+    expect withdraw_invitation(pat, "gus") fails e and e.message.contains("Pip to “Puppies”")
     remove_dog(pat, later, "Pip")
-    withdraw(pat, "gus")
+    withdraw_invitation(pat, "gus")
 
     // README.md gives this as a limit: the dog has to be handed over if its session is revived.
     change_to(pat, id, portraits(starts: march(7, "10:00")))
@@ -95,7 +92,7 @@ test "a session that's never shot stops a withdrawal until it's over, and so doe
 test "when a hand-over races the withdrawal of its new handler, only one of them happens" {
   play(() => {
     (Cast { pat, id, .. }, kit) = (booked("Rex"), signed_in("admin"))
-    _ = invite(pat, "Gus")
+    _ = send_invitation(pat, "Gus")
     people = [copy pat, copy kit]
     requests = [handing(pat, id, "Rex", "gus"), Server.people.withdraw(id_of(kit, "gus"))]
     simulate(only: [], () => {
