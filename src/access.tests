@@ -4,9 +4,9 @@ import server/two_worlds
 import ./account { joined, signed_in }
 import ./aside { take_step }
 import ./dogs { book, remove_dog, rename_dog, seen_dog }
-import ./main { play }
+import ./main { march, play }
 import ./people { invited }
-import ./sessions { change_to, march, portraits }
+import ./sessions { change_to, portraits }
 import ./stages { Move, make_move }
 
 // This fails if a user can see or change what's another's, or use what's only for staff. It finds

@@ -3,11 +3,11 @@ import tasks
 import server/scenarios { TestClient, checkpoint, kill, start, wait }
 import ./account { joined, signed_in }
 import ./dogs { book, booking_of }
-import ./main { play }
+import ./main { march, play, wait_until }
 import ./news { mails_to }
 import ./people { invited }
-import ./sessions { march, order_of, portraits, posted, sheet_of }
-import ./stages { make_move, making, wait_until }
+import ./sessions { order_of, portraits, posted, sheet_of }
+import ./stages { call_at, make_move, making }
 
 with scenarios
 
@@ -41,11 +41,6 @@ pub fn without_bo(bookings: Str = "Rex Pip Moss Fig Ivy", slots: Int = 6) -> Sho
   wait_until(march(1, "10:02"))
   take_step(shoot.pat, shoot.id, :set_aside_all, "Moss")
   shoot
-}
-
-pub fn call_at(pat: TestClient, id: Str, clock: Str) {
-  wait_until(march(1, clock))
-  make_move(pat, id, :next)
 }
 
 fn stepping(person: TestClient, id: Str, step: Step, name: Str) -> ExportCall<()> {

@@ -4,9 +4,9 @@ import server/backend
 import server/saved_state
 import server/scenarios { TestClient, anonymous, kill, start, wait }
 import ./account { joined, signed_in }
-import ./main { play }
+import ./main { march, play }
 import ./people { disable, id_of, invited }
-import ./sessions { march, order_of, portraits, posted, sheet_of }
+import ./sessions { order_of, portraits, posted, sheet_of }
 import ./sheet { Booking }
 
 pub fn reserving(handler: TestClient, id: Str, name: Str, kennel: Str = "") -> ExportCall<Text> {

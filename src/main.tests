@@ -1,7 +1,9 @@
 // Scenes run the real main on a simulated network, disk and clock.
+import time
 import server/members
 import server/rules
 import server/scenarios
+import server/scenarios { checkpoint, wait }
 import ./account { joined, signed_in }  // `joined` is so that stet eval has it
 import ./sessions
 
@@ -19,6 +21,13 @@ fn play_with(server: concurrent fn() -> u8, scene: fn()) {
 
   scenarios.run(server, settings: settings, scene)
 }
+
+// A time in March 2027, in UTC. A scene starts just after 09:00 on Monday the 1st.
+pub fn march(day: Int, clock: Str) -> Moment {
+  time.parse("2027-03-{day.zero_pad(2)}T{clock}:00Z") else panic("not a time")
+}
+
+pub fn wait_until(at: Moment) { wait(Duration.from_ms(at.ms() - checkpoint().at)) }
 
 fn add_uninvited_account() {
   with saved_state.Store = database.open(state.store_options) {

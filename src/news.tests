@@ -1,10 +1,10 @@
 import server/scenarios { Checkpoint, checkpoint, kill, set_peer, start, wait }
 import ./account { joined }
 import ./dogs { book, remove_dog, reserving }
-import ./main { play }
+import ./main { march, play }
 import ./people { disable }
 import ./session { Call, Details, Stage }
-import ./sessions { change_to, march, portraits, posted }
+import ./sessions { change_to, portraits, posted }
 import ./stages { Move, make_move }
 
 with scenarios
@@ -13,6 +13,15 @@ pub fn mails_to(name: Str, since: Checkpoint) -> List<Text> {
   wait(1m)
   since.outgoing_calls("MAIL {name}@example.com").map(call => Text(call.body.replace("\r", "")))
 }
+
+// Takes the mail relay down. Unless `is_optional`, the scene fails if no mail is tried meanwhile.
+pub fn hold_up_mail(is_optional: Bool = false) -> Checkpoint {
+  set_peer("smtp", :down, optional: is_optional)
+  checkpoint()
+}
+
+// Brings the relay back. Unless `is_optional`, the scene fails if nothing then calls it.
+pub fn let_mail_go(is_optional: Bool = false) { set_peer("smtp", :ok, optional: is_optional) }
 
 test "locking mails each handler their own fetch times, in the shelter's time zone" {
   play(() => {
@@ -90,13 +99,12 @@ test "fetch times that were held up by the relay are sent later, unless the orde
   play(() => {
     (pat, id) = posted()
     book(joined("ann"), id, "Rex")
-    since = checkpoint()
-    set_peer("smtp", :down)
+    since = hold_up_mail()
     make_move(pat, id, :lock)
     wait(1m)
     is_unlocked = each(false, true)
     if is_unlocked { make_move(pat, id, :unlock) }
-    set_peer("smtp", :ok)
+    let_mail_go()
     wait(30m)
     mails = mails_to("ann", since)
     expect mails.map(it => (it.contains("09:50  Fetch Rex"), it.contains("no longer hold")))
@@ -109,13 +117,12 @@ test "a mail that was held up doesn't call in a handler whose only dog has been 
     ((pat, id), ann) = (posted(), joined("ann"))
     book(ann, id, "Rex")
     book(joined("bo"), id, "Moss")
-    since = checkpoint()
-    set_peer("smtp", :down)
+    since = hold_up_mail()
     change_to(pat, id, portraits(starts: march(7, "11:00")))
     for move in [Move.lock, :unlock] { make_move(pat, id, move) }
     remove_dog(pat, id, "Rex")
     make_move(pat, id, :lock)
-    set_peer("smtp", :ok)
+    let_mail_go()
     wait(30m)
     expect mails_to("ann", since).map(it => it.lines()[0])
       == ["Rex has been taken out of Portraits, on Sunday 7 March, 11:00 UTC."]
@@ -126,12 +133,11 @@ test "a mail that was held up doesn't call anyone to a session that's over" {
   play(() => {
     (pat, id) = posted()
     book(joined("ann"), id, "Rex")
-    since = checkpoint()
-    set_peer("smtp", :down)
+    since = hold_up_mail()
     change_to(pat, id, portraits(starts: march(1, "10:00")))
     make_move(pat, id, :lock)
     wait(5h)
-    set_peer("smtp", :ok)
+    let_mail_go()
     wait(30m)
     expect mails_to("ann", since).is_empty()
   })
@@ -141,12 +147,11 @@ test "fetch times that were held up still come if the shoot is started and then 
   play(() => {
     (pat, id) = posted(portraits(starts: march(1, "10:00")))
     book(joined("ann"), id, "Rex")
-    since = checkpoint()
-    set_peer("smtp", :down)
+    since = hold_up_mail()
     make_move(pat, id, :lock)
     calls_made = each(1, 2)  // The second finishes the shoot.
     for _ in 0..calls_made { make_move(pat, id, :next) }
-    set_peer("smtp", :ok)
+    let_mail_go()
     wait(15m)
     expect mails_to("ann", since).is_empty()
     for _ in 0..calls_made { make_move(pat, id, :back) }
@@ -206,10 +211,9 @@ test "news of an unlocking that was held up is dropped once the order is locked 
     book(joined("bo"), id, "Moss")
     make_move(pat, id, :lock)
     wait(1m)
-    since = checkpoint()
-    set_peer("smtp", :down)
+    since = hold_up_mail()
     for move in [Move.unlock, :lock] { make_move(pat, id, move) }
-    set_peer("smtp", :ok)
+    let_mail_go()
     wait(30m)
     expect mails_to("bo", since).map(it => it.contains("10:00  Fetch Moss")) == [true]
   })

@@ -1,14 +1,8 @@
-import time
 import server/scenarios { TestClient, anonymous, wait }
 import ./account { joined, signed_in }
 import ./dogs { book, reserving }
-import ./main { play }
+import ./main { march, play }
 import ./people { give_role, invited }
-
-// A time in March 2027, in UTC. A scene starts just after 09:00 on Monday the 1st.
-pub fn march(day: Int, clock: Str) -> Moment {
-  time.parse("2027-03-{day.zero_pad(2)}T{clock}:00Z") else panic("not a time")
-}
 
 // Ten-minute slots, from ten o'clock on Saturday unless a test says otherwise.
 pub fn portraits(slots: Int = 6, starts: Moment = march(6, "10:00")) -> Details {
@@ -27,6 +21,14 @@ pub fn sheet_of(person: TestClient, id: Str) -> Sheet { person.send(Server.sessi
 // The dogs' names in running order, with a dash for an empty slot.
 pub fn order_of(person: TestClient, id: Str) -> Text {
   sheet_of(person, id).rows.map(row => Text(row.booking?.profile.name else "-")).join(" ")
+}
+
+// A handler's own dogs, each with its fetch time.
+pub fn fetches_of(handler: TestClient, id: Str) -> Text {
+  sheet_of(handler, id).rows
+    .filter(row => row.booking?.is_mine == true)
+    .map(row => "{row.booking?.profile.name else "-"} at {"{row.fetch_at}"[11..16]}")
+    .join(", ")
 }
 
 pub fn change_to(person: TestClient, id: Str, details: Details) {

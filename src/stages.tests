@@ -1,13 +1,13 @@
 import calls { ExportCall }
 import tasks
-import server/scenarios { TestClient, checkpoint, kill, start, wait }
+import server/scenarios { TestClient, kill, start, wait }
 import ./account { joined, signed_in }
 import ./dogs { book, remove_dog, rename_dog, reserving }
-import ./main { play }
-import ./people { invited }
-import ./sessions { change_to, march, order_of, portraits, posted, sheet_of }
-import ./sheet { Sheet }
+import ./main { march, play, wait_until }
 import ./order
+import ./people { invited }
+import ./sessions { change_to, order_of, portraits, posted, sheet_of }
+import ./sheet { Sheet }
 
 with scenarios
 
@@ -27,7 +27,11 @@ pub fn hurry(person: TestClient, id: Str) {
   person.send(making(person, id, :next, is_confirmed: true))
 }
 
-pub fn wait_until(at: Moment) { wait(Duration.from_ms(at.ms() - checkpoint().at)) }
+// Calls the next slot at that time today.
+pub fn call_at(pat: TestClient, id: Str, clock: Str) {
+  wait_until(march(1, clock))
+  make_move(pat, id, :next)
+}
 
 test "nobody alters a locked session, even after a restart, until it's unlocked" {
   play(() => {

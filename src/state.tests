@@ -1,8 +1,9 @@
 // These tests break each rule in `State.rules` on purpose. The mutations never do, so nothing else
 // would notice if a rule were weakened or removed.
-import ./session { Call, Dog, Profile, Stage }
-import ./sessions { march, portraits }
+import ./main { march }
 import ./order
+import ./session { Call, Dog, Profile, Stage }
+import ./sessions { portraits }
 
 // Pat and Quinn are photographers, Cal is a coordinator, and the rest are handlers.
 table role_of(user_id: Str) -> Role {

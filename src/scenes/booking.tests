@@ -1,30 +1,17 @@
-import test_tabs { BrowserTab, css }
+import test_tabs { css }
 import server/scenarios { wait }
 import ../account { joined }
 import ../dogs { book }
 import ../main { play }
 import ../sessions { order_of, portraits, posted }
+import ./screens { lines, open_session, reserve }
 
 with scenarios, test_tabs
-
-// Each line of the running order, as its time and then its dog.
-pub fn lines(tab: BrowserTab) -> List<Text> {
-  (times, names) = (tab.texts(css(".order .when")), tab.texts(css(".order h3, .order .gap .what")))
-  var found = List<Text>()
-  for at, time in times { found.push("{time} {names[at]}") }
-  found
-}
-
-pub fn reserve(tab: BrowserTab, name: Str, kennel: Str = "") {
-  tab.type("Dog's name", name)
-  tab.type("Kennel", kennel)
-  tab.click("Reserve a place")
-}
 
 test "a handler sees the order and their fetch times change as others book" {
   play(() => {
     (_, id) = posted(portraits(slots: 6))
-    tab = joined("ann").open_tab("/sessions/{id}")
+    tab = open_session(joined("ann"), id)
     expect tab.is_visible("No dogs are booked.") and tab.is_visible("10:00 AM – 11:00 AM")
     reserve(tab, "Rex", "B4")
     reserve(tab, "Pip")
@@ -53,7 +40,7 @@ test "a handler edits and takes out their own dog, and has no buttons for anothe
     ((_, id), ann) = (posted(portraits(slots: 2)), joined("ann"))
     book(ann, id, "Rex")
     book(joined("bo"), id, "Moss")
-    tab = ann.open_tab("/sessions/{id}")
+    tab = open_session(ann, id)
     expect tab.is_visible("This session is full.")
     expect not tab.is_visible("Edit Moss") and not tab.is_visible("Take out Moss")
 
@@ -75,7 +62,7 @@ test "a handler edits and takes out their own dog, and has no buttons for anothe
 test "of two handlers who both see the last place, the slower is told that it has gone" {
   play(() => {
     (pat, id) = posted(portraits(slots: 1))
-    (ann, bo) = (joined("ann").open_tab("/sessions/{id}"), joined("bo").open_tab("/sessions/{id}"))
+    (ann, bo) = (open_session(joined("ann"), id), open_session(joined("bo"), id))
     bo.set_network(:late_request(2s))
     reserve(bo, "Moss")
     reserve(ann, "Rex")
@@ -88,7 +75,7 @@ test "of two handlers who both see the last place, the slower is told that it ha
 test "a dog is booked once, whatever the network does" {
   play(() => {
     (pat, id) = posted()
-    tab = joined("ann").open_tab("/sessions/{id}")
+    tab = open_session(joined("ann"), id)
     tab.set_network(each(:lost_request(1), :lost_reply(1), :repeat(5s)))
     reserve(tab, "Rex")
     wait(45s)
@@ -101,7 +88,7 @@ test "a session whose order reaches its end isn't full while it has an empty slo
     ((_, id), ann) = (posted(portraits(slots: 3)), joined("ann"))
     book(ann, id, "Rex Pip")
     expect ann.open_tab("/").texts(css(".badge")) == ["Open"]
-    expect ann.open_tab("/sessions/{id}").has_text(css(".reserve"), "are for other handlers")
-    expect joined("bo").open_tab("/sessions/{id}").is_visible("You can bring up to 1 more dog.")
+    expect open_session(ann, id).has_text(css(".reserve"), "are for other handlers")
+    expect open_session(joined("bo"), id).is_visible("You can bring up to 1 more dog.")
   })
 }

@@ -2,10 +2,10 @@ import test_tabs { css }
 import server/scenarios { TestClient, wait }
 import ../account { joined }
 import ../dogs { book }
-import ../main { play }
+import ../main { march, play }
 import ../people { invited }
 import ../session { Details }
-import ../sessions { march, portraits, posted }
+import ../sessions { portraits, posted }
 import ../stages { make_move }
 
 with scenarios, test_tabs

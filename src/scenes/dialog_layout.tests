@@ -5,6 +5,7 @@ import ../dogs { book, hand, reserving }
 import ../main { play }
 import ../people
 import ./handing_over { Cast, booked }
+import ./screens { open_session }
 
 with scenarios, test_tabs
 
@@ -32,7 +33,7 @@ test "on a phone, namesakes' addresses are shown whole, and a refusal leaves the
       pat.send(Server.people.invite("Alexandra Montgomery", address, :handler))
     }
 
-    phone = pat.open_tab("/sessions/{id}")
+    phone = open_session(pat, id)
     phone.resize(390, 800)
     phone.click("Hand over Moss")
     expect phone.texts(css("[role=option]"))[..3] == [
@@ -70,7 +71,7 @@ test "every dialog about a dog fits any screen, with the longest words and after
     }
 
     _ = pat.send(reserving(pat, id, dog, "K".repeat(20)))
-    tab = pat.open_tab("/sessions/{id}")
+    tab = open_session(pat, id)
     tab.resize(width, 800)
     for button in ["Edit {dog}", "Take out {dog}", "Hand over Rex"] {
       tab.click(button)

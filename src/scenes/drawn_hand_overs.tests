@@ -1,9 +1,9 @@
 // Drawn hand-overs, compared with a plain model of the bookings and of what each mail says.
-import server/scenarios { TestClient, checkpoint, set_peer, wait }
+import server/scenarios { TestClient, wait }
 import ../account { joined }
 import ../dogs { book, hand, remove_dog }
 import ../main { play }
-import ../news { mails_to }
+import ../news { hold_up_mail, let_mail_go, mails_to }
 import ../order { Handler, dogs_of, searched_order }
 import ../session { Dog }
 import ../sessions { portraits, posted, sheet_of }
@@ -35,8 +35,7 @@ test "however dogs are handed over, the order is the model's, and held-up mail g
     (pat, id) = posted(portraits(slots: slot_count))
     people = Handler.all.map(handler => joined(handler.name))
     for at, dog in booked { book(people[Int(handlers[at])], id, dog.id) }
-    since = checkpoint()
-    set_peer("smtp", :down, optional: true)
+    since = hold_up_mail(is_optional: true)
     for step in steps {
       if booked.is_empty() { break }
       match step {
@@ -50,7 +49,7 @@ test "however dogs are handed over, the order is the model's, and held-up mail g
         == searched_order(booked).map(slot => slot.map(dog => (dog.profile, dog.handler_id)))
     }
 
-    set_peer("smtp", :ok, optional: true)
+    let_mail_go(is_optional: true)
     wait(15m)
     for name in names {
       still_true = queued.filter(

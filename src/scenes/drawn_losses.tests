@@ -1,9 +1,9 @@
 // Whatever happens while mail is held up, nobody is left expecting to bring a dog that they lost.
-import server/scenarios { checkpoint, set_peer, wait }
+import server/scenarios { wait }
 import ../account { joined }
 import ../dogs { hand, reserving, seen_in_kennel }
 import ../main { play }
-import ../news { mails_to }
+import ../news { hold_up_mail, let_mail_go, mails_to }
 import ../order { Handler }
 import ../people { id_of }
 import ../sessions { portraits, posted }
@@ -32,8 +32,7 @@ test "each handler hears of just the dogs that they've lost, canceled or not" (
       brings[kennels[at]] = handler
     }
 
-    since = checkpoint()
-    set_peer("smtp", :down, optional: true)
+    since = hold_up_mail(is_optional: true)
     for step in steps {
       match step {
         :hand(pick, to) if brings.get(kennels[pick]) is some(from) and from != to => {
@@ -52,7 +51,7 @@ test "each handler hears of just the dogs that they've lost, canceled or not" (
 
     is_canceled = each(true, false)
     if is_canceled { make_move(pat, id, :cancel) }
-    set_peer("smtp", :ok, optional: true)
+    let_mail_go(is_optional: true)
     wait(15m)
     for handler in Handler.all {
       mails = mails_to(handler.name, since)

@@ -3,10 +3,10 @@ import server/scenarios { TestClient, checkpoint, move_clock }
 import ../account { joined }
 import ../aside { take_step }
 import ../dogs { book }
-import ../main { play }
+import ../main { march, play }
 import ../order { Handler, Slot, dogs_of, searched_order }
 import ../session { Dog }
-import ../sessions { march, order_of, portraits, posted, sheet_of }
+import ../sessions { order_of, portraits, posted, sheet_of }
 import ../stages { hurry, make_move }
 
 with scenarios

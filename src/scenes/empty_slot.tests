@@ -3,11 +3,10 @@ import test_tabs { css }
 import server/scenarios { TestClient, wait }
 import ../account { joined, signed_in }
 import ../dogs { book }
-import ../main { play }
-import ../sessions { march, portraits, posted, sheet_of }
-import ../stages { Move, hurry, make_move, wait_until }
-import ./booking { lines }
-import ./shooting { cue }
+import ../main { march, play, wait_until }
+import ../sessions { portraits, posted, sheet_of }
+import ../stages { Move, call_at, hurry, make_move }
+import ./screens { cue, lines, open_session }
 
 with scenarios, test_tabs
 
@@ -23,7 +22,7 @@ test "two quick presses don't give a handler two dogs in a row" {
   play(() => {
     (pat, ann, id) = rex_and_pip()
     make_move(pat, id, :next)
-    (camera, phone) = (pat.open_tab("/sessions/{id}"), ann.open_tab("/"))
+    (camera, phone) = (open_session(pat, id), ann.open_tab("/"))
     camera.click("Start the empty slot")
     wait(1s)
     camera.click("Next dog, please")
@@ -35,10 +34,7 @@ test "two quick presses don't give a handler two dogs in a row" {
 // Pat starts at 10:00, and calls the empty slot at 10:10.
 fn in_empty_slot() -> (TestClient, TestClient, Text) {
   (pat, ann, id) = rex_and_pip()
-  for clock in ["10:00", "10:10"] {
-    wait_until(march(1, clock))
-    make_move(pat, id, :next)
-  }
+  for clock in ["10:00", "10:10"] { call_at(pat, id, clock) }
 
   (pat, ann, id)
 }
@@ -47,7 +43,7 @@ test "cutting an empty slot short asks first, naming the handler, the dog and th
   play(() => {
     (pat, ann, id) = in_empty_slot()
     wait_until(march(1, "10:13"))
-    (camera, phone) = (pat.open_tab("/sessions/{id}"), ann.open_tab("/"))
+    (camera, phone) = (open_session(pat, id), ann.open_tab("/"))
     shown = sheet_of(pat, id)
     camera.click("Next dog, please")
     expect camera.has_text(css("dialog"), "ann still has 7 minutes to fetch Pip.")
@@ -90,7 +86,7 @@ test "going back to an empty slot protects what's left of it again" {
 test "a confirmation doesn't count for a slot that someone else has called meanwhile" {
   play(() => {
     (pat, _, id) = in_empty_slot()
-    camera = pat.open_tab("/sessions/{id}")
+    camera = open_session(pat, id)
     camera.click("Next dog, please")
     hurry(signed_in("admin"), id)
     wait(3s)
@@ -108,7 +104,7 @@ test "ending a dog's slot early asks nothing" {
     wait_until(march(1, "10:00"))
     for move in [Move.lock, :next] { make_move(pat, id, move) }
     wait(3m)
-    camera = pat.open_tab("/sessions/{id}")
+    camera = open_session(pat, id)
     camera.click("Next dog, please")
     expect lines(camera) == ["Done Rex", "Now Moss"] and not camera.is_visible("Call now")
   })

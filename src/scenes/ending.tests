@@ -4,14 +4,13 @@ import test_tabs { css }
 import server/scenarios { TestClient, checkpoint, move_clock, wait }
 import ../account { joined }
 import ../dogs { book }
-import ../main { play }
+import ../main { march, play, wait_until }
 import ../people { invited }
 import ../session { Details }
-import ../sessions { march, portraits, posted, sheet_of }
+import ../sessions { portraits, posted, sheet_of }
 import ../sheet { Turn }
-import ../stages { Move, make_move, making, wait_until }
-import ./booking { lines }
-import ./shooting { cue }
+import ../stages { Move, call_at, make_move, making }
+import ./screens { cue, lines, open_session }
 
 with scenarios, test_tabs
 
@@ -37,19 +36,16 @@ fn started() -> Day {
   book(joined("cy"), noon, "Ivy")
   make_move(quin, noon, :lock)
   make_move(pat, id, :lock)
-  wait_until(march(1, "10:00"))
-  make_move(pat, id, :next)
+  call_at(pat, id, "10:00")
   Day { pat, quin, ann, bo, id, noon }
 }
 
 test "whoever is in charge ends a shoot in one step, and can go back to where it was" {
   play(() => {
     Day { pat, ann, bo, id, .. } = started()
-    wait_until(march(1, "10:12"))
-    make_move(pat, id, :next)
+    call_at(pat, id, "10:12")
     wait_until(march(1, "10:14"))
-    address = "/sessions/{id}"
-    (camera, anns, bos) = (pat.open_tab(address), ann.open_tab(address), bo.open_tab(address))
+    (camera, anns, bos) = (open_session(pat, id), open_session(ann, id), open_session(bo, id))
     shown = sheet_of(pat, id)
     camera.click("End the shoot now")
     camera.click("Keep going")
@@ -73,7 +69,7 @@ test "a photographer who is held up by a forgotten shoot is led to it, ends it, 
   play(() => {
     Day { quin, bo, noon, .. } = started()
     wait_until(march(1, "11:55"))
-    (camera, phone) = (quin.open_tab("/sessions/{noon}"), bo.open_tab("/"))
+    (camera, phone) = (open_session(quin, noon), bo.open_tab("/"))
     expect cue(phone).starts_with("Fetch Moss now") and camera.is_disabled("Start the shoot")
     expect camera.texts(css(".panel hgroup p"))
       == ["“Portraits” is still under way, but its last dog's slot is over, so you can end it."]
@@ -128,7 +124,7 @@ test "a shoot isn't ended if a slot is called while the question is up" {
   play(() => {
     Day { pat, quin, id, .. } = started()
     wait_until(march(1, "11:00"))
-    (camera, quins) = (pat.open_tab("/sessions/{id}"), quin.open_tab("/sessions/{id}"))
+    (camera, quins) = (open_session(pat, id), open_session(quin, id))
     for tab in [copy camera, copy quins] { tab.click("End the shoot now") }
     make_move(pat, id, :next)
     wait(3s)

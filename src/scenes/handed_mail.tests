@@ -1,14 +1,13 @@
 // What handlers are mailed when a dog is handed over.
 import calls { Edit }
-import server/scenarios { Checkpoint, checkpoint, kill, set_peer, start, wait }
+import server/scenarios { Checkpoint, checkpoint, kill, start, wait }
 import ../account { signed_in }
 import ../dogs { booking_of, hand, remove_dog, rename_dog, reserving, seen_in_kennel }
-import ../main { play }
-import ../news { mails_to }
+import ../main { march, play, wait_until }
+import ../news { hold_up_mail, let_mail_go, mails_to }
 import ../people { disable }
 import ../session { Profile }
-import ../sessions { march }
-import ../stages { Move, make_move, wait_until }
+import ../stages { Move, make_move }
 import ./handing_over { Cast, booked }
 
 with scenarios
@@ -26,14 +25,9 @@ fn told(since: Checkpoint) -> List<Text> {
   found
 }
 
-fn hold_up_mail() -> Checkpoint {
-  set_peer("smtp", :down)
-  checkpoint()
-}
-
 fn told_after_outage(since: Checkpoint) -> List<Text> {
   wait(1m)
-  set_peer("smtp", :ok)
+  let_mail_go()
   wait(15m)
   told(since)
 }
@@ -163,7 +157,7 @@ test "a handler whose only dog was handed over is told so, even if the session i
     if is_handed_back { hand(pat, id, "Moss", "bo") }
     make_move(pat, id, :cancel)
     wait_until(march(1, "09:30"))
-    set_peer("smtp", :ok)
+    let_mail_go()
     wait(1h)
     (without_dog, with_dog) = if is_handed_back { ("cy", "bo") } else { ("bo", "cy") }
     expect news_for(without_dog, since)
@@ -183,7 +177,7 @@ test "mail about handing over or taking out gives the kennel that the dog had th
     _ = cy.send(Server.dogs.change(id, bella.dog_id, Edit.of(bella.profile, moved)))
     pat.send(Server.dogs.remove(id, seen_in_kennel(pat, id, "A1")))
     hand(pat, id, "Fig", "cy")
-    set_peer("smtp", :ok)
+    let_mail_go()
     wait(15m)
     expect news_for("bo", since).sorted() == [
       "Bella from kennel A1 has been taken out of Portraits.",

@@ -3,14 +3,14 @@ import calls { Edit, Seen }
 import tasks
 import server/scenarios { TestClient, checkpoint, kill, start }
 import ../account { joined, signed_in }
-import ../aside { call_at, take_step }
+import ../aside { take_step }
 import ../dogs { book, booking_of, hand, handing, remove_dog, rename_dog, seen_dog }
-import ../main { play }
+import ../main { march, play, wait_until }
 import ../news { mails_to }
 import ../people { disable, invited, withdraw_invitation }
 import ../session { Profile }
-import ../sessions { change_to, march, order_of, portraits, posted, sheet_of }
-import ../stages { Move, make_move, making, wait_until }
+import ../sessions { change_to, fetches_of, order_of, portraits, posted }
+import ../stages { Move, call_at, make_move, making }
 
 with scenarios
 
@@ -40,13 +40,6 @@ pub fn booked(bookings: Str = "Rex Pip Moss Fig Ivy") -> Cast {
   }
 
   Cast { pat, ann, bo, cy, di, id }
-}
-
-pub fn fetches_of(handler: TestClient, id: Str) -> Text {
-  sheet_of(handler, id).rows
-    .filter(row => row.booking?.is_mine == true)
-    .map(row => "{row.booking?.profile.name else "-"} at {"{row.fetch_at}"[11..16]}")
-    .join(", ")
 }
 
 test "a dog that's handed over keeps its place and details, even after a restart" {

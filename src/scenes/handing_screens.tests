@@ -1,19 +1,18 @@
 // Handing a dog over from its line, and what everyone then sees.
 import calls { Edit }
 import test_tabs { BrowserTab, css }
-import server/scenarios { TestClient, checkpoint, wait }
+import server/scenarios { checkpoint, wait }
 import ../account { signed_in }
 import ../dogs { booking_of, hand, seen_dog }
 import ../main { play }
 import ../news { mails_to }
 import ../people { disable, invited }
 import ../stages { make_move }
-import ./booking { lines }
 import ./handing_over { Cast, booked }
+import ./screens { lines, open_session }
 
 with scenarios, test_tabs
 
-fn open_session(person: TestClient, id: Str) -> BrowserTab { person.open_tab("/sessions/{id}") }
 fn handlers(tab: BrowserTab) -> Text { tab.texts(css(".order .handler")).join(", ") }
 
 fn choose(tab: BrowserTab, dog: Str, handler: Str) {

@@ -1,10 +1,10 @@
 // What becomes of an invitation when its sender loses the right to send it.
 import tasks
 import test_tabs { css }
-import server/scenarios { TestClient, anonymous, checkpoint, kill, set_peer, start, wait }
+import server/scenarios { TestClient, anonymous, kill, start, wait }
 import ../account { signed_in }
 import ../main { play }
-import ../news { mails_to }
+import ../news { hold_up_mail, let_mail_go, mails_to }
 import ../people { accepts, disable, enable, give_role, id_of, invited, send_invitation }
 import ../reset
 import ../roles { Role }
@@ -79,11 +79,10 @@ test "an invitation goes by the role that it would now give, and not the one it 
 test "a disabled invitation isn't mailed late, or replaced by asking for a new link" {
   play(() => {
     (cora, kit) = cora_and_kit()
-    set_peer("smtp", :down)
-    since = checkpoint()
+    since = hold_up_mail()
     cora.send(Server.people.invite("zed", "zed@example.com", :coordinator))
     disable(kit, "cora")
-    set_peer("smtp", :ok)
+    let_mail_go()
     wait(30m)
     anonymous().send(Server.reset.send_link("zed@example.com"))
     expect mails_to("zed", since).is_empty()

@@ -1,11 +1,11 @@
 // Whatever happens while the mail relay is down, the mail that follows agrees with the screen.
-import server/scenarios { TestClient, checkpoint, set_peer, wait }
+import server/scenarios { TestClient, wait }
 import ../account { joined }
 import ../dogs { book, remove_dog }
-import ../main { play }
-import ../news { mails_to }
+import ../main { march, play }
+import ../news { hold_up_mail, let_mail_go, mails_to }
 import ../session { Details }
-import ../sessions { change_to, march, order_of, portraits, posted, sheet_of }
+import ../sessions { change_to, order_of, portraits, posted, sheet_of }
 import ../stages { Move, make_move }
 
 with scenarios
@@ -25,8 +25,7 @@ test "after an outage, a handler is called in exactly if they still have a dog t
     ((pat, id), ann) = (posted(portraits(slots: 9, starts: march(1, "10:00"))), joined("ann"))
     book(ann, id, "Rex")
     book(joined("bo"), id, "Moss")
-    since = checkpoint()
-    set_peer("smtp", :down)
+    since = hold_up_mail()
     var has_moved = false, was_unlocked = false
     for step in steps {
       had_dog = order_of(ann, id).contains("Rex")
@@ -35,7 +34,7 @@ test "after an outage, a handler is called in exactly if they still have a dog t
       if step is :make(:unlock) { was_unlocked = true }
     }
 
-    set_peer("smtp", :ok)
+    let_mail_go()
     wait(13m)
     (mails, status) = (mails_to("ann", since), sheet_of(ann, id).status)
     is_expected = order_of(ann, id).contains("Rex") and status is not :over | :canceled

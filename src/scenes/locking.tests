@@ -5,6 +5,7 @@ import ../dogs { book }
 import ../main { play }
 import ../sessions { order_of, posted, sheet_of }
 import ../stages { make_move }
+import ./screens { open_session }
 
 with scenarios, test_tabs
 
@@ -13,7 +14,7 @@ test "a handler's times become final when the order is locked, and their buttons
     ((pat, id), ann) = (posted(), joined("ann"))
     book(joined("bo"), id, "Moss Fig")
     book(ann, id, "Rex Pip")
-    (camera, phone) = (pat.open_tab("/sessions/{id}"), ann.open_tab("/sessions/{id}"))
+    (camera, phone) = (open_session(pat, id), open_session(ann, id))
     expect phone.texts(css(".my-dogs .fetch-time")) == ["10:00 AM", "10:20 AM"]
     expect phone.texts(css(".my-dogs small")) == ["Portrait at 10:10 AM", "Portrait at 10:30 AM"]
     expect phone.has_text(css(".my-dogs"), "may change") and not phone.is_visible("Lock the order")
@@ -32,7 +33,7 @@ test "the photographer is stopped once if a dog was booked while they were looki
   play(() => {
     ((pat, id), ann) = (posted(), joined("ann"))
     book(ann, id, "Rex")
-    tab = pat.open_tab("/sessions/{id}")
+    tab = open_session(pat, id)
     book(ann, id, "Pip")
     wait(5s)
     tab.click("Lock the order")
@@ -46,7 +47,7 @@ test "a handler who is editing a dog as the order is locked is told why it isn't
   play(() => {
     ((pat, id), ann) = (posted(), joined("ann"))
     book(ann, id, "Rex")
-    tab = ann.open_tab("/sessions/{id}")
+    tab = open_session(ann, id)
     tab.click("Edit Rex")
     make_move(pat, id, :lock)
     wait(5s)
@@ -60,7 +61,7 @@ test "a handler who is editing a dog as the order is locked is told why it isn't
 test "canceling a session asks first" {
   play(() => {
     (pat, id) = posted()
-    tab = pat.open_tab("/sessions/{id}")
+    tab = open_session(pat, id)
     tab.click("Cancel session")
     tab.click("Keep it")
     expect sheet_of(pat, id).stage is :open

@@ -1,9 +1,9 @@
 // A handler who goes by their mail, and never opens the page, isn't sent at the wrong time.
-import server/scenarios { TestClient, checkpoint, set_peer, wait }
+import server/scenarios { TestClient, checkpoint, wait }
 import ../account { joined }
 import ../dogs { book, remove_dog }
 import ../main { play }
-import ../news { mails_to }
+import ../news { hold_up_mail, let_mail_go, mails_to }
 import ../session { Details }
 import ../sessions { change_to, order_of, posted, sheet_of }
 import ../stages { Move, make_move }
@@ -29,7 +29,7 @@ test "a handler's latest mail has the screen's fetch time while it's locked, and
       act_out(pat, ann, id, step) catch e { expect e.kind is :invalid | :forbidden }
     }
 
-    set_peer("smtp", :ok, optional: true)
+    let_mail_go(is_optional: true)
     wait(15m)
 
     // News of a move doesn't say whether the fetch times still hold.
@@ -50,6 +50,7 @@ fn act_out(pat: TestClient, ann: TestClient, id: Str, step: Step) {
     :book_or_withdraw if order_of(ann, id).contains("Rex") => remove_dog(ann, id, "Rex")
     :book_or_withdraw => book(ann, id, "Rex")
     :postpone => change_to(pat, id, Details { ..details, starts: details.starts + 25m })
-    :relay(is_up) => set_peer("smtp", if is_up { :ok } else { :down }, optional: true)
+    :relay(true) => let_mail_go(is_optional: true)
+    :relay(false) => _ = hold_up_mail(is_optional: true)
   }
 }

@@ -1,13 +1,12 @@
 // What everyone sees when a dog or a handler doesn't come.
 import test_tabs { BrowserTab, css }
 import server/scenarios { TestClient, wait }
-import ../aside { Shoot, call_at, started, take_step, without_bo }
-import ../main { play }
+import ../aside { Shoot, started, take_step, without_bo }
+import ../main { march, play, wait_until }
 import ../people { invited }
-import ../sessions { march, order_of, sheet_of }
-import ../stages { Move, hurry, make_move, wait_until }
-import ./booking { lines }
-import ./shooting { cue }
+import ../sessions { order_of, sheet_of }
+import ../stages { Move, call_at, hurry, make_move }
+import ./screens { cue, lines, open_session }
 
 with scenarios, test_tabs
 
@@ -16,7 +15,7 @@ fn listed_aside(tab: BrowserTab) -> List<Text> { tab.texts(css(".set-aside h3"))
 test "every screen follows the new order, and lists the dogs that are set aside" {
   play(() => {
     Shoot { pat, ann, bo, cy, id } = without_bo()
-    (anns, bos, cys) = (ann.open_tab("/"), bo.open_tab("/"), cy.open_tab("/sessions/{id}"))
+    (anns, bos, cys) = (ann.open_tab("/"), bo.open_tab("/"), open_session(cy, id))
     expect cue(cys) == "Fetch Ivy now / The portrait is next, at about 10:10 AM."
     expect lines(cys) == ["Now Rex", "10:10 AM Ivy", "10:20 AM Pip"]
     expect listed_aside(cys) == ["Moss", "Fig"]
@@ -56,7 +55,7 @@ test "a dog that is set aside straight after an empty slot leaves two in a row" 
     Shoot { pat, id, .. } = started("Ivy Ash Ted")
     for _ in 0..2 { hurry(pat, id) }
     take_step(pat, id, :set_aside, "Ash")
-    expect lines(pat.open_tab("/sessions/{id}"))
+    expect lines(open_session(pat, id))
       == ["Done Ivy", "Done Empty slot", "Now Empty slot, while cy fetches Ted", "10:10 AM Ted"]
   })
 }
@@ -88,7 +87,7 @@ test "when another photographer may end a shoot follows its new order" {
 test "with no dog left to come, finishing asks nothing, even in an empty slot" {
   play(() => {
     Shoot { pat, ann, bo, id, .. } = without_bo("Rex Moss")
-    (camera, anns, bos) = (pat.open_tab("/sessions/{id}"), ann.open_tab("/"), bo.open_tab("/"))
+    (camera, anns, bos) = (open_session(pat, id), ann.open_tab("/"), bo.open_tab("/"))
     expect camera.is_visible("Finish the shoot")
     wait_until(march(1, "10:05"))
     take_step(pat, id, :set_aside, "Rex")
@@ -110,7 +109,7 @@ fn pick(camera: BrowserTab, menu: Str, choice: Str) {
 test "the photographer sets aside a handler's dogs, and puts one back when they turn up" {
   play(() => {
     Shoot { pat, bo, id, .. } = started("Rex Pip Moss Fig")
-    (camera, phone) = (pat.open_tab("/sessions/{id}"), bo.open_tab("/sessions/{id}"))
+    (camera, phone) = (open_session(pat, id), open_session(bo, id))
     wait_until(march(1, "10:02"))
     pick(camera, "Set aside…", "Set aside all of bo's dogs")
     expect lines(phone) == ["Now Rex", "10:10 AM Empty slot, while ann fetches Pip", "10:20 AM Pip"]
@@ -133,7 +132,7 @@ test "setting aside the dog that's on starts an empty slot, and going back resto
   play(() => {
     Shoot { pat, id, .. } = started()
     call_at(pat, id, "10:10")
-    camera = pat.open_tab("/sessions/{id}")
+    camera = open_session(pat, id)
     wait_until(march(1, "10:13"))
     pick(camera, "Set aside…", "Set aside Moss")
     expect lines(camera) == [
@@ -164,7 +163,7 @@ test "the controls offer the dog that's on and the next, and each line that isn'
   play(() => {
     Shoot { pat, id, .. } = started()
     call_at(pat, id, "10:10")
-    camera = pat.open_tab("/sessions/{id}")
+    camera = open_session(pat, id)
     expect choices_in(camera, "Set aside…") == ["Moss", "all of bo's dogs", "Pip"]
     expect choices_in(camera, "Set aside Fig…") == ["Fig", "all of bo's dogs"]
     expect not camera.is_visible("Set aside Rex…")
@@ -182,7 +181,7 @@ test "the photographer is told why a dog can't be put back" {
   play(() => {
     Shoot { pat, id, .. } = without_bo(slots: 5)
     call_at(pat, id, "10:10")
-    camera = pat.open_tab("/sessions/{id}")
+    camera = open_session(pat, id)
     for name in ["Moss", "Fig"] { camera.click("Put back {name}") }
     expect camera.has_text(css("body"), "That would take 6 slots, and this session has 5.")
     expect listed_aside(camera) == ["Fig"]
@@ -196,7 +195,7 @@ test "going back says what it will undo" {
     take_step(pat, id, :put_back, "Fig")
     for name in ["Fig", "Pip"] { take_step(pat, id, :set_aside, name) }
     make_move(pat, id, :next)
-    camera = pat.open_tab("/sessions/{id}")
+    camera = open_session(pat, id)
     expect camera.is_visible("Undoes the end of the shoot")
     camera.click("Go back to the shoot")
     for step in [

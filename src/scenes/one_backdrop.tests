@@ -4,12 +4,12 @@ import test_tabs { css }
 import server/scenarios { TestClient, checkpoint, move_clock, wait }
 import ../account { joined }
 import ../dogs { book }
-import ../main { play }
+import ../main { march, play }
 import ../session { Details }
-import ../sessions { march, portraits, posted, sheet_of }
+import ../sessions { portraits, posted, sheet_of }
 import ../sheet { Sheet }
 import ../stages { Move, make_move, making }
-import ./shooting { cue }
+import ./screens { cue, open_session }
 
 with scenarios, test_tabs
 
@@ -34,7 +34,7 @@ test "a second shoot waits for the first, so nobody is on with two dogs at once"
     reason = "“Portraits” is still under way. Its photographer or a coordinator can finish it. "
       + "Once its last dog's slot is over, you can end it."
     expect make_move(pat, second, :next) fails e and e.message == reason
-    (camera, phone) = (pat.open_tab("/sessions/{second}"), ann.open_tab("/"))
+    (camera, phone) = (open_session(pat, second), ann.open_tab("/"))
     expect camera.is_disabled("Start the shoot") and camera.is_visible(reason)
     expect phone.texts(css(".cue h2")) == ["You're on, with Rex"]
 
@@ -79,7 +79,7 @@ test "if a late shoot outlasts the next one's first cue, its photographer is tol
     wait(61m)
     make_move(pat, first, :next)
     expect cue(ann.open_tab("/")) == ""
-    expect pat.open_tab("/sessions/{second}").texts(css(".panel hgroup p"))
+    expect open_session(pat, second).texts(css(".panel hgroup p"))
       == ["Start when Pip is in front of you. You may have to ask ann, who isn't being cued now."]
   })
 }
@@ -176,7 +176,7 @@ test "when a shoot may start, its first handler is cued or its photographer is t
     move_clock(1m * length)
     make_move(pat, first, :next)
 
-    (camera, phone) = (pat.open_tab("/sessions/{second}"), ann.open_tab("/"))
+    (camera, phone) = (open_session(pat, second), ann.open_tab("/"))
     expect not camera.is_disabled("Start the shoot")
     expect cue(phone).starts_with("Fetch Pip now") != camera.has_text(css(".panel"), "ask ann")
   })

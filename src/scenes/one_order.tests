@@ -3,13 +3,13 @@ import test_tabs { css }
 import server/scenarios { checkpoint }
 import ../account { joined }
 import ../dogs { reserving }
-import ../main { play }
+import ../main { march, play }
 import ../news { mails_to }
 import ../order { Bookings, Handler, dogs_of, searched_order }
 import ../session { Details, SlotMinutes }
-import ../sessions { march, portraits, posted }
+import ../sessions { portraits, posted }
 import ../stages { make_move }
-import ./booking { lines }
+import ./screens { lines }
 
 with scenarios, test_tabs
 

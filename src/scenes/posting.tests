@@ -2,9 +2,10 @@ import test_tabs { css, open_blank_tab }
 import server/scenarios
 import ../account { joined, sign_in_by_form }
 import ../dogs { book }
-import ../main { play }
+import ../main { march, play }
 import ../people { invited }
-import ../sessions { march, posted, sheet_of }
+import ../sessions { posted, sheet_of }
+import ./screens { open_session }
 
 with scenarios, test_tabs
 
@@ -41,7 +42,7 @@ test "a photographer posts a session in their own time zone, and is told of mist
 test "a photographer shortens a session as far as its dogs allow" {
   play(() => {
     (pat, id) = posted()
-    tab = pat.open_tab("/sessions/{id}")
+    tab = open_session(pat, id)
     tab.click("Edit details")
     tab.type("Number of slots", "2")
     book(joined("ann"), id, "Rex Pip")

@@ -2,14 +2,12 @@ import test_tabs { BrowserTab, css }
 import server/scenarios { wait }
 import ../account { joined }
 import ../dogs { book, reserving }
-import ../main { play }
-import ../sessions { march, portraits, posted }
+import ../main { march, play }
+import ../sessions { portraits, posted }
 import ../stages { make_move }
-import ./booking { lines }
+import ./screens { cue, lines, open_session }
 
 with scenarios, test_tabs
-
-pub fn cue(tab: BrowserTab) -> Text { tab.texts(css(".cue h2, .cue p")).join(" / ") }
 
 fn call(camera: BrowserTab, button: Str) {
   camera.click(button)
@@ -24,8 +22,7 @@ test "each handler is told when to fetch, as a shoot that runs late goes on" {
     book(ann, id, "Pip Ivy")
     book(bo, id, "Moss")
     make_move(pat, id, :lock)
-    address = "/sessions/{id}"
-    (camera, anns, bos) = (pat.open_tab(address), ann.open_tab(address), bo.open_tab(address))
+    (camera, anns, bos) = (open_session(pat, id), open_session(ann, id), open_session(bo, id))
     expect cue(anns) == ""
     wait(2m + 5s)
     expect cue(anns) == "Fetch Rex from kennel B4 now / The portrait is next, at about 9:12 AM."
@@ -69,7 +66,7 @@ test "a handler further down is told how long they have, and the photographer se
     for name in ["ann", "cy", "di"] { book(joined(name), id, "{name}-dog") }
     book(bo, id, "Moss")
     make_move(pat, id, :lock)
-    (camera, phone) = (pat.open_tab("/sessions/{id}"), bo.open_tab("/sessions/{id}"))
+    (camera, phone) = (open_session(pat, id), open_session(bo, id))
     camera.click("Start the shoot")
     wait(30s + 500ms)
     expect cue(phone)
@@ -88,7 +85,7 @@ test "a call whose reply is lost moves on by one dog, and no more" {
     for name in ["ann", "bo", "cy"] { book(joined(name), id, "{name}-dog") }
     make_move(pat, id, :lock)
     make_move(pat, id, :next)
-    camera = pat.open_tab("/sessions/{id}")
+    camera = open_session(pat, id)
     camera.set_network(each(:lost_request(1), :lost_reply(1), :repeat(5s)))
     camera.click("Next dog, please")
     wait(45s)

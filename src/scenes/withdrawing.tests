@@ -3,14 +3,14 @@ import tasks
 import test_tabs { css }
 import server/scenarios { TestClient }
 import ../account { signed_in }
-import ../aside { call_at, take_step }
+import ../aside { take_step }
 import ../dogs { book, booking_of, hand, handing, remove_dog }
-import ../main { play }
+import ../main { march, play, wait_until }
 import ../people { accepts, disable, id_of, send_invitation, withdraw_invitation }
 import ../session { Details }
-import ../sessions { change_to, march, order_of, portraits }
-import ../stages { make_move, wait_until }
-import ./handing_over { Cast, booked, fetches_of }
+import ../sessions { change_to, fetches_of, order_of, portraits }
+import ../stages { call_at, make_move }
+import ./handing_over { Cast, booked }
 
 with scenarios, test_tabs
 
