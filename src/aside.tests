@@ -1,47 +1,16 @@
 import calls { ExportCall }
 import tasks
 import server/scenarios { TestClient, checkpoint, kill, start, wait }
-import ./account { joined, signed_in }
-import ./dogs { book, booking_of }
+import ./account { signed_in }
+import ./dogs { booking_of }
 import ./main { march, play, wait_until }
 import ./news { mails_to }
 import ./people { invited }
-import ./sessions { order_of, portraits, posted, sheet_of }
+import ./scenes/cast { Cast, locked, started, without_bo }
+import ./sessions { order_of, sheet_of }
 import ./stages { call_at, make_move, making }
 
 with scenarios
-
-pub data Shoot { pat: TestClient, ann: TestClient, bo: TestClient, cy: TestClient, id: Text }
-
-// Rex and Pip are Ann's, Moss and Fig are Bo's, and Ivy is Cy's.
-pub fn locked(bookings: Str = "Rex Pip Moss Fig Ivy", slots: Int = 6) -> Shoot {
-  (pat, id) = posted(portraits(slots: slots, starts: march(1, "10:00")))
-  (ann, bo, cy) = (joined("ann"), joined("bo"), joined("cy"))
-  for name in bookings.words() {
-    match name {
-      "Rex" | "Pip" => book(ann, id, name)
-      "Moss" | "Fig" => book(bo, id, name)
-      else => book(cy, id, name)
-    }
-  }
-
-  make_move(pat, id, :lock)
-  Shoot { pat, ann, bo, cy, id }
-}
-
-pub fn started(bookings: Str = "Rex Pip Moss Fig Ivy", slots: Int = 6) -> Shoot {
-  shoot = locked(bookings, slots)
-  call_at(shoot.pat, shoot.id, "10:00")
-  shoot
-}
-
-// At 10:02, Pat has set aside all of Bo's dogs.
-pub fn without_bo(bookings: Str = "Rex Pip Moss Fig Ivy", slots: Int = 6) -> Shoot {
-  shoot = started(bookings, slots)
-  wait_until(march(1, "10:02"))
-  take_step(shoot.pat, shoot.id, :set_aside_all, "Moss")
-  shoot
-}
 
 fn stepping(person: TestClient, id: Str, step: Step, name: Str) -> ExportCall<()> {
   Server.aside.make(
@@ -69,7 +38,7 @@ fn times_of(person: TestClient, id: Str) -> Text {
 
 test "the others close up when a handler's dogs are set aside, and nobody is mailed" {
   play(() => {
-    Shoot { pat, id, .. } = started()
+    Cast { pat, id, .. } = started()
     wait_until(march(1, "10:02"))
     since = checkpoint()
     take_step(pat, id, :set_aside_all, "Fig")
@@ -85,7 +54,7 @@ test "the others close up when a handler's dogs are set aside, and nobody is mai
 
 test "setting aside all of a handler's dogs leaves those that are done" {
   play(() => {
-    Shoot { pat, id, .. } = started()
+    Cast { pat, id, .. } = started()
     call_at(pat, id, "10:10")
     take_step(pat, id, :set_aside_all, "Pip")
     expect order_of(pat, id) == "Rex Moss Ivy Fig" and aside_of(pat, id) == "Pip"
@@ -94,24 +63,24 @@ test "setting aside all of a handler's dogs leaves those that are done" {
 
 test "the dog that's being fetched keeps its slot, though another order would be shorter" {
   play(() => {
-    Shoot { pat, id, .. } = started("Ivy Moss Rex Fig Pip")
+    Cast { pat, id, .. } = started("Ivy Moss Rex Fig Pip")
     take_step(pat, id, :set_aside, "Fig")
     expect order_of(pat, id) == "Ivy Moss Rex - Pip"
   })
 }
 
 // Pat has called Ivy at 10:10, and put back Moss at 10:12.
-fn with_moss_back(slots: Int) -> Shoot {
-  shoot = without_bo(slots: slots)
-  call_at(shoot.pat, shoot.id, "10:10")
+fn with_moss_back(slots: Int) -> Cast {
+  cast = without_bo(slots: slots)
+  call_at(cast.pat, cast.id, "10:10")
   wait_until(march(1, "10:12"))
-  take_step(shoot.pat, shoot.id, :put_back, "Moss")
-  shoot
+  take_step(cast.pat, cast.id, :put_back, "Moss")
+  cast
 }
 
 test "a dog isn't put back if the order would then need more slots than the session has" {
   play(() => {
-    Shoot { pat, id, .. } = with_moss_back(5)
+    Cast { pat, id, .. } = with_moss_back(5)
     expect take_step(pat, id, :put_back, "Fig") fails e
       and e.message == "There's no room. That would take 6 slots, and this session has 5."
     expect order_of(pat, id) == "Rex Ivy Pip Moss" and aside_of(pat, id) == "Fig"
@@ -120,7 +89,7 @@ test "a dog isn't put back if the order would then need more slots than the sess
 
 test "dogs are put back after the one being fetched, and going back undoes each step in turn" {
   play(() => {
-    Shoot { pat, id, .. } = with_moss_back(6)
+    Cast { pat, id, .. } = with_moss_back(6)
     take_step(pat, id, :put_back, "Fig")
     kill()
     start([])
@@ -142,7 +111,7 @@ test "dogs are put back after the one being fetched, and going back undoes each 
 
 test "a first slot that started afresh isn't undone if its old time would end the shoot" {
   play(() => {
-    Shoot { pat, id, .. } = started()
+    Cast { pat, id, .. } = started()
     wait_until(march(1, "13:59"))
     take_step(pat, id, :set_aside, "Rex")
     expect sheet_of(pat, id).moves == [:next, :back, :end]
@@ -153,7 +122,7 @@ test "a first slot that started afresh isn't undone if its old time would end th
 
 test "only whoever is in charge takes a step, and not for a dog that's done" {
   play(() => {
-    Shoot { pat, bo, id, .. } = without_bo()
+    Cast { pat, bo, id, .. } = without_bo()
     call_at(pat, id, "10:10")
     shown = sheet_of(pat, id)
     expect take_step(pat, id, :set_aside, "Rex") fails e and e.message == "Rex is already done."
@@ -183,7 +152,7 @@ fn expect_not_under_way(pat: TestClient, id: Str) {
 
 test "no step is taken before a shoot starts, or once it's ended or over" {
   play(() => {
-    Shoot { pat, id, .. } = locked()
+    Cast { pat, id, .. } = locked()
     expect_not_under_way(pat, id)
     call_at(pat, id, "10:00")
     take_step(pat, id, :set_aside_all, "Moss")
@@ -196,7 +165,7 @@ test "no step is taken before a shoot starts, or once it's ended or over" {
 
 test "a step or a call from an out-of-date screen is refused" {
   play(() => {
-    Shoot { pat, id, .. } = without_bo()
+    Cast { pat, id, .. } = without_bo()
     late = [
       stepping(pat, id, :set_aside, "Pip"),
       stepping(pat, id, :put_back, "Moss"),
@@ -212,7 +181,7 @@ test "a step or a call from an out-of-date screen is refused" {
 
 test "when two steps and a call race, only one of them happens" {
   play(() => {
-    Shoot { pat, id, .. } = without_bo()
+    Cast { pat, id, .. } = without_bo()
     requests = [
       stepping(pat, id, :set_aside, "Ivy"),
       stepping(pat, id, :put_back, "Moss"),

@@ -4,7 +4,7 @@ import server/scenarios
 import ../dogs { book, hand, reserving }
 import ../main { play }
 import ../people
-import ./handing_over { Cast, booked }
+import ./cast { Cast, booked }
 import ./screens { open_session }
 
 with scenarios, test_tabs

@@ -1,26 +1,18 @@
 // An empty slot is a handler's time to fetch their next dog.
 import test_tabs { css }
-import server/scenarios { TestClient, wait }
-import ../account { joined, signed_in }
-import ../dogs { book }
+import server/scenarios { wait }
+import ../account { signed_in }
 import ../main { march, play, wait_until }
-import ../sessions { portraits, posted, sheet_of }
-import ../stages { Move, call_at, hurry, make_move }
+import ../sessions { sheet_of }
+import ../stages { call_at, hurry, make_move }
+import ./cast { Cast, locked, started }
 import ./screens { cue, lines, open_session }
 
 with scenarios, test_tabs
 
-// Returns Pat, Ann and a session at 10:00, whose locked order is Rex, an empty slot and Pip.
-fn rex_and_pip() -> (TestClient, TestClient, Text) {
-  ((pat, id), ann) = (posted(portraits(starts: march(1, "10:00"))), joined("ann"))
-  book(ann, id, "Rex Pip")
-  make_move(pat, id, :lock)
-  (pat, ann, id)
-}
-
 test "two quick presses don't give a handler two dogs in a row" {
   play(() => {
-    (pat, ann, id) = rex_and_pip()
+    Cast { pat, ann, id, .. } = locked("Rex Pip")
     make_move(pat, id, :next)
     (camera, phone) = (open_session(pat, id), ann.open_tab("/"))
     camera.click("Start the empty slot")
@@ -31,17 +23,16 @@ test "two quick presses don't give a handler two dogs in a row" {
   })
 }
 
-// Pat starts at 10:00, and calls the empty slot at 10:10.
-fn in_empty_slot() -> (TestClient, TestClient, Text) {
-  (pat, ann, id) = rex_and_pip()
-  for clock in ["10:00", "10:10"] { call_at(pat, id, clock) }
-
-  (pat, ann, id)
+// The order is Rex, an empty slot and Pip. Pat starts at 10:00, and calls the empty slot at 10:10.
+fn in_empty_slot() -> Cast {
+  cast = started("Rex Pip")
+  call_at(cast.pat, cast.id, "10:10")
+  cast
 }
 
 test "cutting an empty slot short asks first, naming the handler, the dog and the time left" {
   play(() => {
-    (pat, ann, id) = in_empty_slot()
+    Cast { pat, ann, id, .. } = in_empty_slot()
     wait_until(march(1, "10:13"))
     (camera, phone) = (open_session(pat, id), ann.open_tab("/"))
     shown = sheet_of(pat, id)
@@ -63,7 +54,7 @@ test "cutting an empty slot short asks first, naming the handler, the dog and th
 
 test "an unconfirmed call is refused until the empty slot's time is up" {
   play(() => {
-    (pat, _, id) = in_empty_slot()
+    Cast { pat, id, .. } = in_empty_slot()
     due = sheet_of(pat, id).rows[2].starts
     wait_until(due - 1s)
     expect make_move(pat, id, :next) fails e and e.code == "unconfirmed"
@@ -75,7 +66,7 @@ test "an unconfirmed call is refused until the empty slot's time is up" {
 
 test "going back to an empty slot protects what's left of it again" {
   play(() => {
-    (pat, _, id) = in_empty_slot()
+    Cast { pat, id, .. } = in_empty_slot()
     if each(false, true) { hurry(pat, id) } else { make_move(pat, id, :end) }
     wait(4m)
     make_move(pat, id, :back)
@@ -85,7 +76,7 @@ test "going back to an empty slot protects what's left of it again" {
 
 test "a confirmation doesn't count for a slot that someone else has called meanwhile" {
   play(() => {
-    (pat, _, id) = in_empty_slot()
+    Cast { pat, id, .. } = in_empty_slot()
     camera = open_session(pat, id)
     camera.click("Next dog, please")
     hurry(signed_in("admin"), id)
@@ -98,11 +89,7 @@ test "a confirmation doesn't count for a slot that someone else has called meanw
 
 test "ending a dog's slot early asks nothing" {
   play(() => {
-    (pat, id) = posted(portraits(starts: march(1, "10:00")))
-    book(joined("ann"), id, "Rex")
-    book(joined("bo"), id, "Moss")
-    wait_until(march(1, "10:00"))
-    for move in [Move.lock, :next] { make_move(pat, id, move) }
+    Cast { pat, id, .. } = started("Rex Moss")
     wait(3m)
     camera = open_session(pat, id)
     camera.click("Next dog, please")

@@ -2,47 +2,33 @@
 import tasks
 import test_tabs { css }
 import server/scenarios { TestClient, checkpoint, move_clock, wait }
-import ../account { joined }
 import ../dogs { book }
 import ../main { march, play, wait_until }
 import ../people { invited }
 import ../session { Details }
-import ../sessions { portraits, posted, sheet_of }
+import ../sessions { portraits, sheet_of }
 import ../sheet { Turn }
 import ../stages { Move, call_at, make_move, making }
+import ./cast { Cast, locked }
 import ./screens { cue, lines, open_session }
 
 with scenarios, test_tabs
 
-data Day {
-  pat: TestClient,
-  quin: TestClient,
-  ann: TestClient,
-  bo: TestClient,
-  id: Text,
-  noon: Text,
-}
-
-// Pat has just started at 10:00, with Ann's Rex, Bo's Moss and Ann's Pip. Quin's noon session is
-// locked.
-fn started() -> Day {
-  (pat, id) = posted(portraits(starts: march(1, "10:00")))
-  ((quin, _), ann, bo) = (invited("quin", :photographer), joined("ann"), joined("bo"))
-  book(ann, id, "Rex")
-  book(bo, id, "Moss")
-  book(ann, id, "Pip")
+// Pat has just started at 10:00, with Rex, Moss and Pip. Also returns Quin, and the id of Quin's
+// noon session, which is locked.
+fn with_noon_to_come() -> (Cast, TestClient, Text) {
+  (cast, (quin, _)) = (locked("Rex Moss Pip"), invited("quin", :photographer))
   seniors = Details { ..portraits(starts: march(1, "12:00")), title: "Seniors" }
   noon = quin.send(Server.sessions.post(seniors))
-  book(joined("cy"), noon, "Ivy")
+  book(cast.cy, noon, "Ivy")
   make_move(quin, noon, :lock)
-  make_move(pat, id, :lock)
-  call_at(pat, id, "10:00")
-  Day { pat, quin, ann, bo, id, noon }
+  call_at(cast.pat, cast.id, "10:00")
+  (cast, quin, noon)
 }
 
 test "whoever is in charge ends a shoot in one step, and can go back to where it was" {
   play(() => {
-    Day { pat, ann, bo, id, .. } = started()
+    (Cast { pat, ann, bo, id, .. }, _, _) = with_noon_to_come()
     call_at(pat, id, "10:12")
     wait_until(march(1, "10:14"))
     (camera, anns, bos) = (open_session(pat, id), open_session(ann, id), open_session(bo, id))
@@ -67,10 +53,11 @@ test "whoever is in charge ends a shoot in one step, and can go back to where it
 
 test "a photographer who is held up by a forgotten shoot is led to it, ends it, and starts" {
   play(() => {
-    Day { quin, bo, noon, .. } = started()
+    (Cast { bo, .. }, quin, noon) = with_noon_to_come()
     wait_until(march(1, "11:55"))
     (camera, phone) = (open_session(quin, noon), bo.open_tab("/"))
-    expect cue(phone).starts_with("Fetch Moss now") and camera.is_disabled("Start the shoot")
+    expect cue(phone).starts_with("Fetch Moss from kennel B4 now")
+      and camera.is_disabled("Start the shoot")
     expect camera.texts(css(".panel hgroup p"))
       == ["“Portraits” is still under way, but its last dog's slot is over, so you can end it."]
 
@@ -87,7 +74,7 @@ test "a photographer who is held up by a forgotten shoot is led to it, ends it, 
 
 test "another photographer may end a shoot once its last dog's slot is over, and do no more" {
   play(() => {
-    Day { pat, quin, bo, id, .. } = started()
+    (Cast { pat, bo, id, .. }, quin, _) = with_noon_to_come()
     over_at = sheet_of(pat, id).rows[2].starts + 10m
     expect march(1, "10:30") <= over_at < march(1, "10:30") + 1s
     wait_until(over_at - 1s)
@@ -113,7 +100,7 @@ fn expect_only(person: TestClient, id: Str, offered: List<Move>) {
 
 test "a session isn't led to another's shoot while it's too early to start anyway" {
   play(() => {
-    Day { quin, id, noon, .. } = started()
+    (Cast { id, .. }, quin, noon) = with_noon_to_come()
     expect sheet_of(quin, noon).shoot_in_the_way is none
     wait_until(march(1, "11:00"))
     expect sheet_of(quin, noon).shoot_in_the_way == id
@@ -122,7 +109,7 @@ test "a session isn't led to another's shoot while it's too early to start anywa
 
 test "a shoot isn't ended if a slot is called while the question is up" {
   play(() => {
-    Day { pat, quin, id, .. } = started()
+    (Cast { pat, id, .. }, quin, _) = with_noon_to_come()
     wait_until(march(1, "11:00"))
     (camera, quins) = (open_session(pat, id), open_session(quin, id))
     for tab in [copy camera, copy quins] { tab.click("End the shoot now") }
@@ -137,7 +124,7 @@ test "a shoot isn't ended if a slot is called while the question is up" {
 
 test "when a late call races with another photographer's end, only one of them happens" {
   play(() => {
-    Day { pat, quin, id, .. } = started()
+    (Cast { pat, id, .. }, quin, _) = with_noon_to_come()
     wait_until(march(1, "11:00"))
     (calling, ending) = (making(pat, id, :next), making(quin, id, :end))
     simulate(only: [], () => {
@@ -165,7 +152,7 @@ test "wherever a shoot is left, another photographer can end it just when its do
 ) {
   set_time_limit(5m)
   play(() => {
-    Day { pat, quin, bo, id, .. } = started()
+    (Cast { pat, bo, id, .. }, quin, _) = with_noon_to_come()
     for step in steps + [:pause(left_for)] {
       match step {
         :call => make_if_offered(pat, id, :next)

@@ -8,7 +8,7 @@ import ../news { hold_up_mail, let_mail_go, mails_to }
 import ../people { disable }
 import ../session { Profile }
 import ../stages { Move, make_move }
-import ./handing_over { Cast, booked }
+import ./cast { Cast, booked }
 
 with scenarios
 

@@ -1,46 +1,19 @@
 // Handing a dog over to another handler.
-import calls { Edit, Seen }
+import calls { Edit }
 import tasks
-import server/scenarios { TestClient, checkpoint, kill, start }
-import ../account { joined, signed_in }
+import server/scenarios { checkpoint, kill, start }
+import ../account { signed_in }
 import ../aside { take_step }
-import ../dogs { book, booking_of, hand, handing, remove_dog, rename_dog, seen_dog }
+import ../dogs { booking_of, hand, handing, remove_dog, rename_dog, seen_dog }
 import ../main { march, play, wait_until }
 import ../news { mails_to }
 import ../people { disable, invited, withdraw_invitation }
 import ../session { Profile }
-import ../sessions { change_to, fetches_of, order_of, portraits, posted }
+import ../sessions { change_to, fetches_of, order_of, portraits }
 import ../stages { Move, call_at, make_move, making }
+import ./cast { Cast, booked, moss }
 
 with scenarios
-
-pub data Cast {
-  pat: TestClient,
-  ann: TestClient,
-  bo: TestClient,
-  cy: TestClient,
-  di: TestClient,
-  id: Text,
-}
-
-fn moss() -> Profile { Profile { name: "Moss", kennel: "B4", note: "Loves cheese" } }
-
-// Rex and Pip are Ann's, Moss and Fig are Bo's, and Ivy is Cy's. Di has no dogs.
-pub fn booked(bookings: Str = "Rex Pip Moss Fig Ivy") -> Cast {
-  starts = march(1, "10:00")
-  (pat, id) = posted(portraits(starts: starts))
-  (ann, bo, cy, di) = (joined("ann"), joined("bo"), joined("cy"), joined("di"))
-  for name in bookings.words() {
-    match name {
-      "Rex" | "Pip" => book(ann, id, name)
-      "Moss" => _ = bo.send(Server.dogs.reserve(id, Seen.of(starts), moss()))
-      "Fig" => book(bo, id, name)
-      else => book(cy, id, name)
-    }
-  }
-
-  Cast { pat, ann, bo, cy, di, id }
-}
 
 test "a dog that's handed over keeps its place and details, even after a restart" {
   play(() => {

@@ -8,7 +8,7 @@ import ../main { play }
 import ../news { mails_to }
 import ../people { disable, invited }
 import ../stages { make_move }
-import ./handing_over { Cast, booked }
+import ./cast { Cast, booked }
 import ./screens { lines, open_session }
 
 with scenarios, test_tabs

@@ -1,11 +1,12 @@
 // What everyone sees when a dog or a handler doesn't come.
 import test_tabs { BrowserTab, css }
 import server/scenarios { TestClient, wait }
-import ../aside { Shoot, started, take_step, without_bo }
+import ../aside { take_step }
 import ../main { march, play, wait_until }
 import ../people { invited }
 import ../sessions { order_of, sheet_of }
 import ../stages { Move, call_at, hurry, make_move }
+import ./cast { Cast, started, without_bo }
 import ./screens { cue, lines, open_session }
 
 with scenarios, test_tabs
@@ -14,7 +15,7 @@ fn listed_aside(tab: BrowserTab) -> List<Text> { tab.texts(css(".set-aside h3"))
 
 test "every screen follows the new order, and lists the dogs that are set aside" {
   play(() => {
-    Shoot { pat, ann, bo, cy, id } = without_bo()
+    Cast { pat, ann, bo, cy, id, .. } = without_bo()
     (anns, bos, cys) = (ann.open_tab("/"), bo.open_tab("/"), open_session(cy, id))
     expect cue(cys) == "Fetch Ivy now / The portrait is next, at about 10:10 AM."
     expect lines(cys) == ["Now Rex", "10:10 AM Ivy", "10:20 AM Pip"]
@@ -36,11 +37,12 @@ test "every screen follows the new order, and lists the dogs that are set aside"
 
 test "a handler with a dog set aside is cued for the others, and is never told they're all done" {
   play(() => {
-    Shoot { pat, bo, id, .. } = started()
+    Cast { pat, bo, id, .. } = started()
     take_step(pat, id, :set_aside, "Fig")
     (phone, told) =
       (bo.open_tab("/"), "Fig is set aside / Tell the photographer when you're ready.")
-    expect cue(phone) == "Fetch Moss now / The portrait is next, at about 10:10 AM. / {told}"
+    expect cue(phone)
+      == "Fetch Moss from kennel B4 now / The portrait is next, at about 10:10 AM. / {told}"
     call_at(pat, id, "10:10")
     wait(3s)
     expect cue(phone) == "You're on, with Moss / This is your last dog for now. / {told}"
@@ -52,7 +54,7 @@ test "a handler with a dog set aside is cued for the others, and is never told t
 
 test "a dog that is set aside straight after an empty slot leaves two in a row" {
   play(() => {
-    Shoot { pat, id, .. } = started("Ivy Ash Ted")
+    Cast { pat, id, .. } = started("Ivy Ash Ted")
     for _ in 0..2 { hurry(pat, id) }
     take_step(pat, id, :set_aside, "Ash")
     expect lines(open_session(pat, id))
@@ -73,7 +75,7 @@ fn expect_may_end_from(quin: TestClient, id: Str, clock: Str) {
 test "when another photographer may end a shoot follows its new order" {
   play(() => {
     (quin, _) = invited("quin", :photographer)
-    Shoot { pat, id, .. } = without_bo("Rex Moss")
+    Cast { pat, id, .. } = without_bo("Rex Moss")
     if each(true, false) {
       expect_may_end_from(quin, id, "10:10")
     } else {
@@ -86,7 +88,7 @@ test "when another photographer may end a shoot follows its new order" {
 
 test "with no dog left to come, finishing asks nothing, even in an empty slot" {
   play(() => {
-    Shoot { pat, ann, bo, id, .. } = without_bo("Rex Moss")
+    Cast { pat, ann, bo, id, .. } = without_bo("Rex Moss")
     (camera, anns, bos) = (open_session(pat, id), ann.open_tab("/"), bo.open_tab("/"))
     expect camera.is_visible("Finish the shoot")
     wait_until(march(1, "10:05"))
@@ -108,7 +110,7 @@ fn pick(camera: BrowserTab, menu: Str, choice: Str) {
 
 test "the photographer sets aside a handler's dogs, and puts one back when they turn up" {
   play(() => {
-    Shoot { pat, bo, id, .. } = started("Rex Pip Moss Fig")
+    Cast { pat, bo, id, .. } = started("Rex Pip Moss Fig")
     (camera, phone) = (open_session(pat, id), open_session(bo, id))
     wait_until(march(1, "10:02"))
     pick(camera, "Set aside…", "Set aside all of bo's dogs")
@@ -120,7 +122,7 @@ test "the photographer sets aside a handler's dogs, and puts one back when they 
     camera.click("Put back Moss")
     wait(45s)
     expect lines(phone) == ["Now Rex", "10:10 AM Moss", "10:20 AM Pip"]
-    expect phone.texts(css(".cue h2")) == ["Fetch Moss now", "Fig is set aside"]
+    expect phone.texts(css(".cue h2")) == ["Fetch Moss from kennel B4 now", "Fig is set aside"]
 
     make_move(pat, id, :end)
     wait(3s)
@@ -130,7 +132,7 @@ test "the photographer sets aside a handler's dogs, and puts one back when they 
 
 test "setting aside the dog that's on starts an empty slot, and going back restores its time" {
   play(() => {
-    Shoot { pat, id, .. } = started()
+    Cast { pat, id, .. } = started()
     call_at(pat, id, "10:10")
     camera = open_session(pat, id)
     wait_until(march(1, "10:13"))
@@ -161,7 +163,7 @@ fn choices_in(camera: BrowserTab, menu: Str) -> List<Text> {
 
 test "the controls offer the dog that's on and the next, and each line that isn't done its own" {
   play(() => {
-    Shoot { pat, id, .. } = started()
+    Cast { pat, id, .. } = started()
     call_at(pat, id, "10:10")
     camera = open_session(pat, id)
     expect choices_in(camera, "Set aside…") == ["Moss", "all of bo's dogs", "Pip"]
@@ -179,7 +181,7 @@ test "the controls offer the dog that's on and the next, and each line that isn'
 
 test "the photographer is told why a dog can't be put back" {
   play(() => {
-    Shoot { pat, id, .. } = without_bo(slots: 5)
+    Cast { pat, id, .. } = without_bo(slots: 5)
     call_at(pat, id, "10:10")
     camera = open_session(pat, id)
     for name in ["Moss", "Fig"] { camera.click("Put back {name}") }
@@ -190,7 +192,7 @@ test "the photographer is told why a dog can't be put back" {
 
 test "going back says what it will undo" {
   play(() => {
-    Shoot { pat, id, .. } = without_bo("Rex Pip Moss Fig")
+    Cast { pat, id, .. } = without_bo("Rex Pip Moss Fig")
     for _ in 0..2 { hurry(pat, id) }
     take_step(pat, id, :put_back, "Fig")
     for name in ["Fig", "Pip"] { take_step(pat, id, :set_aside, name) }
@@ -219,7 +221,7 @@ fn past_dogs(person: TestClient) -> Text { person.open_tab("/past").texts(css("t
 
 test "Past sessions marks the dogs that missed their portrait, in a shoot that's ended or left" {
   play(() => {
-    Shoot { pat, cy, id, .. } = without_bo()
+    Cast { pat, cy, id, .. } = without_bo()
     call_at(pat, id, "10:10")
     if each(true, false) { make_move(pat, id, :end) } else { wait(4h) }
     expect past_dogs(cy) == "Rex, Pip (not called), Moss (set aside), Fig (set aside), Ivy"
@@ -228,7 +230,7 @@ test "Past sessions marks the dogs that missed their portrait, in a shoot that's
 
 test "it goes by the locked order if that never changed, and marks none if the start was undone" {
   play(() => {
-    Shoot { pat, cy, id, .. } = without_bo("Rex Pip Moss")
+    Cast { pat, cy, id, .. } = without_bo("Rex Pip Moss")
     outcomes: List<(List<Move>, Text)> = [
       ([:back, :next, :end], "Rex, Pip (not called), Moss"),
       ([:back, :next, :next, :next], "Rex, Pip, Moss"),

@@ -10,7 +10,7 @@ import ../people { accepts, disable, id_of, send_invitation, withdraw_invitation
 import ../session { Details }
 import ../sessions { change_to, fetches_of, order_of, portraits }
 import ../stages { call_at, make_move }
-import ./handing_over { Cast, booked }
+import ./cast { Cast, booked }
 
 with scenarios, test_tabs
 
