@@ -1,10 +1,11 @@
 import server/scenarios { Checkpoint, checkpoint, kill, set_peer, start, wait }
 import ./account { joined }
-import ./dogs { book, remove_dog, reserving }
-import ./main { march, play }
+import ./dogs { book, hand, remove_dog, reserving }
+import ./main { march, play, wait_until }
 import ./people { disable }
+import ./scenes/cast { Cast, booked, locked }
 import ./session { Call, Details, Stage }
-import ./sessions { change_to, portraits, posted }
+import ./sessions { change_to, portraits, posted, sheet_of }
 import ./stages { Move, make_move }
 
 with scenarios
@@ -12,6 +13,11 @@ with scenarios
 pub fn mails_to(name: Str, since: Checkpoint) -> List<Text> {
   wait(1m)
   since.outgoing_calls("MAIL {name}@example.com").map(call => Text(call.body.replace("\r", "")))
+}
+
+pub fn subjects_for(name: Str, since: Checkpoint) -> List<Text> {
+  wait(1m)
+  since.outgoing_calls("MAIL {name}@example.com").map(call => call.header("subject"))
 }
 
 // Takes the mail relay down. Unless `is_optional`, the scene fails if no mail is tried meanwhile.
@@ -241,4 +247,110 @@ test "news that a dog is no longer theirs goes for a canceled session, until tha
   notice = Notice { handler_id: "b", session_id: "s", news: :no_longer_theirs(canceled.dogs[0]) }
   expect fate_of(notice, canceled, march(6, "14:00")) is :send
   expect fate_of(notice, canceled, march(6, "14:00") + 1ms) is :drop
+}
+
+test "each kind of mail has a subject of its own" {
+  play(() => {
+    (Cast { pat, id, .. }, since) = (booked("Rex Pip"), checkpoint())
+    change_to(pat, id, Details { ..sheet_of(pat, id).details, place: "The barn" })
+    for move in [Move.lock, :unlock] {
+      wait(1m)
+      make_move(pat, id, move)
+    }
+
+    for to in ["bo", "ann"] {
+      wait(1m)
+      hand(pat, id, "Pip", to)
+    }
+
+    wait(1m)
+    remove_dog(pat, id, "Pip")
+    wait(1m)
+    make_move(pat, id, :cancel)
+    expect subjects_for("ann", since) == [
+      "A portrait session has moved",
+      "When to fetch your dogs",
+      "Your fetch times no longer hold",
+      "A dog is no longer yours to bring",
+      "A dog is now yours to bring",
+      "One of your dogs has been taken out of a session",
+      "A portrait session is canceled",
+    ]
+  })
+}
+
+test "once a session's time is over, only news of a dog taken out or a cancellation still goes" {
+  play(() => {
+    Cast { pat, id, .. } = booked("Rex Pip Moss")
+    since = hold_up_mail()
+    remove_dog(pat, id, "Pip")
+    hand(pat, id, "Moss", "cy")
+    make_move(pat, id, :cancel)
+    wait_until(march(1, "14:30"))
+    let_mail_go()
+    wait(15m)
+    expect subjects_for("ann", since).sorted()
+      == ["A portrait session is canceled", "One of your dogs has been taken out of a session"]
+    expect mails_to("ann", since).any(it => it.starts_with("Pip has been taken out"))
+    expect subjects_for("cy", since) == ["A portrait session is canceled"]
+    expect subjects_for("bo", since).is_empty()
+  })
+}
+
+test "a session that was never started is handed over unmailed, and its new time is mailed" {
+  play(() => {
+    Cast { pat, id, .. } = locked("Rex Moss")
+    wait_until(march(1, "14:30"))
+    (since, saturday) = (checkpoint(), portraits(starts: march(6, "10:00")))
+    expect pat.send(Server.sessions.past()).map(it => it.dogs) == ["Rex, Moss"]
+    expect change_to(pat, id, saturday) fails e
+      and e.message == "The photographer has locked the running order."
+
+    make_move(pat, id, :unlock)
+    hand(pat, id, "Moss", "cy")
+    expect ["ann", "bo", "cy", "pat"].all(name => subjects_for(name, since).is_empty())
+
+    change_to(pat, id, saturday)
+    expect sheet_of(pat, id).status is :open and pat.send(Server.sessions.past()).is_empty()
+    for name in ["ann", "cy"] {
+      expect subjects_for(name, since) == ["A portrait session has moved"]
+    }
+
+    expect subjects_for("bo", since).is_empty()
+  })
+}
+
+// The mail's fate while the session is open, locked, under way, finished and canceled.
+fn fates(news: News, readers_dogs: Str, now: Moment) -> Text {
+  (notice, dogs) = (Notice { handler_id: "a", session_id: "s", news }, order.dogs(readers_dogs))
+  [Stage.open, :locked, :shooting(Call { slot: 0, at: march(6, "10:00") }), :finished, :canceled]
+    .map(stage => Session { photographer_id: "pat", details: portraits(), dogs, stage })
+    .map(saved => Text(fate_of(notice, saved, now).name))
+    .join(" ")
+}
+
+test "each kind of mail is sent, held or dropped by the stage, the reader's dogs and the time" {
+  (dog, last_moment) = (copy order.dogs("a1")[0], march(6, "14:00"))
+  (always, not_at_all) = ("send send send send send", "drop drop drop drop drop")
+  cases: List<(News, Text, Text)> = [
+    (:locked, "a1", "drop send hold hold drop"),
+    (:locked, "b1", not_at_all),
+    (:unlocked, "a1", "send drop drop drop drop"),
+    (:unlocked, "b1", not_at_all),
+    (:moved, "a1", "send send send hold drop"),
+    (:moved, "b1", not_at_all),
+    (:now_theirs(dog), "a1", "send send send hold drop"),
+    (:now_theirs(dog), "a2", not_at_all),
+    (:no_longer_theirs(dog), "a1", not_at_all),
+    (:no_longer_theirs(dog), "a2", "send send send hold send"),
+    (:no_longer_theirs(dog), "b1", "send send send hold send"),
+  ]
+
+  for (news, dogs, expected) in cases {
+    expect fates(news, dogs, last_moment) == expected
+    expect fates(news, dogs, last_moment + 1ms) == not_at_all
+  }
+
+  news = each(News.canceled, News.taken_out("a1"))
+  expect fates(news, each("a1", "b1"), each(last_moment, last_moment + 1ms)) == always
 }

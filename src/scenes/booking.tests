@@ -1,9 +1,11 @@
 import test_tabs { css }
 import server/scenarios { wait }
 import ../account { joined }
-import ../dogs { book }
+import ../dogs { book, booking_of }
 import ../main { play }
+import ../session { Profile }
 import ../sessions { order_of, portraits, posted }
+import ./cast { Cast, booked }
 import ./screens { lines, open_session, reserve }
 
 with scenarios, test_tabs
@@ -90,5 +92,23 @@ test "a session whose order reaches its end isn't full while it has an empty slo
     expect ann.open_tab("/").texts(css(".badge")) == ["Open"]
     expect open_session(ann, id).has_text(css(".reserve"), "are for other handlers")
     expect open_session(joined("bo"), id).is_visible("You can bring up to 1 more dog.")
+  })
+}
+
+test "a dog's name, kennel and note are limited in characters, and the form says so" {
+  play(() => {
+    Cast { ann, id, .. } = booked("")
+    tab = open_session(ann, id)
+    tab.type("Anything to know?", "n".repeat(301))
+    reserve(tab, "é".repeat(41), "k".repeat(21))
+    expect order_of(ann, id) == ""
+    expect tab.is_visible("Enter a name of up to 40 characters.")
+    expect tab.is_visible("Keep the kennel to 20 characters.")
+    expect tab.is_visible("Keep the note to 300 characters.")
+
+    profile = Profile { name: "é".repeat(40), kennel: "k".repeat(20), note: "n".repeat(300) }
+    tab.type("Anything to know?", profile.note)
+    reserve(tab, profile.name, profile.kennel)
+    expect booking_of(ann, id, profile.name).profile == profile
   })
 }

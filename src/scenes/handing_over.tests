@@ -1,7 +1,7 @@
 // Handing a dog over to another handler.
 import calls { Edit }
 import tasks
-import server/scenarios { checkpoint, kill, start }
+import server/scenarios { TestClient, checkpoint, kill, start }
 import ../account { signed_in }
 import ../aside { take_step }
 import ../dogs { booking_of, hand, handing, remove_dog, rename_dog, seen_dog }
@@ -194,4 +194,22 @@ test "when two hand-overs of a dog and a lock race, only one of them happens" {
       expect booking_of(pat, id, "Moss").handler == ["cy", "di", "bo"][winner]
     })
   })
+}
+
+test "an invited namesake keeps an address in the list, until their invitation is withdrawn" {
+  play(() => {
+    Cast { pat, id, .. } = booked("Rex")
+    pat.send(Server.people.invite("Jo O'Neil", "jo1@example.com", :handler))
+    pat.send(Server.people.invite("jo O‘Neil", "jo2@example.com", :handler))
+    expect jos_for_rex(pat, id) == ["Jo O'Neil (jo1@example.com)", "jo O‘Neil (jo2@example.com)"]
+    disable(pat, "jo2")
+    expect jos_for_rex(pat, id) == ["Jo O'Neil (jo1@example.com)"]
+    withdraw_invitation(pat, "jo2")
+    expect jos_for_rex(pat, id) == ["Jo O'Neil"]
+  })
+}
+
+fn jos_for_rex(pat: TestClient, id: Str) -> List<Text> {
+  candidates = pat.send(Server.dogs.candidates(id, booking_of(pat, id, "Rex").dog_id))
+  candidates.map(person => person.label).filter(label => label.contains("Neil"))
 }

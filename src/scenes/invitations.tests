@@ -1,11 +1,13 @@
 // What becomes of an invitation when its sender loses the right to send it.
 import tasks
 import test_tabs { css }
-import server/scenarios { TestClient, anonymous, kill, start, wait }
-import ../account { signed_in }
+import server/scenarios { TestClient, anonymous, checkpoint, kill, start, wait }
+import ../account { mailed_code, signed_in }
 import ../main { play }
 import ../news { hold_up_mail, let_mail_go, mails_to }
-import ../people { accepts, disable, enable, give_role, id_of, invited, send_invitation }
+import ../people {
+  accepts, disable, enable, give_role, id_of, invited, send_invitation, withdraw_invitation,
+}
 import ../reset
 import ../roles { Role }
 
@@ -132,5 +134,42 @@ test "an invitation that races its sender's disabling or demotion is refused or 
       expect statuses[1] == 200
       expect zed?.is_disabled == if statuses[0] == 200 { some(true) } else { none }
     })
+  })
+}
+
+// What People lists for that address, as in "Gus handler invited".
+fn listed(reader: TestClient, mailbox: Str) -> List<Text> {
+  reader.send(Server.people.list())
+    .filter(it => it.email == "{mailbox}@example.com")
+    .map(it => "{it.name} {it.role.name} {if it.is_invited { "invited" } else { "accepted" }}")
+}
+
+test "a link lasts a week, and an invitation that has run out is still disabled with its sender" {
+  play(() => {
+    ((pat, _), (kit, _)) = (invited("pat", :photographer), invited("kit", :coordinator))
+    (gus, hal) = (send_invitation(pat, "Gus"), send_invitation(pat, "Hal"))
+    wait(24h * 6)
+    expect accepts(hal)
+    wait(24h * 2)
+    expect not accepts(gus) and listed(kit, "gus") == ["Gus handler invited"]
+    disable(kit, "pat")
+    expect disabled_names(kit) == "Gus pat"
+  })
+}
+
+test "inviting again replaces the link, the name and the role, but not once it's accepted" {
+  play(() => {
+    (kit, _) = invited("kit", :coordinator)
+    first = send_invitation(kit, "Quinn", :photographer)
+    wait(10m)
+    since = checkpoint()
+    kit.send(Server.people.invite("Quin", "quinn@example.com", :handler))
+    second = mailed_code("quinn", since)
+    expect not accepts(first) and accepts(second)
+    expect listed(kit, "quinn") == ["Quin handler accepted"]
+
+    expect send_invitation(kit, "Quinn", :photographer) fails e and e.code == "taken"
+    expect withdraw_invitation(kit, "quinn") fails e and e.message.contains("can't be withdrawn")
+    expect listed(kit, "quinn") == ["Quin handler accepted"]
   })
 }
