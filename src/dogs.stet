@@ -1,15 +1,17 @@
 // Reserving a place for a dog, changing what's said about it, handing it over, and giving the place
 // up.
 import calls { Edit, Seen }
-import unicode
 import server/backend { Tx, User }
 import ./access
 import ./account
 import ./news
 import ./order
+import ./people
+import ./people { Candidate }
 import ./rules
 import ./session { Dog, Profile, Session }
 import ./state { database, State }
+import ./typed_names { dog_key }
 
 // `starts` is the time that the handler was shown, so they can't book a session that has moved
 // without seeing that it has. Returns the dog's id.
@@ -29,7 +31,7 @@ export mutation reserve(
       and was.stage is :open
       and old tx.now < was.details.starts
       and starts.value == was.details.starts
-      and not was.dogs.any(other => identity(other.profile) == identity(profile))
+      and not was.dogs.any(other => dog_key(other.profile) == dog_key(profile))
       and order.room_for(was.dogs, user.id, was.details.slot_count) > 0)
 
   // It's then the session's latest booking, and nothing else changes.
@@ -65,35 +67,13 @@ fn with_dog(saved: Session, dog: Dog) -> Session {
   Session { ..saved, dogs }
 }
 
-// Two handlers may both think of the same dog. Two dogs may share a name, but not a kennel as well.
+// Two handlers may both think of the same dog.
 fn check_not_booked(others: [Dog], profile: Profile) {
-  if others.any(other => identity(other.profile) == identity(profile)) {
+  if others.any(other => dog_key(other.profile) == dog_key(profile)) {
     fail calls.invalid(
       "That dog is already booked. If this is another with the same name, give its kennel."
     )
   }
-}
-
-fn identity(profile: Profile) -> (Text, Text) { (as_read(profile.name), as_read(profile.kennel)) }
-
-// A dog may change kennels, or be booked again. But a booking that's given another name is taken to
-// have been swapped for another dog.
-pub fn is_same_dog(one: Dog, other: Dog) -> Bool {
-  identity(one.profile) == identity(other.profile)
-    or (one.id == other.id and as_read(one.profile.name) == as_read(other.profile.name))
-}
-
-// Leaves out what a reader wouldn't notice: case, extra spaces, invisible characters, and the style
-// of an apostrophe.
-fn as_read(typed: Str) -> Text {
-  visible = unicode.split_where(typed, unicode.is_default_ignorable).join("")
-  key = unicode.name_key(unicode.words(visible).join(" "))
-  unicode.split_where(key, is_apostrophe).join("'")
-}
-
-// The straight one, a phone's two curls, the modifier letter, and the acute and grave accents.
-fn is_apostrophe(character: Char) -> Bool {
-  character is '\u{27}' | '\u{2018}' | '\u{2019}' | '\u{2bc}' | '\u{b4}' | '\u{60}'
 }
 
 // The dog keeps its place, so this also swaps it for another dog.
@@ -203,28 +183,11 @@ export mutation remove(
   }
 }
 
-pub data Candidate { id: Text, label: Text }
-
-// Whom a dog can be handed to, in order of name. People who share a name are told apart by their
-// email addresses, which whoever is in charge may see.
+// Whom a dog can be handed to. The list may give email addresses, so it's for whoever is in charge.
 export query candidates(user: User, session_id: Text, dog_id: Text) -> List<Candidate> {
   db = database.state()
   saved = access.session_to_run(db, user, session_id)
-  present_id = saved.dogs.first_where(dog => dog.id == dog_id)?.handler_id
-  everyone = database.members().list().items
-  var namesakes = Map<Text, Int>()
-  for member in everyone {
-    namesakes.get_or_insert(as_read(account.name_of(db, member.id)), 0) += 1
-  }
-
-  everyone
-    .filter(member => not member.disabled and member.id != present_id)
-    .map(member => {
-      name = account.name_of(db, member.id)
-      label = if namesakes.get(as_read(name)) == 1 { name } else { "{name} ({member.name})" }
-      Candidate { id: member.id, label }
-    })
-    .sorted_by(candidate => as_read(candidate.label))
+  people.candidates_other_than(db, saved.dogs.first_where(dog => dog.id == dog_id)?.handler_id)
 }
 
 // `handler_id` is who will bring the dog instead.
@@ -323,5 +286,5 @@ spec fn typed_over(profile: Edit<Profile>, saved: Profile) -> Profile? {
 spec fn becomes_another(dogs: [Dog], place: Size, typed: Profile) -> Bool {
   dog = dogs.get(place) else return false
   (typed.name != dog.profile.name or typed.kennel != dog.profile.kennel)
-    and (dogs[..place] + dogs[place + 1..]).any(other => identity(other.profile) == identity(typed))
+    and (dogs[..place] + dogs[place + 1..]).any(other => dog_key(other.profile) == dog_key(typed))
 }

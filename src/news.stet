@@ -7,11 +7,11 @@ import zone { Zone }
 import server/backend { Tx }
 import server/jobs
 import server/mail
-import ./dogs
 import ./mail_settings { Mailer }
 import ./order
 import ./session { Dog, Profile, Session }
 import ./state { database }
+import ./typed_names { dog_key, name_key }
 
 pub type News =
   | locked
@@ -93,10 +93,17 @@ fn fate_of(notice: Notice, saved: Session, now: Moment) -> Fate {
 fn still_applies(notice: Notice, saved: Session) -> Bool {
   theirs = saved.dogs.filter(dog => dog.handler_id == notice.handler_id)
   match notice.news {
-    :now_theirs(handed) => theirs.any(dog => dogs.is_same_dog(dog, handed))
-    :no_longer_theirs(handed) => not theirs.any(dog => dogs.is_same_dog(dog, handed))
+    :now_theirs(handed) => theirs.any(dog => is_meant_by(dog, handed))
+    :no_longer_theirs(handed) => not theirs.any(dog => is_meant_by(dog, handed))
     else => not theirs.is_empty()
   }
+}
+
+// Whether `booked` is the dog that a mail about `handed` means. It may have changed kennels since,
+// or been booked again. But a booking that's given another name is taken to be for another dog.
+fn is_meant_by(booked: Dog, handed: Dog) -> Bool {
+  dog_key(booked.profile) == dog_key(handed.profile)
+    or (booked.id == handed.id and name_key(booked.profile.name) == name_key(handed.profile.name))
 }
 
 // A mail names the zone beside its times, so they're still right if this falls back to UTC.

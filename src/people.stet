@@ -15,6 +15,7 @@ import ./account_mail
 import ./roles
 import ./roles { Role }
 import ./state { database, State }
+import ./typed_names { name_key }
 
 // If the role went to whoever joined first, a stranger could take over a new server. If no admin
 // can sign in, a new ADMIN_EMAIL adds another, who can then disable the old ones.
@@ -53,6 +54,27 @@ export query list(staff: Staff) -> List<Person> {
         and staff.role >= Role.coordinator.rank()
         and member.id != staff.id),
   })
+}
+
+pub data Candidate { id: Text, label: Text }
+
+// Everyone else who isn't disabled, in order of name. People who share a name are told apart by
+// their email addresses, so a handler mustn't be sent this.
+pub fn candidates_other_than(db: State, left_out_id: Text?) -> List<Candidate> {
+  everyone = database.members().list().items
+  var namesakes = Map<Text, Int>()
+  for member in everyone {
+    namesakes.get_or_insert(name_key(account.name_of(db, member.id)), 0) += 1
+  }
+
+  everyone
+    .filter(member => not member.disabled and member.id != left_out_id)
+    .map(member => {
+      name = account.name_of(db, member.id)
+      label = if namesakes.get(name_key(name)) == 1 { name } else { "{name} ({member.name})" }
+      Candidate { id: member.id, label }
+    })
+    .sorted_by(candidate => name_key(candidate.label))
 }
 
 // Adds a member, and mails them a link. Until they've used it, inviting them again sends a new one.

@@ -7,7 +7,8 @@ import widgets/combobox
 import widgets/dialog
 import widgets/toasts
 import ../../src/dogs
-import ../../src/dogs { Candidate, DogVersion }
+import ../../src/dogs { DogVersion }
+import ../../src/people { Candidate }
 import ../../src/session { Profile }
 import ../../src/sheet { Booking, Sheet }
 import ./layout { Field }
