@@ -2,14 +2,17 @@
 // up.
 import calls { Edit, Seen }
 import server/backend { Tx, User }
+import ../share/booking { DogVersion }
+import ../share/dog_profile { Profile }
 import ./access
 import ./account
 import ./news
+import ./news { News }
 import ./order
 import ./people
 import ./people { Candidate }
 import ./rules
-import ./session { Dog, Profile, Session }
+import ./session { Dog, Session }
 import ./state { database, State }
 import ./typed_names { dog_key }
 
@@ -126,13 +129,6 @@ export mutation change(
   dogs[at].profile
 }
 
-// Names a dog as it was shown, which changes if it's edited or handed over.
-pub data DogVersion { id: Text, profile: Profile, hand_overs: Int }
-
-fn version_of(dog: Dog) -> DogVersion {
-  DogVersion { id: dog.id, profile: dog.profile, hand_overs: dog.hand_overs }
-}
-
 export mutation remove(
   user: User,
   edit db: State,
@@ -159,7 +155,7 @@ export mutation remove(
   saved = access.session(db, user, session_id)
   at = position_of(saved, seen.value.id)
   access.enforce(access.removal_refusal(user, saved, saved.dogs[at], tx.now))
-  seen.check_unchanged(version_of(saved.dogs[at]))
+  seen.check_unchanged(saved.dogs[at].version())
 
   var dogs = saved.dogs
   proof rules.own_dog_is_left_out(dogs, at, user.id)
@@ -174,12 +170,8 @@ export mutation remove(
   }
 
   if removed.handler_id != user.id {
-    news.tell(
-      edit tx,
-      [removed.handler_id],
-      session_id,
-      :taken_out(news.dog_and_kennel(removed.profile)),
-    )
+    taken_out = News.taken_out(removed.profile.name_and_kennel())
+    news.tell(edit tx, [removed.handler_id], session_id, taken_out)
   }
 }
 
@@ -227,7 +219,7 @@ export mutation hand_over(
   access.enforce(access.hand_over_refusal(user, saved))
   at = position_of(saved, seen.value.id)
   dog = saved.dogs[at]
-  seen.check_unchanged(version_of(dog))
+  seen.check_unchanged(dog.version())
   if tx.members.get(handler_id)?.disabled != false {
     fail calls.invalid("That person's account is disabled or gone.", field: "handler_id")
   }

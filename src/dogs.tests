@@ -3,11 +3,11 @@ import tasks
 import server/backend
 import server/saved_state
 import server/scenarios { TestClient, anonymous, kill, start, wait }
+import ../share/booking { Booking }
 import ./account { joined, signed_in }
 import ./main { march, play }
 import ./people { disable, id_of, invited }
 import ./sessions { order_of, portraits, posted, sheet_of }
-import ./sheet { Booking }
 
 pub fn reserving(handler: TestClient, id: Str, name: Str, kennel: Str = "") -> ExportCall<Text> {
   starts = sheet_of(handler, id).details.starts
@@ -30,18 +30,14 @@ pub fn remove_dog(person: TestClient, id: Str, name: Str) {
 }
 
 pub fn seen_dog(person: TestClient, id: Str, name: Str) -> Seen<DogVersion> {
-  as_seen(booking_of(person, id, name))
+  Seen.of(booking_of(person, id, name).version())
 }
 
 // For dogs that share a name.
 pub fn seen_in_kennel(person: TestClient, id: Str, kennel: Str) -> Seen<DogVersion> {
   bookings = sheet_of(person, id).rows.filter_map(row => row.booking)
-  as_seen(bookings.first_where(it => it.profile.kennel == kennel) else panic("not booked"))
-}
-
-fn as_seen(booking: Booking) -> Seen<DogVersion> {
-  Booking { dog_id, profile, hand_overs, .. } = booking
-  Seen.of(DogVersion { id: dog_id, profile, hand_overs })
+  booking = bookings.first_where(it => it.profile.kennel == kennel) else panic("not booked")
+  Seen.of(booking.version())
 }
 
 // `to` is the name that the new handler was invited by.

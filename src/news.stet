@@ -7,9 +7,10 @@ import zone { Zone }
 import server/backend { Tx }
 import server/jobs
 import server/mail
+import ../share/dog_profile { Profile }
 import ./mail_settings { Mailer }
 import ./order
-import ./session { Dog, Profile, Session }
+import ./session { Dog, Session }
 import ./state { database }
 import ./typed_names { dog_key, name_key }
 
@@ -18,7 +19,7 @@ pub type News =
   | unlocked
   | moved
   | canceled
-  | taken_out(dog: Text)  // as `dog_and_kennel` puts it
+  | taken_out(dog: Text)  // as `name_and_kennel` puts it
   | now_theirs(dog: Dog)
   | no_longer_theirs(dog: Dog)
 
@@ -130,21 +131,16 @@ fn body(notice: Notice, saved: Session, local: Zone) -> Text {
     :moved => "{title} has a new time or place.\n{when}, {saved.details.place}\n"
     :canceled => "{title}, on {when}, is canceled.\n"
     :taken_out(dog) => "{dog} has been taken out of {title}, on {when}.\n"
-    :now_theirs(dog) => "{dog_and_kennel(dog.profile)} is now yours to bring to {title}.\n{when}, {saved.details.place}\n"
+    :now_theirs(dog) => "{dog.profile.name_and_kennel()} is now yours to bring to {title}.\n{when}, {saved.details.place}\n"
     :no_longer_theirs(dog) =>
-      "{dog_and_kennel(dog.profile)} is no longer yours to bring to {title}, on {when}.\n"
+      "{dog.profile.name_and_kennel()} is no longer yours to bring to {title}, on {when}.\n"
   }
-}
-
-// Two dogs may share a name, so every mail names a dog in this way.
-pub fn dog_and_kennel(dog: Profile) -> Text {
-  if dog.kennel.is_blank() { dog.name } else { "{dog.name} from kennel {dog.kennel}" }
 }
 
 fn fetch_times(saved: Session, handler_id: Str, local: Zone) -> Text {
   var lines = ""
   for (fetch_at, dog) in fetches(saved, handler_id) {
-    lines.add("{local.format("%H:%M", fetch_at)}  Fetch {dog_and_kennel(dog)}\n")
+    lines.add("{local.format("%H:%M", fetch_at)}  Fetch {dog.name_and_kennel()}\n")
   }
 
   lines

@@ -1,4 +1,4 @@
-import ./session { Profile }
+import ../share/dog_profile { Profile }
 
 // Each word is a dog, and its first letter is its handler. They're in the order of booking.
 pub fn dogs(names: Str) -> List<Dog> {

@@ -1,5 +1,7 @@
 // A portrait session, as it's saved. A form shows the message that follows each `where`.
 import time
+import ../share/booking { DogVersion }
+import ../share/dog_profile { Note, Profile }
 import ./order { Slot }
 import ./rules
 
@@ -9,7 +11,6 @@ pub type Title = Text
 pub type Place = Text
   where not it.is_blank() and it.char_count() <= 80, "Say where, in up to 80 characters."
 
-pub type Note = Text where it.char_count() <= 300, "Keep the note to 300 characters."
 pub type SlotMinutes = Int where 2 <= it <= 30, "Choose from 2 to 30 minutes."
 pub type SlotCount = Int where 1 <= it <= 48, "Choose from 1 to 48 slots."
 
@@ -40,16 +41,12 @@ pub fn Details.overlaps(self, other: Details) -> Bool {
 // This is the most slots of the longest length, with the first fetch.
 pub const longest_session: Duration = 30m * 49
 
-pub type DogName = Text
-  where not it.is_blank() and it.char_count() <= 40, "Enter a name of up to 40 characters."
-
-pub type Kennel = Text where it.char_count() <= 20, "Keep the kennel to 20 characters."
-
-// What a handler fills in.
-pub data Profile { name: DogName, kennel: Kennel = "", note: Note = "" }
-
 // Counting its hand-overs tells that a dog's handler has changed, even if it has changed back.
 pub data Dog { key id: Text, handler_id: Text, profile: Profile, hand_overs: Int = 0 }
+
+pub fn Dog.version(self) -> DogVersion {
+  DogVersion { id: @id, profile: @profile, hand_overs: @hand_overs }
+}
 
 // The slot that the photographer last called, counting from 0, and when they did. A call has to be
 // confirmed if it cuts an empty slot short. Setting a dog aside or putting it back saves the same

@@ -1,10 +1,11 @@
 // A session's running sheet is the session as one person sees it: the order, the times, and what
 // they may do.
 import server/backend { User }
+import ../share/booking { Booking }
 import ./access
 import ./account
 import ./order
-import ./session { Details, Dog, Profile, Session, Stage }
+import ./session { Details, Dog, Session, Stage }
 import ./stages
 import ./stages { Move, Version }
 import ./state { State }
@@ -36,18 +37,6 @@ pub type Status = open | full | closed | locked | under_way | over | canceled
 pub data Row { key slot: Int, starts: Moment, fetch_at: Moment, turn: Turn, booking: Booking? }
 
 pub type Turn = later | next | current | done
-
-pub data Booking {
-  dog_id: Text,
-  profile: Profile,
-  handler: Text,
-  handler_number: Int,  // tells a session's handlers apart, even if they have the same name
-  hand_overs: Int,
-  is_mine: Bool,
-  may_change: Bool,
-  may_remove: Bool,
-  may_hand_over: Bool,
-}
 
 pub fn of(db: State, user: User, now: Moment, id: Str, saved: Session) -> Sheet {
   claim result.id == id and is_true_to(result, saved, user.id)

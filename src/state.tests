@@ -1,8 +1,9 @@
 // These tests break each rule in `State.rules` on purpose. The mutations never do, so nothing else
 // would notice if a rule were weakened or removed.
+import ../share/dog_profile { Profile }
 import ./main { march }
 import ./order
-import ./session { Call, Dog, Profile, Stage }
+import ./session { Call, Dog, Stage }
 import ./sessions { portraits }
 
 // Pat and Quinn are photographers, Cal is a coordinator, and the rest are handlers.

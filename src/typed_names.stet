@@ -1,6 +1,6 @@
 // Comparing the names that people type, of dogs, kennels and each other, as a reader would.
 import unicode
-import ./session { Profile }
+import ../share/dog_profile { Profile }
 
 // Two dogs may share a name, but not a kennel as well. So profiles with equal keys are of one dog.
 pub fn dog_key(dog: Profile) -> (Text, Text) { (name_key(dog.name), name_key(dog.kennel)) }

@@ -2,8 +2,9 @@
 import calls { Seen }
 import icons { Icon }
 import widgets/menus
+import ../../share/booking { Booking }
 import ../../src/aside { Step }
-import ../../src/sheet { Booking, Sheet }
+import ../../src/sheet { Sheet }
 
 pub fn are_offered(sheet: Sheet) -> Bool { sheet.is_in_charge and sheet.status is :under_way }
 

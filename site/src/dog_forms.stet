@@ -6,11 +6,11 @@ import text_search
 import widgets/combobox
 import widgets/dialog
 import widgets/toasts
+import ../../share/booking { Booking, DogVersion }
+import ../../share/dog_profile { Profile }
 import ../../src/dogs
-import ../../src/dogs { DogVersion }
 import ../../src/people { Candidate }
-import ../../src/session { Profile }
-import ../../src/sheet { Booking, Sheet }
+import ../../src/sheet { Sheet }
 import ./layout { Field }
 import ./words
 
@@ -58,7 +58,7 @@ view ProfileFields(edit profile: Draft<Profile>) {
 
 pub view DogButtons(session_id: Str, booking: Booking) {
   live name = booking.profile.name
-  live decision = calls.deciding_on(version_of(booking))
+  live decision = calls.deciding_on(booking.version())
   var is_editing = false
 
   <div class="dog-buttons">
@@ -118,12 +118,8 @@ view DogEditor(session_id: Str, booking: Booking, on.close) {
   </dialog.Dialog>
 }
 
-fn version_of(booking: Booking) -> DogVersion {
-  DogVersion { id: booking.dog_id, profile: booking.profile, hand_overs: booking.hand_overs }
-}
-
 view HandOverButton(session_id: Str, booking: Booking) {
-  live decision = calls.deciding_on(version_of(booking))
+  live decision = calls.deciding_on(booking.version())
   var is_choosing = false
 
   <button
@@ -150,7 +146,7 @@ view HandOverForm(session_id: Str, booking: Booking, seen: Seen<DogVersion>, on.
 
   <dialog.Dialog aria-label="Hand a dog over" on.close={on.close()}>
     <h2>"Hand over {booking.profile.name}"</h2>
-    <p>"{booking.handler} is down to bring {words.dog_and_kennel(booking)}."</p>
+    <p>"{booking.handler} is down to bring {booking.profile.name_and_kennel()}."</p>
     <form
       on.submit={
         await Server.dogs.hand_over(session_id, seen, form)

@@ -1,6 +1,7 @@
 // A handler's own dogs in a session, and when to fetch each.
+import ../../share/booking { Booking }
 import ../../src/session { Stage }
-import ../../src/sheet { Booking, Row, Sheet }
+import ../../src/sheet { Row, Sheet }
 import ./words
 
 pub fn in_sheet(sheet: Sheet) -> List<(Row, Booking)> {
@@ -34,7 +35,7 @@ pub view MyDogsPanel(sheet: Sheet) {
             if row.turn is :current { "Posing" } else { {words.clock(row.fetch_at)} }
           </b>
           <div>
-            {words.dog_and_kennel(booking)}
+            {booking.profile.name_and_kennel()}
             <small>"Portrait at {words.clock(row.starts)}"</small>
           </div>
         </li>

@@ -1,6 +1,7 @@
 // The running order, with a line for each slot.
 import icons { Icon }
-import ../../src/sheet { Booking, Row, Sheet }
+import ../../share/booking { Booking }
+import ../../src/sheet { Row, Sheet }
 import ./aside_buttons
 import ./dog_forms { DogButtons }
 import ./session_parts { color_of }

@@ -1,5 +1,6 @@
 // Small ways of showing a session, which several screens use.
-import ../../src/sheet { Booking, Sheet, Status }
+import ../../share/booking { Booking }
+import ../../src/sheet { Sheet, Status }
 
 // Colors repeat in a session with many handlers, so the running order always gives a name too.
 pub fn color_of(booking: Booking) -> Int { booking.handler_number % 8 }

@@ -169,7 +169,7 @@ fn advice_for(sheet: Sheet) -> Advice? {
     :current => Advice {
       headline: "You're on, with {booking.profile.name}",
       detail: if to_come.get(1) is some((_, after)) {
-        "Next you'll fetch {words.dog_and_kennel(after)}."
+        "Next you'll fetch {after.profile.name_and_kennel()}."
       } else if has_set_aside {
         "This is your last dog for now."
       } else {
@@ -177,14 +177,14 @@ fn advice_for(sheet: Sheet) -> Advice? {
       },
     }
     :next => Advice {
-      headline: "Fetch {words.dog_and_kennel(booking)} now",
+      headline: "Fetch {booking.profile.name_and_kennel()} now",
       detail: "The portrait is next, at about {words.clock(row.starts)}.",
       is_urgent: true,
     }
     else => {
       :shooting(call) = sheet.stage else return none
       Advice {
-        headline: "Fetch {words.dog_and_kennel(booking)} in {words.slots(row.slot - 1 - call.slot)}",
+        headline: "Fetch {booking.profile.name_and_kennel()} in {words.slots(row.slot - 1 - call.slot)}",
         detail: "That's at about {words.clock(row.fetch_at)}, if the shoot keeps to time.",
       }
     }

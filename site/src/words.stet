@@ -1,7 +1,6 @@
 // How times and counts are put into words. Times are in the reader's own time zone.
 import locale
-import ../../src/session { Profile }
-import ../../src/sheet { Booking, Sheet }
+import ../../src/sheet { Sheet }
 
 pub fn clock(at: Moment) -> Text { locale.moment_time(at) }
 pub fn day(at: Moment) -> Text { locale.moment_date(at, :full) }
@@ -16,11 +15,6 @@ pub fn booked(sheet: Sheet) -> Text {
 pub fn hours(sheet: Sheet) -> Text {
   overnight = if day(sheet.ends) == day(sheet.details.starts) { "" } else { " the next day" }
   "{clock(sheet.details.starts)} – {clock(sheet.ends)}{overnight}"
-}
-
-pub fn dog_and_kennel(booking: Booking) -> Text {
-  Profile { name, kennel, .. } = booking.profile
-  if kennel.is_blank() { name } else { "{name} from kennel {kennel}" }
 }
 
 // What the reader can still book.

@@ -1,9 +1,9 @@
 import test_tabs { css }
 import server/scenarios { wait }
+import ../../share/dog_profile { Profile }
 import ../account { joined }
 import ../dogs { book, booking_of }
 import ../main { play }
-import ../session { Profile }
 import ../sessions { order_of, portraits, posted }
 import ./cast { Cast, booked }
 import ./screens { lines, open_session, reserve }

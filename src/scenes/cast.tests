@@ -2,11 +2,11 @@
 // session, with ten-minute slots from 10:00 today.
 import calls { Seen }
 import server/scenarios { TestClient }
+import ../../share/dog_profile { Profile }
 import ../account { joined }
 import ../aside { take_step }
 import ../dogs { book }
 import ../main { march, wait_until }
-import ../session { Profile }
 import ../sessions { portraits, posted }
 import ../stages { call_at, make_move }
 

@@ -1,12 +1,12 @@
 // What handlers are mailed when a dog is handed over.
 import calls { Edit }
 import server/scenarios { Checkpoint, checkpoint, kill, start, wait }
+import ../../share/dog_profile { Profile }
 import ../account { signed_in }
 import ../dogs { booking_of, hand, remove_dog, rename_dog, reserving, seen_in_kennel }
 import ../main { march, play, wait_until }
 import ../news { hold_up_mail, let_mail_go, mails_to }
 import ../people { disable }
-import ../session { Profile }
 import ../stages { Move, make_move }
 import ./cast { Cast, booked }
 

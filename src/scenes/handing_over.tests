@@ -2,13 +2,13 @@
 import calls { Edit }
 import tasks
 import server/scenarios { TestClient, checkpoint, kill, start }
+import ../../share/dog_profile { Profile }
 import ../account { signed_in }
 import ../aside { take_step }
 import ../dogs { booking_of, hand, handing, remove_dog, rename_dog, seen_dog }
 import ../main { march, play, wait_until }
 import ../news { mails_to }
 import ../people { disable, invited, withdraw_invitation }
-import ../session { Profile }
 import ../sessions { change_to, fetches_of, order_of, portraits }
 import ../stages { Move, call_at, make_move, making }
 import ./cast { Cast, booked, moss }
