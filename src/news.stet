@@ -14,12 +14,15 @@ import ./session { Dog, Session }
 import ./state { database }
 import ./typed_names { dog_key, name_key }
 
+// News of a hand-over holds the dog, so that `fate_of` can look for it later. News of taking out
+// always goes, so it only needs the dog's name and kennel, and mail that's queued already has just
+// those words.
 pub type News =
   | locked
   | unlocked
   | moved
   | canceled
-  | taken_out(dog: Text)  // as `name_and_kennel` puts it
+  | taken_out(dog: Text)
   | now_theirs(dog: Dog)
   | no_longer_theirs(dog: Dog)
 
@@ -46,19 +49,84 @@ pub fn tell(edit tx: Tx, handler_ids: [Text], session_id: Str, news: News) {
 // Runs until the server stops. account_mail logs what's wrong with the mail settings.
 pub fn send_queued() {
   (mailer, site_url) = (mail_settings.mailer(), mail_settings.site_url()) catch _ { return }
-  Notices {}.run_calls(database, :one_peer, job => send(mailer, site_url, job.value))
+  Notices {}.run_calls(database, :one_peer, job => try_sending(mailer, site_url, job.value))
 }
 
 // The session is read at each try, so a mail that's held up never gives an old time.
-fn send(mailer: Mailer, site_url: Href, notice: Notice) {
-  member = database.members().get(notice.handler_id) else return
+fn try_sending(mailer: Mailer, site_url: Href, notice: Notice) {
+  member = database.members().get(notice.handler_id) else return  // The invitation was withdrawn.
   saved = database.state().sessions.get(notice.session_id) else return
-  fate = fate_of(notice, saved, Clock.now())
-  if member.disabled or fate is :drop { return }
-  if fate is :hold { fail jobs.again_in(5m) }
+  match fate_of(notice, saved, Clock.now(), is_disabled: member.disabled) {
+    :send => send(mailer, site_url, member.name, notice, saved)
+    :hold => fail jobs.again_in(5m)
+    :drop => {}
+  }
+}
 
+// ## When a mail goes
+
+// A mail is held while the photographer may yet go back to a stage at which it's sent.
+type Fate = send | hold | drop
+
+// Apart from who is disabled, each arm is the whole answer for its kind of mail.
+fn fate_of(notice: Notice, saved: Session, now: Moment, is_disabled: Bool) -> Fate {
+  if is_disabled { return :drop }
+  theirs = saved.dogs.filter(dog => dog.handler_id == notice.handler_id)
+  is_too_late = saved.has_lapsed(now)
+  match notice.news {
+    :canceled | :taken_out(_) => :send
+
+    :locked => match saved.stage {
+      _ if is_too_late or theirs.is_empty() => :drop
+      :locked => :send
+      :shooting(_) | :finished => :hold
+      :open | :canceled => :drop
+    }
+
+    :unlocked => match saved.stage {
+      _ if is_too_late or theirs.is_empty() => :drop
+      :open => :send
+
+      // Locking it again queued a mail with new times, which this one mustn't take back.
+      :locked | :shooting(_) | :finished | :canceled => :drop
+    }
+
+    :moved => match saved.stage {
+      _ if is_too_late or theirs.is_empty() => :drop
+      :open | :locked | :shooting(_) => :send
+      :finished => :hold
+      :canceled => :drop
+    }
+
+    :now_theirs(handed) => match saved.stage {
+      _ if is_too_late or not theirs.any(dog => is_meant_by(dog, handed)) => :drop
+      :open | :locked | :shooting(_) => :send
+      :finished => :hold
+      :canceled => :drop
+    }
+
+    :no_longer_theirs(handed) => match saved.stage {
+      _ if is_too_late or theirs.any(dog => is_meant_by(dog, handed)) => :drop
+
+      // News of a cancellation only goes to those with a dog, so this may be all that they hear.
+      :open | :locked | :shooting(_) | :canceled => :send
+      :finished => :hold
+    }
+  }
+}
+
+// Whether `booked` is the dog that a mail about `handed` means. It may have changed kennels since,
+// or been booked again. But a booking that's given another name is taken to be for another dog.
+fn is_meant_by(booked: Dog, handed: Dog) -> Bool {
+  dog_key(booked.profile) == dog_key(handed.profile)
+    or (booked.id == handed.id and name_key(booked.profile.name) == name_key(handed.profile.name))
+}
+
+// ## What a mail says
+
+fn send(mailer: Mailer, site_url: Href, email: Str, notice: Notice, saved: Session) {
   address =
-    smtp.Address.parse_international(member.name) else fail jobs.give_up(error.other("bad address"))
+    smtp.Address.parse_international(email) else fail jobs.give_up(error.other("bad address"))
   link: Href = "{site_url}/sessions/{notice.session_id}"
   message = smtp.Mail {
     sender: smtp.Mailbox { name: "Next Dog, Please", address: mailer.sender },
@@ -68,43 +136,6 @@ fn send(mailer: Mailer, site_url: Href, notice: Notice) {
   }
 
   with mail.Transport = mailer.relay { jobs.require_sent(mail.try_send("", message)) }
-}
-
-type Fate = send | hold | drop
-
-fn fate_of(notice: Notice, saved: Session, now: Moment) -> Fate {
-  if notice.news is :canceled | :taken_out(_) { return :send }
-  if not still_applies(notice, saved) or saved.has_lapsed(now) { return :drop }
-  match (notice.news, saved.stage) {
-    // News of a cancellation only goes to those with a dog, so this may be all that they hear.
-    (:no_longer_theirs(_), :canceled) => :send
-    (_, :canceled) | (:locked, :open) => :drop
-
-    // Locking it again queued a mail with new times, which this one mustn't take back.
-    (:unlocked, :locked | :shooting(_) | :finished) => :drop
-
-    // The photographer may yet go back.
-    (_, :finished) | (:locked, :shooting(_)) => :hold
-    else => :send
-  }
-}
-
-// News of a hand-over has to be true of who brings that dog now. A mail that says when or where to
-// come is only for someone who still has a dog to bring.
-fn still_applies(notice: Notice, saved: Session) -> Bool {
-  theirs = saved.dogs.filter(dog => dog.handler_id == notice.handler_id)
-  match notice.news {
-    :now_theirs(handed) => theirs.any(dog => is_meant_by(dog, handed))
-    :no_longer_theirs(handed) => not theirs.any(dog => is_meant_by(dog, handed))
-    else => not theirs.is_empty()
-  }
-}
-
-// Whether `booked` is the dog that a mail about `handed` means. It may have changed kennels since,
-// or been booked again. But a booking that's given another name is taken to be for another dog.
-fn is_meant_by(booked: Dog, handed: Dog) -> Bool {
-  dog_key(booked.profile) == dog_key(handed.profile)
-    or (booked.id == handed.id and name_key(booked.profile.name) == name_key(handed.profile.name))
 }
 
 // A mail names the zone beside its times, so they're still right if this falls back to UTC.

@@ -79,9 +79,9 @@ test "a handler hears of a move, a dog that's taken out and a cancellation, and 
 test "a mail that was held up isn't sent once it's no longer true" {
   unlocked = Session { photographer_id: "pat", details: portraits(), dogs: order.dogs("a1") }
   (moved, now) = (Notice { handler_id: "a", session_id: "s", news: :moved }, march(1, "09:00"))
-  expect fate_of(Notice { ..moved, news: :locked }, unlocked, now) is :drop
-  expect fate_of(moved, unlocked, now) is :send
-  expect fate_of(moved, Session { ..unlocked, stage: :canceled }, now) is :drop
+  expect fate_of(Notice { ..moved, news: :locked }, unlocked, now, is_disabled: false) is :drop
+  expect fate_of(moved, unlocked, now, is_disabled: false) is :send
+  expect fate_of(moved, Session { ..unlocked, stage: :canceled }, now, is_disabled: false) is :drop
 }
 
 test "a new place or slot length counts as a move" {
@@ -228,11 +228,12 @@ test "news of an unlocking that was held up is dropped once the order is locked 
 test "news of an unlocking only goes while the order is open, not over, and has the handler's dog" {
   open = Session { photographer_id: "pat", details: portraits(), dogs: order.dogs("a1") }
   (notice, now) = (Notice { handler_id: "a", session_id: "s", news: :unlocked }, march(6, "14:00"))
-  expect fate_of(notice, open, now) is :send
-  expect fate_of(notice, open, now + 1ms) is :drop
-  expect fate_of(notice, Session { ..open, dogs: order.dogs("b1") }, now) is :drop
+  expect fate_of(notice, open, now, is_disabled: false) is :send
+  expect fate_of(notice, open, now + 1ms, is_disabled: false) is :drop
+  expect fate_of(notice, Session { ..open, dogs: order.dogs("b1") }, now, is_disabled: false)
+    is :drop
   for stage in [Stage.locked, :shooting(Call { slot: 0, at: now }), :finished, :canceled] {
-    expect fate_of(notice, Session { ..open, stage }, now) is :drop
+    expect fate_of(notice, Session { ..open, stage }, now, is_disabled: false) is :drop
   }
 }
 
@@ -245,8 +246,8 @@ test "news that a dog is no longer theirs goes for a canceled session, until tha
   }
 
   notice = Notice { handler_id: "b", session_id: "s", news: :no_longer_theirs(canceled.dogs[0]) }
-  expect fate_of(notice, canceled, march(6, "14:00")) is :send
-  expect fate_of(notice, canceled, march(6, "14:00") + 1ms) is :drop
+  expect fate_of(notice, canceled, march(6, "14:00"), is_disabled: false) is :send
+  expect fate_of(notice, canceled, march(6, "14:00") + 1ms, is_disabled: false) is :drop
 }
 
 test "each kind of mail has a subject of its own" {
@@ -320,12 +321,13 @@ test "a session that was never started is handed over unmailed, and its new time
   })
 }
 
-// The mail's fate while the session is open, locked, under way, finished and canceled.
-fn fates(news: News, readers_dogs: Str, now: Moment) -> Text {
-  (notice, dogs) = (Notice { handler_id: "a", session_id: "s", news }, order.dogs(readers_dogs))
+// The fate of a mail to handler a, while a session of these dogs is open, locked, under way,
+// finished and canceled.
+fn fates(news: News, names: Str, now: Moment, is_disabled: Bool = false) -> Text {
+  (notice, dogs) = (Notice { handler_id: "a", session_id: "s", news }, order.dogs(names))
   [Stage.open, :locked, :shooting(Call { slot: 0, at: march(6, "10:00") }), :finished, :canceled]
     .map(stage => Session { photographer_id: "pat", details: portraits(), dogs, stage })
-    .map(saved => Text(fate_of(notice, saved, now).name))
+    .map(saved => Text(fate_of(notice, saved, now, is_disabled).name))
     .join(" ")
 }
 
@@ -349,8 +351,10 @@ test "each kind of mail is sent, held or dropped by the stage, the reader's dogs
   for (news, dogs, expected) in cases {
     expect fates(news, dogs, last_moment) == expected
     expect fates(news, dogs, last_moment + 1ms) == not_at_all
+    expect fates(news, dogs, last_moment, is_disabled: true) == not_at_all
   }
 
   news = each(News.canceled, News.taken_out("a1"))
   expect fates(news, each("a1", "b1"), each(last_moment, last_moment + 1ms)) == always
+  expect fates(news, "a1", last_moment, is_disabled: true) == not_at_all
 }
