@@ -56,6 +56,8 @@ export mutation make(
       and changed.running_order() returns after {
     rules.keeps_slots(before, after, call_in(saved).slot)
   }
+
+  prove if saved.is_valid() and db.sessions.row(id) is some(changed) { changed.is_valid() }
 }
 
 // The dogs that have a slot once the step is taken, in the order they were booked.
@@ -127,7 +129,7 @@ fn with_only(saved: Session, present: [Dog], now: Moment) -> Session {
   // If the dog that's on is set aside, its slot starts afresh as an empty one.
   at = if slots[call.slot] == was[call.slot] { call.at } else { now }
   stage = Stage.shooting(Call { ..call, at, order: session.as_saved(slots, saved.dogs) })
-  Session { ..saved, stage, earlier_calls: saved.earlier_calls + [call] }
+  Session { ..saved, stage, earlier_calls: saved.calls_made() }
 }
 
 fn call_in(saved: Session) -> Call {

@@ -97,6 +97,11 @@ pub fn Session.handler_ids(self) -> List<Text> {
   ids
 }
 
+// ## A shoot's history
+// It's a stack of calls. While a shoot is under way the top one is in its stage, and the rest are
+// in `earlier_calls`. Each step adds a call, and finishing moves the top one to join the rest. So
+// going back from any of those puts the last of `earlier_calls` in the stage again.
+
 // The call that a shoot is on, or was on when it finished.
 pub fn Session.latest_call(self) -> Call? {
   match @stage {
@@ -105,6 +110,20 @@ pub fn Session.latest_call(self) -> Call? {
     else => none
   }
 }
+
+// What `earlier_calls` becomes when a shoot takes its next step, or starts.
+pub fn Session.calls_made(self) -> List<Call> {
+  :shooting(call) = @stage else return []
+  @earlier_calls + [call]
+}
+
+// How far a finished shoot got. One that was saved before calls were kept went through every slot.
+pub fn Session.slots_shot(self) -> Int {
+  last = @latest_call() else return order.slots_needed(@dogs)
+  last.slot + 1
+}
+
+// ## The order and its times
 
 pub fn Session.running_order(self) -> List<Slot> { @order_at(@latest_call()) }
 
@@ -142,20 +161,11 @@ fn Session.start_after(self, call: Call, slot: Int) -> Moment {
 // It takes a slot to walk to the kennels and back.
 pub fn Session.fetch_time(self, slot: Int) -> Moment { @slot_start(slot) - @details.slot_length() }
 
-// How far a finished shoot got. One that was saved before calls were kept went through every slot.
-pub fn Session.slots_shot(self) -> Int {
-  last = @earlier_calls.last() else return order.slots_needed(@dogs)
-  last.slot + 1
-}
-
-// A photographer may forget to finish, or work from a printout, so time ends a session too.
+// A photographer may forget to finish, or work from a printout, so time ends a session too. A
+// finished shoot can be resumed for as long as it could have gone on.
 pub fn Session.lapses(self) -> Moment {
-  // A finished shoot can be resumed for as long as it could have gone on.
-  if @stage is :finished and @earlier_calls.last() is some(call) {
-    return @start_after(call, @details.slot_count) + overrun
-  }
-
-  @slot_start(@details.slot_count) + overrun
+  call = @latest_call() else return @details.ends() + overrun
+  @start_after(call, @details.slot_count) + overrun
 }
 
 pub fn Session.has_lapsed(self, now: Moment) -> Bool { now > @lapses() }

@@ -18,7 +18,7 @@ export query upcoming(user: User, db: State, now: Now) -> List<Sheet> {
   }
 
   // A shoot that runs late can outlast the longest plan.
-  shoot_starts = db.other_shoot("", now)?.1.details.starts else now
+  shoot_starts = db.shoot_under_way(now)?.details.starts else now
   access.sessions_from(db, user, min(shoot_starts, now - longest_session - overrun))
     .filter(((_, saved)) => not saved.is_over(now))
     .map(((id, saved)) => sheet.of(db, user, now, id, saved))

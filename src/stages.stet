@@ -58,6 +58,9 @@ export mutation make(
   }
 
   moved = after_move(saved, move, tx.now, is_confirmed)
+
+  // No mutation saves calls out of order, but a proof starts from any saved session at all. Without
+  // this, it couldn't tell that going back never jumps forward over an empty slot.
   if move is :back and current_slot(moved) > current_slot(saved) {
     panic("calls are saved in order")
   }
@@ -193,19 +196,14 @@ fn after_move(saved: Session, move: Move, now: Moment, is_confirmed: Bool = fals
     :unlock => Session { ..saved, stage: :open }
     :next => after_call(saved, now, is_confirmed)
     :back => before_last_step(saved, now)
-    :end => Session { ..saved, stage: :finished, earlier_calls: calls_made(saved) }
+    :end => Session { ..saved, stage: :finished, earlier_calls: saved.calls_made() }
     :cancel => Session { ..saved, stage: :canceled }
   }
 }
 
 fn after_call(saved: Session, now: Moment, is_confirmed: Bool) -> Session {
   stage = stage_at(saved, current_slot(saved) + 1, now, is_confirmed)
-  Session { ..saved, stage, earlier_calls: calls_made(saved) }
-}
-
-fn calls_made(saved: Session) -> List<Call> {
-  :shooting(call) = saved.stage else return []
-  saved.earlier_calls + [call]
+  Session { ..saved, stage, earlier_calls: saved.calls_made() }
 }
 
 fn before_last_step(saved: Session, now: Moment) -> Session {
@@ -220,6 +218,8 @@ fn before_last_step(saved: Session, now: Moment) -> Session {
   Session { ..saved, stage: :shooting(Call { slot: current_slot(saved) - 1, at: now }) }
 }
 
+// Before a shoot starts this is -1, so that its first call is for slot 0. Once it's finished, this
+// is the slot after the last that was called, so that going back is never a step forward.
 fn current_slot(saved: Session) -> Int {
   match saved.stage {
     :shooting(call) => call.slot

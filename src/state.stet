@@ -78,6 +78,9 @@ pub fn State.other_shoot(self, id: Str, now: Moment) -> (Text, Session)? {
   none
 }
 
+// No session has an empty id, so this search leaves none out.
+pub fn State.shoot_under_way(self, now: Moment) -> Session? { @other_shoot("", now)?.1 }
+
 // Finds a session that's planned before `details`, hasn't been shot, and still has time left.
 pub fn State.due_before(self, details: Details, now: Moment) -> Details? {
   for row in @sessions.all_by(it => it.starts).from(now - longest_session).before(details.starts) {
