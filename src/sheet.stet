@@ -6,6 +6,7 @@ import ./access
 import ./account
 import ./order
 import ./session { Details, Dog, Session, Stage }
+import ./shoot_words
 import ./stages
 import ./stages { Move, Version }
 import ./state { State }
@@ -72,7 +73,7 @@ pub fn of(db: State, user: User, now: Moment, id: Str, saved: Session) -> Sheet 
       is_theirs = if move is :end { access.may_end(user, saved, now) } else { is_in_charge }
       is_theirs and stages.refusal(db, id, saved, move, now) is none
     }),
-    back_undoes: if is_in_charge { stages.latest_step(db, saved) } else { none },
+    back_undoes: if is_in_charge { shoot_words.latest_step(db, saved) } else { none },
     why_not_start: if saved.stage is :locked {
       stages.refusal(db, id, saved, :next, now)
     } else {

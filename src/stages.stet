@@ -2,12 +2,11 @@
 import calls { Seen }
 import server/backend { Tx, User }
 import ./access
-import ./account
 import ./news
-import ./order { Slot }
 import ./roles { Role }
 import ./rules
 import ./session { Call, Dog, Session, Stage }
+import ./shoot_words
 import ./state { State }
 
 // `next` starts the shoot, calls each slot and then finishes. `end` finishes it from any slot, and
@@ -53,8 +52,8 @@ export mutation make(
 
   seen.check_unchanged(Version { id, revision: saved.revision })
   if refusal(db, id, saved, move, tx.now) is some(reason) { fail calls.invalid(reason) }
-  if move is :next and not is_confirmed and haste_warning(db, saved, tx.now) is some(warning) {
-    fail calls.invalid(warning).with_code("unconfirmed")
+  if move is :next and not is_confirmed and hurried_dog(saved, tx.now) is some((dog, time_left)) {
+    fail calls.invalid(shoot_words.haste_warning(db, dog, time_left)).with_code("unconfirmed")
   }
 
   moved = after_move(saved, move, tx.now, is_confirmed)
@@ -70,6 +69,8 @@ export mutation make(
   if move is :unlock { news.tell(edit tx, saved.handler_ids(), id, :unlocked) }
   if move is :cancel { news.tell(edit tx, saved.handler_ids(), id, :canceled) }
 }
+
+// ## When a move is refused
 
 pub fn refusal(db: State, id: Str, saved: Session, move: Move, now: Moment) -> Text? {
   // The photographer locks the running order before starting.
@@ -114,6 +115,19 @@ fn own_refusal(saved: Session, move: Move, now: Moment) -> Text? {
   none
 }
 
+table stage_refusal(stage: Stage, move: Move) -> Str? {
+  :canceled    | _                      => "This session has been canceled."
+  :open        | :lock or :cancel       => none
+  :open        | _                      => "The order isn't locked yet."
+  :locked      | :lock                  => "The order is already locked."
+  :locked      | :back or :end          => "The shoot hasn't started."
+  :locked      | _                      => none
+  :shooting(_) | :next or :back or :end => none
+  :shooting(_) | _                      => "The shoot has started."
+  :finished    | :back                  => none
+  :finished    | _                      => "This session has finished."
+}
+
 // Shoots start early and run late, so keeping their planned times apart isn't enough.
 fn backdrop_refusal(db: State, id: Str, saved: Session, now: Moment) -> Text? {
   if db.other_shoot(id, now) is some((_, other)) {
@@ -129,8 +143,9 @@ fn backdrop_refusal(db: State, id: Str, saved: Session, now: Moment) -> Text? {
   "“{earlier.title}” comes first. You can start once it's finished, or its time is up."
 }
 
-// Says who would be hurried if the next slot were called now.
-fn haste_warning(db: State, saved: Session, now: Moment) -> Text? {
+// If a call now would cut an empty slot short, the dog that's being fetched and the time that's
+// left.
+fn hurried_dog(saved: Session, now: Moment) -> (Dog, Duration)? {
   claim (result is not none) == (rules.is_in_empty_slot(saved, now) and not is_in_last_slot(saved))
 
   :shooting(call) = saved.stage else return none
@@ -138,57 +153,11 @@ fn haste_warning(db: State, saved: Session, now: Moment) -> Text? {
   if slots.get(call.slot) is not some(none) or now >= due { return none }
   if call.slot + 1 >= saved.slots_used() { return none }  // No dog is left to come.
   dog = slots[call.slot + 1] else panic("any dog can follow an empty slot")
-  handler = account.name_of(db, dog.handler_id)
-  "{handler} still has {in_words(due - now)} to fetch {dog.profile.name}."
+  (dog, due - now)
 }
 
-spec fn is_in_last_slot(saved: Session) -> Bool {
-  saved.stage is :shooting(call) and call.slot == saved.slots_used() - 1
-}
-
-fn in_words(left: Duration) -> Text {
-  seconds = left.ms().ceil_div(1000)
-  if seconds < 60 { return seconds.with_noun("second", "seconds") }
-  ((seconds + 30) / 60).with_noun("minute", "minutes")
-}
-
-// Names the step that going back would undo, as in "putting back Moss".
-pub fn latest_step(db: State, saved: Session) -> Text? {
-  if saved.stage is :finished { return "the end of the shoot" }
-  :shooting(call) = saved.stage else return none
-  slots = saved.running_order()
-  if saved.earlier_calls.last() is some(earlier) and earlier.slot == call.slot {
-    return change_in_words(db, saved.order_at(earlier), slots)
-  }
-
-  if call.slot == 0 { return "the start of the shoot" }
-  dog = slots[call.slot] else return "the start of the empty slot"
-  "the call for {dog.profile.name}"
-}
-
-fn change_in_words(db: State, was: [Slot], now: [Slot]) -> Text {
-  if only_in(now, was) is [dog] { return "putting back {dog.profile.name}" }
-  gone = only_in(was, now)
-  if gone is [dog] { return "setting aside {dog.profile.name}" }
-  "setting aside {gone.size} of {account.name_of(db, gone[0].handler_id)}'s dogs"
-}
-
-fn only_in(slots: [Slot], others: [Slot]) -> List<Dog> {
-  slots.filter(slot => not others.has(slot)).filter_map(slot => slot)
-}
-
-table stage_refusal(stage: Stage, move: Move) -> Str? {
-  :canceled    | _                      => "This session has been canceled."
-  :open        | :lock or :cancel       => none
-  :open        | _                      => "The order isn't locked yet."
-  :locked      | :lock                  => "The order is already locked."
-  :locked      | :back or :end          => "The shoot hasn't started."
-  :locked      | _                      => none
-  :shooting(_) | :next or :back or :end => none
-  :shooting(_) | _                      => "The shoot has started."
-  :finished    | :back                  => none
-  :finished    | _                      => "This session has finished."
-}
+// ## What a move does
+// session.stet says how a shoot's calls are kept.
 
 fn after_move(saved: Session, move: Move, now: Moment, is_confirmed: Bool = false) -> Session {
   match move {
@@ -231,6 +200,12 @@ fn current_slot(saved: Session) -> Int {
 fn stage_at(saved: Session, slot: Int, called_at: Moment, is_confirmed: Bool) -> Stage {
   if slot >= saved.slots_used() { return :finished }
   :shooting(Call { slot, at: called_at, is_confirmed, order: saved.latest_call()?.order })
+}
+
+// ## What's proved
+
+spec fn is_in_last_slot(saved: Session) -> Bool {
+  saved.stage is :shooting(call) and call.slot == saved.slots_used() - 1
 }
 
 // Going back from `later` restores all of `earlier` but its revision, whenever that's done.

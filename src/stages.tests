@@ -274,11 +274,11 @@ test "an empty slot is protected until the very end of its length" {
     (59s, "59 seconds"),
     (1ms, "1 second"),
   ] {
-    expect haste_warning(db, saved, march(6, "10:20") - left)
-      == "Ann still has {words} to fetch a2."
+    (dog, time_left) = hurried_dog(saved, march(6, "10:20") - left) else panic("nobody is hurried")
+    expect shoot_words.haste_warning(db, dog, time_left) == "Ann still has {words} to fetch a2."
   }
 
-  expect haste_warning(db, saved, march(6, "10:20")) is none
+  expect hurried_dog(saved, march(6, "10:20")) is none
 }
 
 test "a shoot that was finished without its earlier calls went through every slot" {
