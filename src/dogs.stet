@@ -126,6 +126,14 @@ export mutation change(
   }
 
   db.save(session_id, Session { ..saved, dogs })
+  prove if found is some(was) and db.sessions.row(session_id) is some(now) {
+    rules.keeps_booking_order(was, now)
+  } by {
+    if found is some(was) and db.sessions.row(session_id) is some(now) {
+      rules.editing_keeps_order(was, now)
+    }
+  }
+
   dogs[at].profile
 }
 

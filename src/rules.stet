@@ -57,6 +57,12 @@ pub proof fn taking_out_keeps_order(was: Session, now: Session, at: Size) {
   prove bookings_in(now) == bookings_in(was)[..at] + bookings_in(was)[at + 1..]
 }
 
+// This lets a mutation show that editing a dog leaves them all in order.
+pub proof fn editing_keeps_order(was: Session, now: Session) {
+  require bookings_in(now) == bookings_in(was)
+  claim keeps_booking_order(was, now)
+}
+
 // Whoever is in charge of an open session gives one dog another handler, and changes nothing else.
 pub fn is_hand_over(tx: Tx, was: Session, now: Session) -> Bool {
   is_in_charge(tx, was)

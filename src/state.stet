@@ -109,9 +109,32 @@ pub State is saved_state.Stored {
   staff_role = Role.photographer.rank()  // The lowest rank for an export that takes `Staff`.
 
   // This runs after every change, whichever mutation, job or sign-up made it. If a rule is broken,
-  // nothing is saved.
+  // nothing is saved. Each `proved require` has the prover show that no mutation can break a rule.
+  // That only works in this function itself, so the groups have headings and aren't functions.
   fn rules(before: State, after: State, edit tx: saved_state.Tx) {
     State { names, sessions, inviters } = after
+
+    // ## The running order
+
+    // This matters most. It's proved of every mutation, and isn't checked again as the server runs.
+    // Only the tests that break a rule on purpose skip a proof.
+    if not tx.skips_proof {
+      proved require keeps_every_order_sound(before, after)
+    }
+
+    protects_empty_slots = tx.keeps_rule(
+      "an empty slot is only cut short by a call that's confirmed",
+      all_edits(before, after, (was, now) => rules.respects_empty_slots(tx, was, now)),
+    )
+    proved require protects_empty_slots
+
+    leaves_slots_in_use = tx.keeps_rule(
+      "a change of order leaves the slots that are done, and the dogs that are posing or being fetched",
+      all_edits(before, after, (was, now) => rules.respects_shoots_order(tx, was, now)),
+    )
+    proved require leaves_slots_in_use
+
+    // ## Who may act
 
     only_own_name = names.all_changes(before.names, (member_id, _, _) => member_id == tx.user_id)
     tx.guard_rule(
@@ -124,109 +147,101 @@ pub State is saved_state.Stored {
       inviters.all_new_values(before.inviters, id => id, id => id == tx.user_id),
     )
 
-    kept_posting = tx.keeps_rule(
+    is_posted_by_photographer = tx.keeps_rule(
       "only a photographer posts a session, and it stays theirs",
       sessions.all_changes(before.sessions, (_, was, now) => {
         now is some(saved) and rules.is_posted_properly(tx, was, saved)
       }),
     )
-    proved require kept_posting
+    proved require is_posted_by_photographer
 
-    kept_own_dogs = tx.keeps_rule(
+    is_run_by_whoever_may = tx.keeps_rule(
+      "only its photographer or a coordinator runs a session, though another may end an overdue shoot",
+      all_edits(before, after, (was, now) => rules.is_run_by_its_photographer(tx, was, now)),
+    )
+    proved require is_run_by_whoever_may
+
+    meets_handlers_deadline = tx.keeps_rule(
+      "handlers can't alter a session after its start time",
+      all_edits(before, after, (was, now) => rules.is_in_time(tx, was, now)),
+    )
+    proved require meets_handlers_deadline
+
+    // ## Bookings
+
+    // A hand-over looks like a booking in someone else's name, and like a new booking that isn't
+    // last, so the next two rules excuse it. But they alone would let whoever is in charge take the
+    // last dog for themselves and change more besides. So the third demands that a dog only changes
+    // hands by a hand-over.
+    books_only_own_dogs = tx.keeps_rule(
       "nobody books or changes a dog in someone else's name, except by handing it over",
       all_edits(before, after, (was, now) => {
         rules.adds_only_own_dogs(tx, was, now) or rules.is_hand_over(tx, was, now)
       }),
     )
-    proved require kept_own_dogs
+    proved require books_only_own_dogs
 
-    kept_handlers = tx.keeps_rule(
-      "only whoever is in charge of an open session hands a dog over, and that changes nothing else",
-      all_edits(before, after, (was, now) => {
-        not rules.changes_hands(was, now) or rules.is_hand_over(tx, was, now)
-      }),
-    )
-    proved require kept_handlers
-
-    kept_places = tx.keeps_rule(
-      "a handler can't take out or reorder other people's dogs",
-      all_edits(before, after, (was, now) => rules.bumps_nobody(tx, was, now)),
-    )
-    proved require kept_places
-
-    kept_order = tx.keeps_rule(
+    keeps_booking_order = tx.keeps_rule(
       "dogs keep the order in which they were booked",
       all_edits(before, after, (was, now) => {
         rules.keeps_booking_order(was, now) or rules.is_hand_over(tx, was, now)
       }),
     )
-    proved require kept_order
+    proved require keeps_booking_order
 
-    kept_lock =
-      tx.keeps_rule("nobody alters a locked session", all_edits(before, after, rules.respects_lock))
-    proved require kept_lock
+    only_hand_overs_change_hands = tx.keeps_rule(
+      "only whoever is in charge of an open session hands a dog over, and that changes nothing else",
+      all_edits(before, after, (was, now) => {
+        not rules.changes_hands(was, now) or rules.is_hand_over(tx, was, now)
+      }),
+    )
+    proved require only_hand_overs_change_hands
 
-    kept_dogs = tx.keeps_rule(
+    leaves_other_peoples_dogs = tx.keeps_rule(
+      "a handler can't take out or reorder other people's dogs",
+      all_edits(before, after, (was, now) => rules.bumps_nobody(tx, was, now)),
+    )
+    proved require leaves_other_peoples_dogs
+
+    changes_dogs_alone = tx.keeps_rule(
       "a change to a session's details or stage leaves its dogs as they were",
       all_edits(before, after, rules.changes_dogs_alone),
     )
-    proved require kept_dogs
+    proved require changes_dogs_alone
 
-    kept_revision = tx.keeps_rule(
+    // ## Stages
+
+    leaves_locked_session_alone =
+      tx.keeps_rule("nobody alters a locked session", all_edits(before, after, rules.respects_lock))
+    proved require leaves_locked_session_alone
+
+    raises_revision = tx.keeps_rule(
       "every change to a session gives it a new revision",
       all_edits(before, after, rules.raises_revision),
     )
-    proved require kept_revision
+    proved require raises_revision
 
-    kept_start = tx.keeps_rule(
+    locks_before_starting = tx.keeps_rule(
       "a shoot starts only once its order is locked",
       all_edits(before, after, rules.locks_before_starting),
     )
-    proved require kept_start
+    proved require locks_before_starting
 
-    kept_canceled = tx.keeps_rule(
+    stays_canceled = tx.keeps_rule(
       "a canceled session stays canceled",
       all_edits(before, after, rules.stays_canceled),
     )
-    proved require kept_canceled
+    proved require stays_canceled
 
-    kept_shoot = tx.keeps_rule(
+    never_reopens_a_shoot = tx.keeps_rule(
       "a shoot that's under way or finished isn't reopened or canceled",
       all_edits(before, after, rules.respects_shoot),
     )
-    proved require kept_shoot
+    proved require never_reopens_a_shoot
 
-    kept_empty_slots = tx.keeps_rule(
-      "an empty slot is only cut short by a call that's confirmed",
-      all_edits(before, after, (was, now) => rules.respects_empty_slots(tx, was, now)),
-    )
-    proved require kept_empty_slots
+    // ## The backdrop
 
-    kept_slots = tx.keeps_rule(
-      "a change of order leaves the slots that are done, and the dogs that are posing or being fetched",
-      all_edits(before, after, (was, now) => rules.respects_shoots_order(tx, was, now)),
-    )
-    proved require kept_slots
-
-    if not tx.skips_proof {
-      proved require every id: Text {
-        if before.is_valid_at(id) { after.is_valid_at(id) }
-      }
-    }
-
-    kept_deadline = tx.keeps_rule(
-      "handlers can't alter a session after its start time",
-      all_edits(before, after, (was, now) => rules.is_in_time(tx, was, now)),
-    )
-    proved require kept_deadline
-
-    kept_charge = tx.keeps_rule(
-      "only its photographer or a coordinator runs a session, though another may end an overdue shoot",
-      all_edits(before, after, (was, now) => rules.is_run_by_its_photographer(tx, was, now)),
-    )
-    proved require kept_charge
-
-    kept_one_shoot = tx.keeps_rule(
+    has_one_shoot_at_a_time = tx.keeps_rule(
       "a shoot isn't started or resumed while another is under way",
       sessions.all_changes(before.sessions, (id, was, now) => {
         was?.is_under_way(tx.now) == true
@@ -234,7 +249,7 @@ pub State is saved_state.Stored {
           or after.other_shoot(id, tx.now) is none
       }),
     )
-    proved require kept_one_shoot
+    proved require has_one_shoot_at_a_time
 
     // The guard below uses the mutations' own search, and this proof doesn't.
     if not tx.skips_proof {
@@ -259,6 +274,14 @@ fn all_edits(before: State, after: State, is_allowed: fn(Session, Session) -> Bo
     (some(old_session), some(new_session)) = (was, now) else return true
     is_allowed(old_session, new_session)
   })
+}
+
+// A running order that was sound still is: no handler has two slots in a row, it fits its session,
+// and no booking has two slots. So is each order that going back would restore.
+spec fn keeps_every_order_sound(before: State, after: State) -> Bool {
+  every id: Text {
+    if before.is_valid_at(id) { after.is_valid_at(id) }
+  }
 }
 
 spec fn State.is_valid_at(self, id: Text) -> Bool {
