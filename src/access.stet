@@ -1,7 +1,8 @@
-// Who may do what. Queries and mutations get their rows from these functions, and don't test the
-// user themselves.
+// Who may do what. Queries and mutations ask these functions, and get their sessions from them.
+// Stet makes two more tests. An export that takes `Staff` refuses handlers, and its accounts limit
+// whose account a caller changes, as the top of people.stet says.
 import calls
-import server/backend { User }
+import server/backend { Staff, User }
 import ./roles { Role }
 import ./session { Dog, Session, Stage }
 import ./state { State }
@@ -52,7 +53,8 @@ pub fn session_to_end(db: State, user: User, id: Str, now: Moment) -> Session {
 // Each `refusal` says why something isn't allowed, or is none if it is. The queries ask these too,
 // so the page offers only what the server would accept.
 
-pub table lock_refusal(stage: Stage) -> Str? {
+// A session's dogs and details can only change while it's open.
+pub table not_open_refusal(stage: Stage) -> Str? {
   :open        => none
   :locked      => "The photographer has locked the running order."
   :shooting(_) => "The shoot has started, so the running order is locked."
@@ -61,7 +63,7 @@ pub table lock_refusal(stage: Stage) -> Str? {
 }
 
 pub fn booking_refusal(saved: Session, now: Moment) -> Str? {
-  if lock_refusal(saved.stage) is some(reason) { return reason }
+  if not_open_refusal(saved.stage) is some(reason) { return reason }
   if now >= saved.details.starts { return "Bookings closed at this session's start time." }
   none
 }
@@ -73,16 +75,34 @@ pub fn change_refusal(user: User, saved: Session, dog: Dog, now: Moment) -> Str?
 
 // The photographer can take out any dog, even after the start time, as when a handler hasn't come.
 pub fn removal_refusal(user: User, saved: Session, dog: Dog, now: Moment) -> Str? {
-  if is_in_charge(user, saved) { return lock_refusal(saved.stage) }
+  if is_in_charge(user, saved) { return not_open_refusal(saved.stage) }
   change_refusal(user, saved, dog, now)
 }
 
 // This too is allowed after the start time, and it's the only way to change someone else's dog.
 pub fn hand_over_refusal(user: User, saved: Session) -> Str? {
   if not is_in_charge(user, saved) { return "Only this session's photographer can do that." }
-  lock_refusal(saved.stage)
+  not_open_refusal(saved.stage)
 }
 
 pub fn enforce(refusal: Str?) {
   if refusal is some(reason) { fail calls.forbidden(reason) }
+}
+
+// ## Accounts
+
+pub fn may_post_and_invite(user: User) -> Bool { user.role >= Role.photographer.rank() }
+pub fn is_coordinator(user: User) -> Bool { user.role >= Role.coordinator.rank() }
+
+pub fn check_may_invite(caller: Staff, role: Role) { check_at_least(caller, role.invited_by()) }
+pub fn check_may_give_roles(caller: Staff) { check_at_least(caller, :coordinator) }
+
+fn check_at_least(caller: Staff, least: Role) {
+  if caller.role < least.rank() { fail calls.forbidden("You aren't allowed to do that.") }
+}
+
+// This only decides what People offers. It mirrors the test that Stet's accounts make.
+pub fn may_change_account(caller: Staff, id: Str, rank: Int) -> Bool {
+  rank < caller.role
+    or (rank == caller.role and caller.role >= Role.coordinator.rank() and id != caller.id)
 }

@@ -9,7 +9,7 @@ import ./people { invited }
 import ./sessions { change_to, portraits }
 import ./stages { Move, make_move }
 
-// This fails if a user can see or change what's another's, or use what's only for staff. It finds
+// This fails if a user can see or change what's another's, or use what their role may not. It finds
 // each export by itself. What the app is meant to share is listed here.
 test "each route keeps users apart" with scenarios {
   set_time_limit(5m)
@@ -25,21 +25,22 @@ test "each route keeps users apart" with scenarios {
 
 // The test above lets a `:shared` route send anything. This one plays a scene twice, changing only
 // a secret, and fails if any route then sends an outsider something different.
-test "only staff can tell what a member's email address is" with scenarios {
+test "only a photographer or a coordinator can tell what someone's email address is"
+    with scenarios {
   set_time_limit(5m)
   two_worlds.run(play, worlds => {
-    (admin, (bo, _)) = (signed_in("admin"), invited("bo"))
+    (coordinator, (bo, _)) = (signed_in("coordinator"), invited("bo"))
     _ = worlds.secretly_either(
-      owner: admin,
+      owner: coordinator,
       outsiders: [bo, anonymous()],
-      () => admin.post_call(Server.people.invite("Ann", "ann@example.com", :handler)),
-      () => admin.post_call(Server.people.invite("Ann", "amy@example.com", :handler)),
+      () => coordinator.post_call(Server.people.invite("Ann", "ann@example.com", :handler)),
+      () => coordinator.post_call(Server.people.invite("Ann", "amy@example.com", :handler)),
     )
   })
 }
 
 // List what a lower role may use after `except`, so that a route that's added later is refused too.
-const only_for_admins = """
+const only_for_coordinators = """
   /_calls/people/* except /_calls/people/list /_calls/people/invite /_calls/people/withdraw
   /_calls/people/set_disabled
   """
@@ -47,7 +48,7 @@ const only_for_admins = """
 // This is called for each of two users, on one server. If the test can't make an export work, it
 // prints a line to add here, and a release waits for that.
 fn set_up_users(name: Str) -> Customer {
-  (user, signed_out, admin) = (joined(name), joined("old-{name}"), signed_in("admin"))
+  (user, signed_out, coordinator) = (joined(name), joined("old-{name}"), signed_in("coordinator"))
   expect signed_out.post("/_calls/sign_out", "").status() == 204
   ((clerk, clerk_id), (leaver, leaver_id)) =
     (invited("clerk-{name}", :photographer), invited("left-{name}", :photographer))
@@ -59,13 +60,13 @@ fn set_up_users(name: Str) -> Customer {
   clerk.send(Server.dogs.hand_over(id, seen_dog(clerk, id, "Moss"), clerk_id))
   Customer {
     people: [user],
-    staff: [copy admin, copy clerk],  // They may see every user's data.
+    staff: [copy coordinator, copy clerk],  // They may see every user's data.
     staff_only: [
       "/_calls/people/*", "/_calls/sessions/post", "/_calls/sessions/change", "/_calls/stages/make",
       "/_calls/aside/make", "/_calls/dogs/hand_over", "/_calls/dogs/candidates",
     ],
-    refused: [(signed_out, "/_calls/account/my_name"), (clerk, only_for_admins)],
-    leavers: [(leaver, admin.new_call(Server.people.set_disabled(leaver_id, true)))],
+    refused: [(signed_out, "/_calls/account/my_name"), (clerk, only_for_coordinators)],
+    leavers: [(leaver, coordinator.new_call(Server.people.set_disabled(leaver_id, true)))],
   }
 }
 

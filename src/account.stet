@@ -2,8 +2,8 @@
 import calls { Edit }
 import server/backend { Password, Session, User }
 import ../share/joining { anyone_may_join }
+import ./access
 import ./account_mail
-import ./roles { Role }
 import ./state { database, State }
 
 pub type UserName = state.UserName
@@ -22,11 +22,12 @@ export mutation rename(user: User, edit db: State, name: Edit<UserName>) -> User
   new_name
 }
 
-export query is_staff(user: User) -> Bool { user.role >= Role.photographer.rank() }
-export query is_admin(user: User) -> Bool { user.role >= Role.coordinator.rank() }
+// These have Stet's words for the roles, since an export's name is the address that open tabs call.
+export query is_staff(user: User) -> Bool { access.may_post_and_invite(user) }
+export query is_admin(user: User) -> Bool { access.is_coordinator(user) }
 
 // The page calls this twice: the first call mails a code, and the second brings it. Without that, a
-// stranger could take someone's address, and be given their records by staff who go by it. The
+// stranger could take someone's address, and be handed their dogs by someone who goes by it. The
 // function that's passed last runs in the transaction that adds the user. It can refuse them or
 // save rows.
 export mutation join(

@@ -28,7 +28,7 @@ pub fn mailed_code(name: Str, since: Checkpoint) -> Text {
   Text(line.cut('#').1 else line)
 }
 
-// The settings in `play` add an admin, who is `signed_in("admin")`.
+// The settings in `play` add the first coordinator, who is `signed_in("coordinator")`.
 pub fn signed_in(name: Str) -> TestClient {
   signing_in = Server.account.sign_in("{name}@example.com", "a-password")
   as_user(name).with_login(anonymous().post_call(signing_in))
@@ -83,10 +83,10 @@ test "nobody joins without the code that was mailed to their address" with scena
 
 test "someone changes the name that others see" with scenarios, test_tabs {
   play(() => {
-    tab = signed_in("admin").open_tab("/account")
+    tab = signed_in("coordinator").open_tab("/account")
     tab.type("Your name, as others see it", "Cal")
     tab.click("Save name")
     tab.click("People")
-    expect tab.texts(css("tbody td"))[..3] == ["Cal", "admin@example.com", "coordinator"]
+    expect tab.texts(css("tbody td"))[..3] == ["Cal", "coordinator@example.com", "coordinator"]
   })
 }

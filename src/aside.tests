@@ -140,7 +140,7 @@ test "only whoever is in charge takes a step, and not for a dog that's done" {
     }
 
     expect sheet_of(pat, id) == shown
-    take_step(signed_in("admin"), id, :put_back, "Moss")
+    take_step(signed_in("coordinator"), id, :put_back, "Moss")
   })
 }
 

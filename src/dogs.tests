@@ -42,7 +42,7 @@ pub fn seen_in_kennel(person: TestClient, id: Str, kennel: Str) -> Seen<DogVersi
 
 // `to` is the name that the new handler was invited by.
 pub fn handing(person: TestClient, id: Str, name: Str, to: Str) -> ExportCall<()> {
-  Server.dogs.hand_over(id, seen_dog(person, id, name), id_of(signed_in("admin"), to))
+  Server.dogs.hand_over(id, seen_dog(person, id, name), id_of(signed_in("coordinator"), to))
 }
 
 pub fn hand(person: TestClient, id: Str, name: Str, to: Str) {
@@ -139,7 +139,7 @@ test "the sheet offers each person just what the server allows them" with scenar
       (joined("bo"), false, false),
       (invited("quinn", :photographer).0, false, false),
       (pat, false, true),
-      (signed_in("admin"), false, true),
+      (signed_in("coordinator"), false, true),
     ] {
       if order_of(ann, id) == "" { book(ann, id, "Rex") }
       booking = booking_of(person, id, "Rex")

@@ -12,7 +12,7 @@ pub fn play(scene: fn()) { play_with(main, scene) }
 
 fn play_with(server: concurrent fn() -> u8, scene: fn()) {
   settings: [Str] = [
-    "ADMIN_EMAIL=admin@example.com",
+    "ADMIN_EMAIL=coordinator@example.com",
     "ADMIN_PASSWORD=a-password",
     "SMTP={scenarios.mail_relay_address("smtp")}",
     "MAIL_FROM=app@example.com",

@@ -1,6 +1,6 @@
-// What staff and admins do to other people's accounts. Each can change those of a lower rank, and
-// admins can also demote or disable each other. Nobody can change their own, so an admin is always
-// left.
+// What photographers and coordinators do to other people's accounts. Each can change those of a
+// lower role, and coordinators can also demote or disable each other. Nobody can change their own,
+// so a coordinator is always left.
 //
 // Nothing here sets a password or an address, since whoever can do that can sign in as anyone, and
 // read what's private to them. People choose their own passwords, by a link that's mailed to them.
@@ -9,6 +9,7 @@ import fields
 import server/backend { After, Staff, Tx }
 import server/members
 import server/password_reset
+import ./access
 import ./account
 import ./account { UserName }
 import ./account_mail
@@ -17,15 +18,15 @@ import ./roles { Role }
 import ./state { database, State }
 import ./typed_names { name_key }
 
-// If the role went to whoever joined first, a stranger could take over a new server. If no admin
-// can sign in, a new ADMIN_EMAIL adds another, who can then disable the old ones.
-pub fn add_first_admin() {
+// If the role went to whoever joined first, a stranger could take over a new server. If no
+// coordinator can sign in, a new ADMIN_EMAIL adds another, who can then disable the old ones.
+pub fn add_first_coordinator() {
   members.add_admin_from_env_with(
     "ADMIN_EMAIL",
     "ADMIN_PASSWORD",
     database,
     Role.coordinator.rank(),
-    (draft, admin) => { draft.state.names.insert(admin.id, "Coordinator") },
+    (draft, first) => { draft.state.names.insert(first.id, "Coordinator") },
   )
 }
 
@@ -41,7 +42,7 @@ pub data Person {
 
 pub Person is fields.Fields
 
-export query list(staff: Staff) -> List<Person> {
+export query list(caller: Staff) -> List<Person> {
   database.members().list().items.map(member => Person {
     id: member.id,
     name: account.name_of(database.state(), member.id),
@@ -49,10 +50,7 @@ export query list(staff: Staff) -> List<Person> {
     role: roles.with_rank(member.role),
     is_invited: member.invited,
     is_disabled: member.disabled,
-    may_change: member.role < staff.role
-      or (member.role == staff.role
-        and staff.role >= Role.coordinator.rank()
-        and member.id != staff.id),
+    may_change: access.may_change_account(caller, member.id, member.role),
   })
 }
 
@@ -88,17 +86,17 @@ export mutation invite(_: Staff, name: UserName, email: Text, role: Role) -> Aft
 data Invitation { name: UserName, email: Text, role: Role }
 
 Invitation is backend.Change {
-  fn save(self, staff: Staff, edit db: State, edit tx: Tx) {
-    roles.check_at_least(staff.role, @role.invited_by())
-    member = password_reset.invite(edit tx, @email, members.as_staff(staff), database)
-    members.set_role(edit tx, member.id, @role.rank(), members.as_staff(staff), database)
+  fn save(self, caller: Staff, edit db: State, edit tx: Tx) {
+    access.check_may_invite(caller, @role)
+    member = password_reset.invite(edit tx, @email, members.as_staff(caller), database)
+    members.set_role(edit tx, member.id, @role.rank(), members.as_staff(caller), database)
     db.names.put(member.id, @name)
-    db.inviters.put(member.id, staff.id)
+    db.inviters.put(member.id, caller.id)
   }
 }
 
 // Removes someone who hasn't accepted, which ends their link and frees their address.
-export mutation withdraw(staff: Staff, edit db: State, edit tx: Tx, id: Text) {
+export mutation withdraw(caller: Staff, edit db: State, edit tx: Tx, id: Text) {
   // Nobody is removed while a dog is still theirs to bring.
   claim if succeeds {
     every session_id: Text {
@@ -109,7 +107,7 @@ export mutation withdraw(staff: Staff, edit db: State, edit tx: Tx, id: Text) {
     }
   }
 
-  members.withdraw_invitation(edit tx, id, members.as_staff(staff), database)
+  members.withdraw_invitation(edit tx, id, members.as_staff(caller), database)
   db.inviters.remove(id)
 
   var has_dog = false
@@ -127,25 +125,25 @@ export mutation withdraw(staff: Staff, edit db: State, edit tx: Tx, id: Text) {
   if not has_dog { db.names.remove(id) }
 }
 
-export mutation set_role(staff: Staff, edit db: State, edit tx: Tx, id: Text, role: Role) {
-  roles.check_at_least(staff.role, :coordinator)
-  members.set_role(edit tx, id, role.rank(), members.as_staff(staff), database)
+export mutation set_role(caller: Staff, edit db: State, edit tx: Tx, id: Text, role: Role) {
+  access.check_may_give_roles(caller)
+  members.set_role(edit tx, id, role.rank(), members.as_staff(caller), database)
   disable_invitations(db, edit tx, id, given => role.rank() < given.invited_by().rank())
 }
 
 // For someone who has left. They're signed out and can't sign in, and their rows stay.
 export mutation set_disabled(
-  staff: Staff,
+  caller: Staff,
   edit db: State,
   edit tx: Tx,
   id: Text,
   is_disabled: Bool,
 ) {
   if is_disabled {
-    members.disable(edit tx, id, members.as_staff(staff), database)
+    members.disable(edit tx, id, members.as_staff(caller), database)
     disable_invitations(db, edit tx, id, _ => true)
   } else {
-    members.enable(edit tx, id, members.as_staff(staff), database)
+    members.enable(edit tx, id, members.as_staff(caller), database)
   }
 }
 

@@ -23,15 +23,15 @@ pub fn accepts(code: Str) -> Bool {
   true
 }
 
-// Returns someone whom the admin has invited and who has accepted, and their account's id.
+// Returns someone whom the coordinator has invited and who has accepted, and their account's id.
 pub fn invited(name: Str, role: Role = :handler) -> (TestClient, Text) {
-  admin = signed_in("admin")
-  expect accepts(send_invitation(admin, name, role))
-  (signed_in(name), id_of(admin, name))
+  coordinator = signed_in("coordinator")
+  expect accepts(send_invitation(coordinator, name, role))
+  (signed_in(name), id_of(coordinator, name))
 }
 
-pub fn id_of(staff: TestClient, name: Str) -> Text {
-  everyone = staff.send(Server.people.list())
+pub fn id_of(reader: TestClient, name: Str) -> Text {
+  everyone = reader.send(Server.people.list())
   copy (everyone.first_where(it => it.email == "{name}@example.com") else panic("not listed")).id
 }
 
@@ -51,10 +51,10 @@ pub fn withdraw_invitation(person: TestClient, name: Str) {
   person.send(Server.people.withdraw(id_of(person, name)))
 }
 
-test "an admin invites someone as staff, demotes them, and disables them"
+test "a coordinator invites someone as a photographer, demotes them, and disables them"
     with scenarios, test_tabs {
   play(() => {
-    (office, since) = (signed_in("admin").open_tab("/account"), checkpoint())
+    (office, since) = (signed_in("coordinator").open_tab("/account"), checkpoint())
     office.click("People")
     office.type("Their name", "ann")
     office.type("Their email", "ann@example.com")
@@ -73,7 +73,7 @@ test "an admin invites someone as staff, demotes them, and disables them"
   })
 }
 
-test "staff can't give a role, or change their equals or an admin" with scenarios {
+test "a photographer can't give a role, or change their equals or a coordinator" with scenarios {
   play(() => {
     ((ann, _), _) = (invited("ann", :photographer), invited("bo", :photographer))
     inviting = Server.people.invite("cy", "cy@example.com", :photographer)
@@ -84,10 +84,10 @@ test "staff can't give a role, or change their equals or an admin" with scenario
   })
 }
 
-test "an admin can disable another, even the first, but not themselves" with scenarios {
+test "a coordinator can disable another, even the first, but not themselves" with scenarios {
   play(() => {
-    ((ann, _), first) = (invited("ann", :coordinator), signed_in("admin"))
-    disable(ann, "admin")
+    ((ann, _), first) = (invited("ann", :coordinator), signed_in("coordinator"))
+    disable(ann, "coordinator")
     expect first.send(Server.people.list()) fails e and e.kind is :signed_out
     expect disable(ann, "ann") fails e and e.kind is :forbidden
   })

@@ -1,6 +1,5 @@
-// Each account has one role, which is saved as its rank (`user.role`). An export that takes `Staff`
-// in place of `User` refuses handlers. A coordinator is what the account code calls an admin.
-import calls
+// Each account has one role, which is saved as its rank (`user.role`). Stet's accounts have their
+// own words for these: `Staff` is a photographer or a coordinator, and an admin is a coordinator.
 
 pub type Role = handler | photographer | coordinator
 
@@ -19,8 +18,4 @@ pub table Role.invited_by(self) -> Role {
 
 pub fn with_rank(rank: Int) -> Role {
   Role.all.filter(role => role.rank() <= rank).max_by(role => role.rank()) else :handler
-}
-
-pub fn check_at_least(rank: Int, least: Role) {
-  if rank < least.rank() { fail calls.forbidden("You aren't allowed to do that.") }
 }

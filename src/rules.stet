@@ -184,7 +184,8 @@ pub fn is_in_time(tx: Tx, was: Session, now: Session) -> Bool {
     or ends_overdue_shoot(tx, was, now)
 }
 
-pub fn is_run_by_its_photographer(tx: Tx, was: Session, now: Session) -> Bool {
+// Anyone else can only end a shoot that's overdue, or change bookings, which other rules limit.
+pub fn respects_who_runs_it(tx: Tx, was: Session, now: Session) -> Bool {
   is_in_charge(tx, was)
     or ends_overdue_shoot(tx, was, now)
     or (now.details == was.details

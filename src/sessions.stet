@@ -95,7 +95,7 @@ export mutation change(
   change: Edit<Details>,
 ) -> Details {
   saved = access.session_to_run(db, user, id)
-  access.enforce(access.lock_refusal(saved.stage))
+  access.enforce(access.not_open_refusal(saved.stage))
   details = change.over(saved.details)
   if details.starts != saved.details.starts { check_start(details.starts, tx.now) }
   check_no_clash(db, id, details)

@@ -58,15 +58,15 @@ test "a session can't start in the past, or years from now" with scenarios {
 
 test "only its photographer or a coordinator changes a session" with scenarios {
   play(() => {
-    (admin, (pat, id)) = (signed_in("admin"), posted())
+    (coordinator, (pat, id)) = (signed_in("coordinator"), posted())
     for other in [joined("ann"), invited("quinn", :photographer).0] {
       expect change_to(other, id, portraits(slots: 9)) fails e and e.kind is :forbidden
     }
 
     change_to(pat, id, portraits(slots: 9))
-    give_role(admin, "pat", :handler)
+    give_role(coordinator, "pat", :handler)
     expect change_to(pat, id, portraits(slots: 7)) fails e and e.kind is :forbidden
-    change_to(admin, id, portraits(slots: 7))
+    change_to(coordinator, id, portraits(slots: 7))
   })
 }
 

@@ -63,7 +63,7 @@ test "only its photographer or a coordinator makes a move" {
       }
     }
 
-    make_move(signed_in("admin"), id, :lock)
+    make_move(signed_in("coordinator"), id, :lock)
   })
 }
 
@@ -151,7 +151,7 @@ test "two devices that both call the next dog don't skip one" {
     make_move(pat, id, :lock)
     calling = making(pat, id, :next)
     pat.send(calling)
-    expect signed_in("admin").send(calling) fails e and e.code == "changed_elsewhere"
+    expect signed_in("coordinator").send(calling) fails e and e.code == "changed_elsewhere"
     expect turns_of(pat, id) == "current next later"
   })
 }

@@ -11,8 +11,8 @@ import ./session { Details, Session, longest_session }
 pub type UserName = Text
   where not it.is_blank() and it.char_count() <= 100, "Enter a name of up to 100 characters."
 
-// Everyone who is signed in may see all the names and sessions, so none is private. Email addresses
-// are kept with the accounts, and not here.
+// Everyone who is signed in may see all the names and sessions, and no query reads `inviters`, so
+// no table needs private rows. Email addresses are kept with the accounts, and not here.
 pub type State {
   pub names: store.Table<Text, UserName> = store.Table(),  // by user id
   // by id
@@ -138,7 +138,7 @@ pub State is saved_state.Stored {
 
     only_own_name = names.all_changes(before.names, (member_id, _, _) => member_id == tx.user_id)
     tx.guard_rule(
-      "only staff can set someone else's name",
+      "only a photographer or a coordinator sets someone else's name",
       only_own_name or tx.role >= Role.photographer.rank(),
     )
 
@@ -155,11 +155,11 @@ pub State is saved_state.Stored {
     )
     proved require is_posted_by_photographer
 
-    is_run_by_whoever_may = tx.keeps_rule(
+    respects_who_runs_it = tx.keeps_rule(
       "only its photographer or a coordinator runs a session, though another may end an overdue shoot",
-      all_edits(before, after, (was, now) => rules.is_run_by_its_photographer(tx, was, now)),
+      all_edits(before, after, (was, now) => rules.respects_who_runs_it(tx, was, now)),
     )
-    proved require is_run_by_whoever_may
+    proved require respects_who_runs_it
 
     meets_handlers_deadline = tx.keeps_rule(
       "handlers can't alter a session after its start time",

@@ -40,7 +40,7 @@ fn set_dogs(edit current: State, dogs: List<Dog>) {
   current.save("s", Session { ..saved_in(current), dogs })
 }
 
-test "only staff can set someone else's name" {
+test "only a photographer or a coordinator sets someone else's name" {
   expect is_allowed("ann", current => current.names.put("ann", "Ann"))
   expect not is_allowed("bo", current => current.names.put("ann", "Ann"))
   expect is_allowed("pat", current => current.names.put("ann", "Ann"))

@@ -12,14 +12,14 @@ import ./words
 
 view HomeScreen() at "/" in Shell {
   live upcoming = await Server.sessions.upcoming()
-  live is_staff = await Server.account.is_staff()
+  live may_post = await Server.account.is_staff()
 
   <header>
     <hgroup>
       <h1>"Portrait sessions"</h1>
       <p>"Reserve a place for each dog you'll bring, and we'll work out when to fetch it."</p>
     </hgroup>
-    if @is_staff {
+    if @may_post {
       <a class="button primary" href="/sessions/new"><Icon name={icons.plus}/>"Post a session"</a>
     }
   </header>

@@ -24,7 +24,7 @@ pub view Layout(children: view()) {
 // Goes around the screens that need an account.
 pub view Shell(children: view()) in Layout {
   live name = await Server.account.my_name()
-  live is_staff = await Server.account.is_staff()
+  live may_invite = await Server.account.is_staff()
   live section = Text(router.segments().first() else "sessions")
 
   // Bookings and the photographer's calls show up on every screen as they're made.
@@ -40,7 +40,7 @@ pub view Shell(children: view()) in Layout {
         <a href="/past" aria-current={if @section == "past" { "page" }}>
           <Icon name={icons.archive}/>"Past"
         </a>
-        if @is_staff {
+        if @may_invite {
           <a href="/people" aria-current={if @section == "people" { "page" }}>
             <Icon name={icons.users}/>"People"
           </a>

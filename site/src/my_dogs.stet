@@ -2,6 +2,7 @@
 import ../../share/booking { Booking }
 import ../../src/session { Stage }
 import ../../src/sheet { Row, Sheet }
+import ./session_parts { is_past }
 import ./words
 
 pub fn in_sheet(sheet: Sheet) -> List<(Row, Booking)> {
@@ -14,7 +15,7 @@ pub fn in_sheet(sheet: Sheet) -> List<(Row, Booking)> {
 }
 
 pub fn still_to_come(sheet: Sheet) -> List<(Row, Booking)> {
-  if sheet.status is :over | :canceled { return [] }
+  if is_past(sheet) { return [] }
   in_sheet(sheet).filter(((row, _)) => row.turn is not :done)
 }
 

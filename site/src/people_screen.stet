@@ -10,7 +10,7 @@ import ./layout { Field, Shell }
 
 view PeopleScreen() at "/people" in Shell {
   live everyone = await Server.people.list()
-  live is_admin = await Server.account.is_admin()
+  live is_coordinator = await Server.account.is_admin()
   live columns = [
     data_table.column("name", "Name"),
     data_table.column("email", "Email"),
@@ -28,12 +28,14 @@ view PeopleScreen() at "/people" in Shell {
     view cell(person, field) {
       match field {
         "role" => <Standing person={person}/>
-        "actions" => if person.may_change { <PersonMenu person={person} is_admin={@is_admin}/> }
+        "actions" => if person.may_change {
+          <PersonMenu person={person} is_coordinator={@is_coordinator}/>
+        }
         else => "{@table.cell_text(person, field)}"
       }
     }
   </DataTable>
-  <InviteForm is_admin={@is_admin}/>
+  <InviteForm is_coordinator={@is_coordinator}/>
 }
 
 view Standing(person: Person) {
@@ -42,10 +44,10 @@ view Standing(person: Person) {
   if person.is_disabled { <span class="badge danger">"Disabled"</span> }
 }
 
-view PersonMenu(person: Person, is_admin: Bool) {
+view PersonMenu(person: Person, is_coordinator: Bool) {
   <menus.Menu class="ghost icon" aria-label="Change {person.email}">
     view label() { <Icon name={icons.ellipsis}/> }
-    for role in Role.all.filter(it => is_admin and it != person.role) key role {
+    for role in Role.all.filter(it => is_coordinator and it != person.role) key role {
       <menus.MenuItem on.click={await Server.people.set_role(person.id, role)}>
         "Make a {role.name}"
       </menus.MenuItem>
@@ -61,7 +63,7 @@ view PersonMenu(person: Person, is_admin: Bool) {
   </menus.Menu>
 }
 
-view InviteForm(is_admin: Bool) {
+view InviteForm(is_coordinator: Bool) {
   <form
     class="card short-form"
     on.submit={
@@ -76,12 +78,12 @@ view InviteForm(is_admin: Bool) {
     <label>
       "Their role"
       <select name="role">
-        for role in Role.all.filter(it => is_admin or it is :handler) key role {
+        for role in Role.all.filter(it => is_coordinator or it is :handler) key role {
           <option value={role}>{role.name}</option>
         }
       </select>
     </label>
-    if is_admin {
+    if is_coordinator {
       <p class="muted">"A coordinator can demote or disable any other, including you."</p>
     }
     <button class="primary">"Invite"</button>

@@ -4,7 +4,7 @@ import ../../share/booking { Booking }
 import ../../src/sheet { Row, Sheet }
 import ./aside_buttons
 import ./dog_forms { DogButtons }
-import ./session_parts { color_of }
+import ./session_parts { color_of, is_past }
 import ./words
 
 pub view RunningOrder(sheet: Sheet) {
@@ -69,15 +69,13 @@ view When(sheet: Sheet, row: Row) {
 }
 
 view DogLine(sheet: Sheet, row: Row, booking: Booking) {
-  live is_on = sheet.status is not :over | :canceled
-
   <li
     class="handler-{color_of(booking)} turn-{row.turn.name}"
     class.mine={booking.is_mine}
     tabindex="-1"
   >
     <When sheet={sheet} row={row}/>
-    <About booking={booking} row={if @is_on { row } else { none }}/>
+    <About booking={booking} row={if is_past(sheet) { none } else { row }}/>
     if aside_buttons.are_offered(sheet) and row.turn is not :done {
       <aside_buttons.DogMenu sheet={sheet} booking={booking}/>
     } else {

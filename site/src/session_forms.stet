@@ -8,12 +8,12 @@ import ./layout { Field, Shell }
 import ./words
 
 view NewSession() at "/sessions/new" in Shell {
-  live is_staff = await Server.account.is_staff()
+  live may_post = await Server.account.is_staff()
   var draft = Draft<Details>.blank()
 
   <title>"Post a session"</title>
   <h1>"Post a session"</h1>
-  if not @is_staff {
+  if not @may_post {
     <p>"Only a photographer can post a session. A coordinator can make you one."</p>
     return
   }

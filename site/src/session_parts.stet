@@ -2,6 +2,9 @@
 import ../../share/booking { Booking }
 import ../../src/sheet { Sheet, Status }
 
+// Nobody fetches a dog for such a session, and Past sessions lists it.
+pub fn is_past(sheet: Sheet) -> Bool { sheet.status is :over | :canceled }
+
 // Colors repeat in a session with many handlers, so the running order always gives a name too.
 pub fn color_of(booking: Booking) -> Int { booking.handler_number % 8 }
 

@@ -9,6 +9,7 @@ import ../../src/stages
 import ./aside_buttons
 import ./my_dogs
 import ./running_order { fetching_during }
+import ./session_parts { is_past }
 import ./words
 
 pub view Controls(sheet: Sheet, current: Row) {
@@ -156,7 +157,7 @@ fn advice_for_set_aside(sheet: Sheet) -> Advice? {
 }
 
 fn advice_for(sheet: Sheet) -> Advice? {
-  if sheet.status is :over | :canceled or my_dogs.in_sheet(sheet).is_empty() { return none }
+  if is_past(sheet) or my_dogs.in_sheet(sheet).is_empty() { return none }
   to_come = my_dogs.still_to_come(sheet)
   has_set_aside = not my_dogs.names_set_aside(sheet).is_empty()
   if to_come.is_empty() and has_set_aside { return none }

@@ -9,7 +9,7 @@ import ../roles { Role }
 
 with scenarios
 
-// Senders begin as coordinators. The admin changes their accounts, and guests' too.
+// Senders begin as coordinators. The first coordinator changes their accounts, and guests' too.
 type Sender = cora | kit
 type Guest = xan | yui | zed
 
@@ -61,7 +61,7 @@ test "whatever happens to its sender, a link works exactly if they've kept the r
     sendings = first.map(((sender, guest, role)) => Step.send(sender, guest, role))
     for step in sendings + steps + [:disable(:cora), :give_role(:kit, :photographer)] {
       model.apply(step)
-      for person in signed_in("admin").send(Server.people.list()) {
+      for person in signed_in("coordinator").send(Server.people.list()) {
         sent = model.sent.get(person.name) else continue
         expect (person.is_invited, person.is_disabled) == (sent.is_waiting, sent.is_disabled)
       }
@@ -73,29 +73,29 @@ test "whatever happens to its sender, a link works exactly if they've kept the r
 
 // Takes the step in the app and in the model, or in neither if it doesn't apply.
 fn Model.apply(edit self, step: Step) {
-  admin = signed_in("admin")
+  coordinator = signed_in("coordinator")
   match step {
     :send(sender, guest, role) => @send(sender, guest, role)
     :give_role(sender, role) => {
-      give_role(admin, sender.name, role)
+      give_role(coordinator, sender.name, role)
       @senders[Int(sender)].role = role
       @disable_beyond(sender, Account { role })
     }
     :disable(sender) => {
-      disable(admin, sender.name)
+      disable(coordinator, sender.name)
       @senders[Int(sender)].is_disabled = true
       @disable_beyond(sender, Account { is_disabled: true })
     }
     :enable(sender) => {
-      enable(admin, sender.name)
+      enable(coordinator, sender.name)
       @senders[Int(sender)].is_disabled = false
     }
     :give_guest_role(guest, role) => if edit @sent.get(guest.name) is some(sent) {
-      give_role(admin, guest.name, role)
+      give_role(coordinator, guest.name, role)
       sent.role = role
     }
     :enable_guest(guest) => if edit @sent.get(guest.name) is some(sent) {
-      enable(admin, guest.name)
+      enable(coordinator, guest.name)
       sent.is_disabled = false
     }
     :accept(guest) => if edit @sent.get(guest.name) is some(sent) {
@@ -104,7 +104,7 @@ fn Model.apply(edit self, step: Step) {
       sent.has_working_link = false
     }
     :withdraw(guest) => if @sent.get(guest.name)?.is_waiting == true {
-      withdraw_invitation(admin, guest.name)
+      withdraw_invitation(coordinator, guest.name)
       _ = @sent.swap_remove(guest.name)
     }
     :restart => {

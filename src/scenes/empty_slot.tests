@@ -79,7 +79,7 @@ test "a confirmation doesn't count for a slot that someone else has called meanw
     Cast { pat, id, .. } = in_empty_slot()
     camera = open_session(pat, id)
     camera.click("Next dog, please")
-    hurry(signed_in("admin"), id)
+    hurry(signed_in("coordinator"), id)
     wait(3s)
     camera.click("Call now")
     wait(3s)

@@ -15,7 +15,7 @@ with scenarios
 // Who has been told what about a hand-over, as in "cy: Moss is now". That Moss is the one in B4.
 fn told(since: Checkpoint) -> List<Text> {
   var found = List<Text>()
-  for name in ["admin", "ann", "bo", "cy", "di", "pat"] {
+  for name in ["coordinator", "ann", "bo", "cy", "di", "pat"] {
     for mail_text in mails_to(name, since) {
       (news, some(_)) = mail_text.cut_text(" yours to bring") else continue
       found.push("{name}: {news.replace("Moss from kennel B4", "Moss")}")
@@ -62,7 +62,7 @@ test "whoever hands a dog over isn't mailed, and nor is anyone disabled" {
     expect ["ann", "bo", "cy", "pat"].all(name => mails_to(name, since).is_empty())
     hand(pat, id, "Moss", "di")
     expect told(since) == ["di: Moss is now"]
-    hand(signed_in("admin"), id, "Fig", "pat")
+    hand(signed_in("coordinator"), id, "Fig", "pat")
     expect told(since) == ["di: Moss is now", "pat: Fig is now"]
   })
 }

@@ -80,7 +80,7 @@ test "only whoever is in charge is offered a hand-over, or allowed one" {
       expect hand(other, id, "Moss", "di") fails e and e.kind is :forbidden
     }
 
-    for (person, to) in [(pat, "di"), (signed_in("admin"), "cy")] {
+    for (person, to) in [(pat, "di"), (signed_in("coordinator"), "cy")] {
       expect booking_of(person, id, "Moss").may_hand_over
       hand(person, id, "Moss", to)
     }
@@ -161,7 +161,7 @@ test "a hand-over is refused if the dog or its handler has changed, but not if a
 
     // Even a handler with the same name is another person.
     _ = di.send(Server.account.rename(Edit.of("di", "bo")))
-    hand(signed_in("admin"), id, "Moss", "di")
+    hand(signed_in("coordinator"), id, "Moss", "di")
     rename_dog(bo, id, "Fig", "Ash")
     remove_dog(ann, id, "Rex")
     for late in [to_cy, of_moss, of_fig] {
@@ -180,11 +180,11 @@ test "a hand-over is refused if the dog or its handler has changed, but not if a
 
 test "when two hand-overs of a dog and a lock race, only one of them happens" {
   play(() => {
-    (Cast { pat, id, .. }, admin) = (booked("Moss"), signed_in("admin"))
-    people = [copy pat, copy admin, copy pat]
+    (Cast { pat, id, .. }, coordinator) = (booked("Moss"), signed_in("coordinator"))
+    people = [copy pat, copy coordinator, copy pat]
     requests = [
       handing(pat, id, "Moss", "cy"),
-      handing(admin, id, "Moss", "di"),
+      handing(coordinator, id, "Moss", "di"),
       making(pat, id, :lock),
     ]
     simulate(only: [], () => {

@@ -112,7 +112,7 @@ test "nobody else has the button or the list of people, and a lock takes the but
 
     camera = open_session(pat, id)
     choose(camera, "Moss", "di")
-    make_move(signed_in("admin"), id, :lock)
+    make_move(signed_in("coordinator"), id, :lock)
     wait(3s)
     expect camera.count(css("dialog")) == 0 and not camera.is_visible("Hand over Moss")
     camera.click("Unlock")
@@ -138,7 +138,7 @@ test "the photographer is told if the new handler has no room, and can choose an
 test "a hand-over from a screen that's behind the coordinator's is refused" {
   play(() => {
     Cast { pat, di, id, .. } = booked()
-    (camera, office) = (open_session(pat, id), open_session(signed_in("admin"), id))
+    (camera, office) = (open_session(pat, id), open_session(signed_in("coordinator"), id))
     choose(camera, "Moss", "cy")
     choose(office, "Moss", "di")
 
@@ -183,7 +183,7 @@ test "a dog isn't taken out by someone who hasn't seen that it has a new handler
     Cast { pat, di, id, .. } = booked()
     (camera, late) = (open_session(pat, id), Server.dogs.remove(id, seen_dog(pat, id, "Moss")))
     camera.click("Take out Moss")
-    hand(signed_in("admin"), id, "Moss", "di")
+    hand(signed_in("coordinator"), id, "Moss", "di")
     expect pat.send(late) fails e and e.code == "changed_elsewhere"
     wait(3s)
     camera.click("Take out")

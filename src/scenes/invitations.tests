@@ -13,8 +13,8 @@ import ../roles { Role }
 
 with scenarios, test_tabs
 
-fn disabled_names(staff: TestClient) -> Text {
-  staff.send(Server.people.list())
+fn disabled_names(reader: TestClient) -> Text {
+  reader.send(Server.people.list())
     .filter(it => it.is_disabled)
     .map(it => it.name)
     .sorted()

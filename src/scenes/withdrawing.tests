@@ -37,7 +37,7 @@ test "a mistyped invitation is withdrawn only once its dog is handed on, so one 
 
 test "withdrawing is refused until the session is finished or canceled, but disabling isn't" {
   play(() => {
-    (Cast { pat, id, .. }, kit) = (booked("Rex Pip"), signed_in("admin"))
+    (Cast { pat, id, .. }, kit) = (booked("Rex Pip"), signed_in("coordinator"))
     code = send_invitation(pat, "Gus")
     hand(pat, id, "Rex", "gus")
     make_move(pat, id, :lock)
@@ -60,8 +60,8 @@ test "withdrawing is refused until the session is finished or canceled, but disa
   })
 }
 
-fn expect_refused(staff: [TestClient]) {
-  for person in staff {
+fn expect_refused(people: [TestClient]) {
+  for person in people {
     expect withdraw_invitation(person, "gus") fails e and e.message == refusal
   }
 }
@@ -91,7 +91,7 @@ test "a session that's never shot stops a withdrawal until it's over, and so doe
 
 test "when a hand-over races the withdrawal of its new handler, only one of them happens" {
   play(() => {
-    (Cast { pat, id, .. }, kit) = (booked("Rex"), signed_in("admin"))
+    (Cast { pat, id, .. }, kit) = (booked("Rex"), signed_in("coordinator"))
     _ = send_invitation(pat, "Gus")
     people = [copy pat, copy kit]
     requests = [handing(pat, id, "Rex", "gus"), Server.people.withdraw(id_of(kit, "gus"))]
