@@ -46,7 +46,7 @@ Whoever is *in charge* of a session is its photographer or a coordinator. A *cal
 - Two dogs are the same if they have the same name and kennel, whatever their case, extra spaces, invisible characters or style of apostrophe. U+0027, U+2018, U+2019, U+02BC, U+00B4 and U+0060 count as one mark, and names are shown as they were typed. If an earlier release booked a dog twice, both bookings stay, and their notes can still be edited.
 - Editing a dog keeps its place, so a handler can swap one dog for another.
 - A dog can be handed to anyone who isn't disabled, other than its handler, so long as they have room for another dog. That includes whoever is handing it over, and someone who is invited but hasn't accepted. People who share a name are listed with their email addresses, even if the namesake isn't in the list.
-- A step from an out-of-date screen is refused. For a lock, that's after any change to the session, and for a booking, after a change to its start time. For handing a dog over or taking it out, it's once that dog has been edited or handed over, even if it has been handed back.
+- A step from an out-of-date screen is refused. For a lock, that's after any change to the session, and for a booking, after a change to its start time. For handing a dog over or taking it out, it's once that dog has been edited or handed over, even if it has been handed back, and changes to other dogs don't count.
 - A session with no dogs can't be locked.
 
 ### The shoot
