@@ -1,4 +1,4 @@
-// The people and the session that most scenes start from, at each of its stages. It's Pat's
+// The people and the session that many scenes start from, at each of its stages. It's Pat's
 // session, with ten-minute slots from 10:00 today.
 import calls { Seen }
 import server/scenarios { TestClient }
